@@ -1,0 +1,17 @@
+# Notes
+
+## Open questions about the spec
+- **Is lead spacing a minimum, or an exact size?** "A minimum rating and lead spacing" can be read both ways. It has to match exactly here, since leads that are too far apart don't go in the holes. So 2.5 mm isn't 2.54 mm.
+- **Which rating?** A resistor's is its power, and a capacitor's is its voltage. Anything else, such as a resistor's voltage or a capacitor's dielectric, is for the approving engineer to judge.
+- **Does polarity count?** The spec doesn't mention it, but a polarized capacitor can burst where the voltage reverses. So it's a kind of its own, and only goes in a position that asks for that kind.
+- **Does packing use up stock?** Not here. Buyers set the counts, and a packing list reserves nothing, so two kits' lists can count on the same parts.
+
+## Rules that must always hold
+1. No part is offered, approved or packed for a position unless its whole tolerance range lies inside the allowed range, its rating is at least the minimum, and its kind and lead spacing are right.
+2. A value is the same however it's written: 0.1 µF is 100 nF. Nothing is ever rounded.
+3. A packing list has exactly one part for every position, and never asks for more than is in stock. If that can't be done, there's no list.
+4. No substitute is packed unless an engineer approved it for that position.
+5. Changing a position's requirements cancels its approvals, and changing them back doesn't restore them.
+6. The correction slip names every position whose part differs from the instructions, and no other.
+
+## Other rules
