@@ -18,3 +18,20 @@ test "only the admin adds accounts" {
     expect admin().post("/accounts", `{"name":"Bo","role":"admin"}`).status() == 400
   })
 }
+
+// A known caller who isn't the admin gets 403 from these routes, and a stranger gets 401.
+test "a token stops working once it's replaced or revoked" {
+  with_server(() => {
+    ann = hire("Ann", :engineer)
+    id = admin().get("/accounts").int_at("items.0.id")
+    expect ann.post("/accounts/{id}/token", "").status() == 403
+    expect ann.delete("/accounts/{id}/token").status() == 403
+
+    renewed = with_token("Ann", admin().post("/accounts/{id}/token", "").text_at("token"))
+    expect ann.get("/accounts").status() == 401 and renewed.get("/accounts").status() == 403
+
+    expect admin().delete("/accounts/{id}/token").status() == 204
+    expect renewed.get("/accounts").status() == 401
+    expect admin().post("/accounts/99/token", "").status() == 404
+  })
+}
