@@ -1,0 +1,115 @@
+// Exact quantities. Each is a whole number of its measure's smallest step, so that values written
+// with different prefixes are equal as numbers. Text that would need rounding is refused.
+
+// A step is 1 µΩ, 1 fF, 1 µW, 1 µV or 1 nm.
+pub type Measure = resistance | capacitance | power | voltage | length
+
+const max_amount = 1_000_000_000_000_000_000
+
+pub type Amount = Int where 0 <= it <= max_amount
+
+type UnitSize = Int where 1 <= it <= max_amount
+
+data Unit { symbol: Text, size: UnitSize }
+
+// The units that an amount is printed in, smallest first. Each size is a power of ten.
+fn Measure.units(self) -> List<Unit> {
+  match self {
+    :resistance => by_thousands(["µΩ", "mΩ", "Ω", "kΩ", "MΩ", "GΩ", "TΩ"])
+    :capacitance => by_thousands(["fF", "pF", "nF", "µF", "mF", "F"])
+    :power => by_thousands(["µW", "mW", "W", "kW"])
+    :voltage => by_thousands(["µV", "mV", "V", "kV"])
+    :length => by_thousands(["nm", "µm", "mm"])
+  }
+}
+
+fn by_thousands(symbols: [Str]) -> List<Unit> {
+  List.filled_by(symbols.size, at => Unit { symbol: symbols[at], size: 1000.pow(at) })
+}
+
+// Only a resistance can be a bare number: "104" on a capacitor doesn't mean 104 F. Case matters,
+// since mΩ isn't MΩ.
+fn Measure.unit_size(self, written: Str) -> UnitSize? {
+  // The Greek mu and the ohm sign look just like the micro sign and the omega that are used here.
+  spelled = written.replace("\u{3bc}", "µ").replace("u", "µ").replace("\u{2126}", "Ω")
+  symbol: Text = match self {
+    :resistance => without_ohms(spelled).replace("K", "k") + "Ω"
+    :capacitance if spelled is "p" | "n" | "µ" => spelled + "F"
+    :length if spelled == "in" => return 25_400_000
+    :length if spelled == "mil" => return 25_400
+    else => spelled
+  }
+
+  unit = try @units().first_where(unit => unit.symbol == symbol)
+  unit.size
+}
+
+fn without_ohms(symbol: Str) -> Str {
+  for name in ["Ω", "ohms", "ohm", "Ohms", "Ohm", "R"] {
+    if symbol.strip_suffix(name) is some(prefix) { return prefix }
+  }
+
+  symbol
+}
+
+const digits = ascii_set("0123456789")
+
+// Reads text such as "4.7 kΩ", "100nF" or "0.1in". A unit may stand for the point, as in "4k7".
+pub fn Measure.parse(self, text: Str) -> Amount? {
+  (whole, rest) = split_digits(text)
+  if rest.strip_prefix(".") is some(after_point) {
+    (fraction, unit) = split_digits(after_point)
+    if fraction.is_empty() { return none }
+    return to_amount(whole, fraction, try @unit_size(unit.trim_prefix(" ")))
+  }
+
+  if whole.is_empty() { return none }
+  if rest.find_in(digits) is some(at) {
+    return to_amount(whole, rest[at..], try @unit_size(rest[..at]))
+  }
+
+  to_amount(whole, "", try @unit_size(rest.trim_prefix(" ")))
+}
+
+fn split_digits(text: Str) -> (Str, Str) {
+  end = text.skip(0, digits)
+  (text[..end], text[end..])
+}
+
+fn to_amount(whole: Str, fraction: Str, unit: UnitSize) -> Amount? {
+  places = without_trailing_zeros(fraction)
+  numerator = try "0{whole}{places}".parse_digits(10)
+  in_steps(try Amount.of(numerator), try UnitSize.of(try 10.checked_pow(places.size)), unit)
+}
+
+fn without_trailing_zeros(fraction: Str) -> Str {
+  last = fraction.bytes.find_last_where(digit => digit != '0') else return ""
+  fraction[..last + 1]
+}
+
+// Converts numerator / denominator of a unit into steps.
+fn in_steps(numerator: Amount, denominator: UnitSize, unit: UnitSize) -> Amount? {
+  // Nothing is rounded, and only an amount that's too fine or too large is refused.
+  claim if result is some(steps) { steps * denominator == numerator * unit }
+  claim (result is none)
+    == (numerator * unit % denominator != 0 or numerator * unit / denominator > max_amount)
+
+  scaled = i128(numerator) * unit
+  if scaled % denominator != 0 or scaled / denominator > max_amount { return none }
+  Int(scaled / denominator)
+}
+
+// Prints all of an amount's digits, in the largest unit that it has at least one of.
+pub fn Measure.format(self, amount: Amount) -> Text {
+  units = @units()
+  if amount == 0 { return "0 {units[2].symbol}" }
+  unit = units.last_where(unit => unit.size <= amount) else panic("the first unit is one step")
+  "{decimal(amount, unit.size)} {unit.symbol}"
+}
+
+// `unit` is a power of ten.
+fn decimal(amount: Amount, unit: UnitSize) -> Text {
+  if amount % unit == 0 { return "{amount / unit}" }
+  fraction = (amount % unit).zero_pad("{unit}".size - 1)
+  "{amount / unit}.{without_trailing_zeros(fraction)}"
+}
