@@ -1,5 +1,6 @@
 // Exact quantities. Each is a whole number of its measure's smallest step, so that values written
 // with different prefixes are equal as numbers. Text that would need rounding is refused.
+import sql { Row }
 
 // A step is 1 µΩ, 1 fF, 1 µW, 1 µV or 1 nm.
 pub type Measure = resistance | capacitance | power | voltage | length
@@ -56,19 +57,23 @@ const digits = ascii_set("0123456789")
 
 // Reads text such as "4.7 kΩ", "100nF" or "0.1in". A unit may stand for the point, as in "4k7".
 pub fn Measure.parse(self, text: Str) -> Amount? {
-  (whole, rest) = split_digits(text)
-  if rest.strip_prefix(".") is some(after_point) {
-    (fraction, unit) = split_digits(after_point)
-    if fraction.is_empty() { return none }
-    return to_amount(whole, fraction, try @unit_size(unit.trim_prefix(" ")))
-  }
-
-  if whole.is_empty() { return none }
-  if rest.find_in(digits) is some(at) {
+  (whole, fraction, rest) = try split_number(text)
+  if fraction.is_empty() and rest.find_in(digits) is some(at) {
     return to_amount(whole, rest[at..], try @unit_size(rest[..at]))
   }
 
-  to_amount(whole, "", try @unit_size(rest.trim_prefix(" ")))
+  to_amount(whole, fraction, try @unit_size(rest.trim_prefix(" ")))
+}
+
+// Returns the digits before the point, those after it, and the text that follows.
+fn split_number(text: Str) -> (Str, Str, Str)? {
+  (whole, rest) = split_digits(text)
+  if rest.strip_prefix(".") is some(after_point) {
+    (fraction, unit) = split_digits(after_point)
+    return if fraction.is_empty() { none } else { (whole, fraction, unit) }
+  }
+
+  if whole.is_empty() { none } else { (whole, "", rest) }
 }
 
 fn split_digits(text: Str) -> (Str, Str) {
@@ -112,4 +117,41 @@ fn decimal(amount: Amount, unit: UnitSize) -> Text {
   if amount % unit == 0 { return "{amount / unit}" }
   fraction = (amount % unit).zero_pad("{unit}".size - 1)
   "{amount / unit}.{without_trailing_zeros(fraction)}"
+}
+
+// ## Tolerances
+
+pub const million = 1_000_000
+
+// In parts per million of the nominal value. Electrolytic capacitors often have unequal sides.
+pub type PpmBelow = Int where 0 <= it <= million
+pub type PpmAbove = Int where 0 <= it <= 10 * million
+pub data Tolerance { ppm_below: PpmBelow, ppm_above: PpmAbove }
+pub Tolerance is Row
+
+const ppm_per_percent = 10_000
+
+// Reads "5%", "±5%", "-20/+80%" or "+80%/-20%".
+pub fn Tolerance.parse(text: Str) -> Tolerance? {
+  sides = (try text.strip_suffix("%")).replace("+/-", "±").replace("%/", "/")
+  (below, above) = match sides.cut('/') {
+    (both, none) => (both.trim_prefix("±"), both.trim_prefix("±"))
+    (first, some(second)) if first.starts_with("-") => (first[1..], try second.strip_prefix("+"))
+    (first, some(second)) => (try second.strip_prefix("-"), try first.strip_prefix("+"))
+  }
+
+  Tolerance {
+    ppm_below: try PpmBelow.of(try parse_percent(below)),
+    ppm_above: try PpmAbove.of(try parse_percent(above)),
+  }
+}
+
+fn parse_percent(text: Str) -> Amount? {
+  (whole, fraction, rest) = try split_number(text)
+  if rest is "" | " " { to_amount(whole, fraction, ppm_per_percent) } else { none }
+}
+
+pub fn Tolerance.format(self) -> Text {
+  (below, above) = (decimal(@ppm_below, ppm_per_percent), decimal(@ppm_above, ppm_per_percent))
+  if below == above { "±{below}%" } else { "-{below}/+{above}%" }
 }

@@ -68,3 +68,16 @@ test "no text makes the reader panic" (measure: Measure, text: Text) {
   _ = measure.parse(text)
   _ = measure.parse("4{text}7")
 }
+
+expect Tolerance.parse(each("0.5%", "±.5%", "+/-0.50 %", "-0.5/+0.5%"))
+  == Tolerance { ppm_below: 5000, ppm_above: 5000 }
+
+expect Tolerance.parse(each("-20/+80%", "+80/-20%", "-20%/+80%"))
+  == Tolerance { ppm_below: 200_000, ppm_above: 800_000 }
+
+expect Tolerance.parse(each("", "%", "5", "-5%", "+5%", "20/80%", "-20/-80%", "5%%")) is none
+expect Tolerance.parse(each("101%", "-0/+1001%", "0.00001%", "5k%")) is none
+
+test "a printed tolerance reads back" (tolerance: Tolerance) {
+  expect Tolerance.parse(tolerance.format()) == tolerance
+}
