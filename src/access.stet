@@ -1,12 +1,15 @@
 // Who is calling, and what they may change. A statement takes each table from one of these
 // functions, so a handler can't write to a table unless it has the right kind of caller.
 
+import error
 import json { Json }
 import keys
 import sql { Row }
 import server/auth
-import server/http { Staff }
+import server/http { SignedIn, Staff }
+import server/row_ids
 import server/tables
+import server/verbs
 
 // ## Callers
 
@@ -36,7 +39,19 @@ pub fn sign_in(request: http.SignInRequest, admin_token: keys.Key) -> auth.SignI
   })
 }
 
+pub check Buyer {}
+
+pub Buyer is verbs.Caller<Text> {
+  checks = ["buyer"]
+
+  fn admit(take by: SignedIn<Text>, _given: (), edit _tx: verbs.NoDatabase) -> Buyer {
+    if by.role != Int(Role.buyer) { fail error.forbidden("only a buyer may do that") }
+    Buyer {}
+  }
+}
+
 // ## Tables
+// Everyone works for the one kit maker, so whoever is signed in may read all but the accounts.
 
 pub type Accounts {}
 
@@ -46,3 +61,18 @@ Accounts is tables.Shared {
 }
 
 pub fn accounts(_: Staff<Text>) -> sql.Writable<Accounts, sql.Everyone> { Accounts.rows() }
+
+pub type Parts {}
+
+Parts is tables.Shared {
+  name = "part"
+  fixed = ["sku"]
+}
+
+pub Parts is row_ids.Table {
+  Key = Int
+  fn column() -> row_ids.Column { Parts.whole().ids_in("id") }
+}
+
+pub fn parts() -> sql.Rows<Parts> { Parts.rows().read_only() }
+pub fn Buyer.parts(self) -> sql.Writable<Parts, sql.Everyone> { Parts.rows() }

@@ -1,9 +1,9 @@
-import keys
+import keys { KeyChecks }
 import server/scenarios { anonymous }
 import ./scenes { admin, hire, with_server, with_token }
 
 with scenarios
-with Keys, keys.KeyChecks = scenes.server_keys()
+with Keys, KeyChecks = scenes.server_keys()
 
 test "only the admin adds accounts" {
   with_server(() => {

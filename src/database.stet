@@ -21,5 +21,24 @@ pub Migrations is db.Schema {
           token_hash bytea unique)
         """,
     ),
+
+    // Values, ratings and lengths are in the steps that quantity.stet defines.
+    db.step(
+      "create_part",
+      """
+        create table part (
+          id bigserial primary key,
+          sku text not null,
+          description text not null,
+          kind text not null check (kind in ('resistor', 'capacitor', 'polarized_capacitor')),
+          value bigint not null check (value >= 0),
+          ppm_below integer not null check (ppm_below >= 0),
+          ppm_above integer not null check (ppm_above >= 0),
+          rating bigint not null check (rating >= 0),
+          lead_spacing bigint not null check (lead_spacing >= 0),
+          stock bigint not null check (stock >= 0));
+        create unique index part_by_sku on part (lower(sku))
+        """,
+    ),
   ]
 }

@@ -10,3 +10,14 @@ pub type Name = Text
 
 expect Name.of("Würfel 2") is not none
 expect Name.of(each("", " ", "Ann ", "a\nb", "a\tb", "a\u{2028}b", "a\u{0}b")) is none
+
+// A stock number, or a position's label. It's ASCII, so that two can't just look alike.
+pub type Code = Text
+  where 1 <= it.size <= 64 and it.bytes.all(byte => byte is '!'..='~'),
+    "must be 1 to 64 ASCII characters, with no spaces"
+
+expect Code.of(each("R1", "amp/C12", "MFR-25FBF52-4K7")) is not none
+expect Code.of(each("", "R 1", "R1\n", "Ω")) is none
+
+pub type Description = Text
+  where it.char_count() <= 200 and is_one_line(it), "must be one line of up to 200 characters"

@@ -2,11 +2,12 @@
 import json
 import keys { FakeKeys }
 import server/db { Schema }
-import server/scenarios { TestClient, as_user }
+import server/scenarios { Reply, TestClient, as_user }
 import server/test_db
 import ./access { Role }
 import ./database
 import ./main
+import ./written { WrittenSpec }
 
 const admin_token: Str = "the admin's token for tests"
 
@@ -26,4 +27,30 @@ pub fn admin() -> TestClient { with_token("admin", admin_token) }
 pub fn hire(name: Str, role: Role) -> TestClient {
   body = json.object().put("name", name).put("role", role).finish()
   with_token(name, admin().post("/accounts", body).text_at("token"))
+}
+
+pub data Team { engineer: TestClient, buyer: TestClient, packer: TestClient }
+
+pub fn hire_team() -> Team {
+  Team { engineer: hire("Eve", :engineer), buyer: hire("Bo", :buyer), packer: hire("Pat", :packer) }
+}
+
+pub fn resistor(value: Str, tolerance: Str = "5%", rating: Str = "0.25W") -> WrittenSpec {
+  WrittenSpec { kind: :resistor, value, tolerance, rating, lead_spacing: "0.4in" }
+}
+
+pub fn post_part(client: TestClient, sku: Str, part: WrittenSpec, stock: Int) -> Reply {
+  client.post(
+    "/parts",
+    json.object().put("sku", sku).put("spec", part).put("stock", stock).finish(),
+  )
+}
+
+pub fn Team.add_part(self, sku: Str, part: WrittenSpec, stock: Int) -> Int {
+  post_part(@buyer, sku, part, stock).int_at("id")
+}
+
+pub fn Team.set_stock(self, part: Int, stock: Int) {
+  expect @buyer.put("/parts/{part}/stock", json.object().put("stock", stock).finish()).status()
+    == 200
 }

@@ -1,0 +1,77 @@
+// Buyers enter parts, and keep their stock counts.
+import error
+import json { Json }
+import sql { Row }
+import server/db { Page, Tx }
+import server/http { Created, SignedIn }
+import server/owned
+import server/row_ids { Id }
+import server/verbs { Verbs }
+import ./access { Buyer, Parts }
+import ./fit { Spec }
+import ./names { Code, Description }
+import ./written { WrittenSpec }
+
+pub fn add_routes(edit router: http.Router<Text>) {
+  router.change("POST /parts", add_part)
+  router.read("GET /parts", list_parts)
+  router.query("GET /parts/:id", show_part)
+  router.change("PUT /parts/:id/stock", set_stock)
+}
+
+pub type Stock = Int where 0 <= it <= 1_000_000_000_000
+
+pub data Part { id: Id<Parts>, sku: Text, description: Text, spec: Spec, stock: Stock }
+pub Part is Row
+
+pub data PartView { id: Id<Parts>, sku: Text, description: Text, spec: WrittenSpec, stock: Int }
+pub PartView is Json
+pub PartView is row_ids.Searchable { skip spec }
+
+pub fn Part.view(self) -> PartView {
+  PartView {
+    id: @id,
+    sku: @sku,
+    description: @description,
+    spec: WrittenSpec.of(@spec),
+    stock: @stock,
+  }
+}
+
+pub fn find(edit tx: Tx, id: Id<Parts>) -> Part {
+  tx.find<Part>(access.parts(), id) else fail error.not_found("there's no such part")
+}
+
+data NewPart is Json { sku: Code, description: Description = "", spec: WrittenSpec, stock: Stock }
+
+fn add_part(buyer: Buyer, edit tx: Tx, new: NewPart) -> Created<PartView> {
+  Spec { kind, value, tolerance, rating, lead_spacing } = new.spec.parse()
+  part = tx.execute_one<Part>("""
+    insert into {buyer.parts()}
+      (sku, description, kind, value, ppm_below, ppm_above, rating, lead_spacing, stock)
+    values ({new.sku}, {new.description}, {kind}, {value}, {tolerance.ppm_below},
+      {tolerance.ppm_above}, {rating}, {lead_spacing}, {new.stock})
+    on conflict do nothing returning *
+    """)
+    else fail error.conflict("another part has that SKU", code: "sku_taken")
+  Created(part.view())
+}
+
+data Filter is http.Query { sku: Code? = none, max_stock: Stock? = none }
+
+fn list_parts(_: SignedIn<Text>, filter: Filter, paging: owned.Wanted<100>) -> Page<PartView> {
+  var rows = access.parts()
+  if filter.sku is some(sku) { rows = rows.where("lower(sku) = {sku.lower_ascii()}") }
+  if filter.max_stock is some(most) { rows = rows.where("stock <= {most}") }
+  page = db.page<Part>(rows, "id", paging.page())
+  Page { items: page.items.map(part => part.view()), next: page.next }
+}
+
+fn show_part(_: SignedIn<Text>, edit tx: Tx, id: Id<Parts>) -> PartView { find(edit tx, id).view() }
+
+data NewStock is Json { stock: Stock }
+
+fn set_stock(buyer: Buyer, edit tx: Tx, id: Id<Parts>, new: NewStock) -> PartView {
+  tx.must_change("update {buyer.parts()} set stock = {new.stock} where id = {id}")
+  find(edit tx, id).view()
+}

@@ -1,0 +1,44 @@
+// Specifications as people write them, with units, in requests and replies.
+import error
+import json { Json }
+import ./fit { Kind, Spec }
+import ./quantity { Amount, Measure, Tolerance }
+
+pub data WrittenSpec { kind: Kind, value: Text, tolerance: Text, rating: Text, lead_spacing: Text }
+pub WrittenSpec is Json
+
+pub fn WrittenSpec.of(part: Spec) -> WrittenSpec {
+  WrittenSpec {
+    kind: part.kind,
+    value: part.kind.value_measure.format(part.value),
+    tolerance: part.tolerance.format(),
+    rating: part.kind.rating_measure.format(part.rating),
+    lead_spacing: Measure.length.format(part.lead_spacing),
+  }
+}
+
+pub fn WrittenSpec.parse(self) -> Spec {
+  Spec {
+    kind: @kind,
+    value: parse_field("spec.value", @value, @kind.value_measure),
+    tolerance: error.check_field(
+      "spec.tolerance",
+      Tolerance.parse(@tolerance),
+      "must be like 5% or -20/+80%",
+    ),
+    rating: parse_field("spec.rating", @rating, @kind.rating_measure),
+    lead_spacing: parse_field("spec.lead_spacing", @lead_spacing, :length),
+  }
+}
+
+fn parse_field(field: Str, text: Str, measure: Measure) -> Amount {
+  error.check_field(field, measure.parse(text), hint(measure))
+}
+
+table hint(measure: Measure) -> Literal {
+  :resistance  => "must be a resistance like 4.7k, in whole µΩ up to 1 TΩ"
+  :capacitance => "must be a capacitance like 100nF, in whole fF up to 1000 F"
+  :power       => "must be a power like 0.25W, in whole µW"
+  :voltage     => "must be a voltage like 50V, in whole µV"
+  :length      => "must be a length like 2.54mm or 0.1in, in whole nm"
+}
