@@ -50,6 +50,17 @@ pub Buyer is verbs.Caller<Text> {
   }
 }
 
+pub check Engineer { pub readonly account_id: Int }
+
+pub Engineer is verbs.Caller<Text> {
+  checks = ["engineer"]
+
+  fn admit(take by: SignedIn<Text>, _given: (), edit _tx: verbs.NoDatabase) -> Engineer {
+    if by.role != Int(Role.engineer) { fail error.forbidden("only an engineer may do that") }
+    Engineer { account_id: by.id.to_int() else panic("only the admin has no account") }
+  }
+}
+
 // ## Tables
 // Everyone works for the one kit maker, so whoever is signed in may read all but the accounts.
 
@@ -76,3 +87,15 @@ pub Parts is row_ids.Table {
 
 pub fn parts() -> sql.Rows<Parts> { Parts.rows().read_only() }
 pub fn Buyer.parts(self) -> sql.Writable<Parts, sql.Everyone> { Parts.rows() }
+
+pub type Kits {}
+
+Kits is tables.Shared { name = "kit" }
+
+pub Kits is row_ids.Table {
+  Key = Int
+  fn column() -> row_ids.Column { Kits.whole().ids_in("id") }
+}
+
+pub fn kits() -> sql.Rows<Kits> { Kits.rows().read_only() }
+pub fn Engineer.kits(self) -> sql.Writable<Kits, sql.Everyone> { Kits.rows() }

@@ -40,5 +40,9 @@ pub Migrations is db.Schema {
         create unique index part_by_sku on part (lower(sku))
         """,
     ),
+    db.step(
+      "create_kit",
+      "create table kit (id bigserial primary key, name text not null, name_key text not null unique)",
+    ),
   ]
 }

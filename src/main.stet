@@ -12,11 +12,13 @@ import server/http
 import ./access
 import ./accounts
 import ./database
+import ./kits
 import ./parts
 
 fn add_routes(edit router: http.Router<Text>) {
   accounts.add_routes(edit router)
   parts.add_routes(edit router)
+  kits.add_routes(edit router)
   router.health("/healthz", () => true)
 }
 

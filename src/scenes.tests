@@ -54,3 +54,7 @@ pub fn Team.set_stock(self, part: Int, stock: Int) {
   expect @buyer.put("/parts/{part}/stock", json.object().put("stock", stock).finish()).status()
     == 200
 }
+
+pub fn Team.add_kit(self, name: Str) -> Int {
+  @engineer.post("/kits", json.object().put("name", name).finish()).int_at("id")
+}

@@ -1,0 +1,43 @@
+// Engineers name the kits. positions.stet has what goes in each.
+import error
+import json { Json }
+import sql { Row }
+import unicode
+import server/db { Page, Tx }
+import server/http { Created, SignedIn }
+import server/owned
+import server/row_ids { Id }
+import server/verbs { Verbs }
+import ./access { Engineer, Kits }
+import ./names { Name }
+
+pub fn add_routes(edit router: http.Router<Text>) {
+  router.change("POST /kits", add_kit)
+  router.read("GET /kits", list_kits)
+  router.query("GET /kits/:id", show_kit)
+}
+
+pub data Kit { id: Id<Kits>, name: Text }
+pub Kit is Json
+pub Kit is Row
+
+pub fn find(edit tx: Tx, id: Id<Kits>) -> Kit {
+  tx.find<Kit>(access.kits(), id) else fail error.not_found("there's no such kit")
+}
+
+data NewKit is Json { name: Name }
+
+fn add_kit(engineer: Engineer, edit tx: Tx, new: NewKit) -> Created<Kit> {
+  kit = tx.execute_one<Kit>("""
+    insert into {engineer.kits()} (name, name_key) values ({new.name}, {unicode.name_key(new.name)})
+    on conflict do nothing returning *
+    """)
+    else fail error.conflict("another kit has that name", code: "name_taken")
+  Created(kit)
+}
+
+fn list_kits(_: SignedIn<Text>, paging: owned.Wanted<100>) -> Page<Kit> {
+  db.page<Kit>(access.kits(), "id", paging.page())
+}
+
+fn show_kit(_: SignedIn<Text>, edit tx: Tx, id: Id<Kits>) -> Kit { find(edit tx, id) }
