@@ -99,3 +99,18 @@ pub Kits is row_ids.Table {
 
 pub fn kits() -> sql.Rows<Kits> { Kits.rows().read_only() }
 pub fn Engineer.kits(self) -> sql.Writable<Kits, sql.Everyone> { Kits.rows() }
+
+pub type Positions {}
+
+Positions is tables.Shared {
+  name = "kit_position"
+  fixed = ["kit_id", "label"]
+}
+
+pub Positions is row_ids.Table {
+  Key = Int
+  fn column() -> row_ids.Column { Positions.whole().ids_in("id") }
+}
+
+pub fn positions() -> sql.Rows<Positions> { Positions.rows().read_only() }
+pub fn Engineer.positions(self) -> sql.Writable<Positions, sql.Everyone> { Positions.rows() }

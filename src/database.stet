@@ -44,5 +44,23 @@ pub Migrations is db.Schema {
       "create_kit",
       "create table kit (id bigserial primary key, name text not null, name_key text not null unique)",
     ),
+    db.step(
+      "create_position",
+      """
+        create table kit_position (
+          id bigserial primary key,
+          kit_id bigint not null references kit,
+          label text not null,
+          usual_part_id bigint not null references part,
+          kind text not null check (kind in ('resistor', 'capacitor', 'polarized_capacitor')),
+          min_value bigint not null check (min_value >= 0),
+          max_value bigint not null check (max_value >= min_value),
+          min_rating bigint not null check (min_rating >= 0),
+          lead_spacing bigint not null check (lead_spacing >= 0),
+          revision bigint not null default 1);
+        create unique index position_by_label on kit_position (kit_id, lower(label));
+        create index position_by_part on kit_position (usual_part_id, id)
+        """,
+    ),
   ]
 }

@@ -34,7 +34,13 @@ pub data Requirements {
 
 pub Requirements is Row
 
-pub type Misfit = wrong_kind | may_be_too_low | may_be_too_high | underrated | wrong_lead_spacing
+pub table Misfit     | reason: Literal {
+  wrong_kind         | "it's the wrong kind of part"
+  may_be_too_low     | "its tolerance range goes below the allowed range"
+  may_be_too_high    | "its tolerance range goes above the allowed range"
+  underrated         | "its rating is below the minimum"
+  wrong_lead_spacing | "its lead spacing is different"
+}
 
 // Returns the first reason that the part can't go there, or none if it can.
 pub fn misfit(part: Spec, needs: Requirements) -> Misfit? {

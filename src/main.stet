@@ -14,11 +14,13 @@ import ./accounts
 import ./database
 import ./kits
 import ./parts
+import ./positions
 
 fn add_routes(edit router: http.Router<Text>) {
   accounts.add_routes(edit router)
   parts.add_routes(edit router)
   kits.add_routes(edit router)
+  positions.add_routes(edit router)
   router.health("/healthz", () => true)
 }
 

@@ -8,7 +8,7 @@ import server/owned
 import server/row_ids { Id }
 import server/verbs { Verbs }
 import ./access { Buyer, Parts }
-import ./fit { Spec }
+import ./fit { Requirements, Spec }
 import ./names { Code, Description }
 import ./written { WrittenSpec }
 
@@ -35,6 +35,14 @@ pub fn Part.view(self) -> PartView {
     description: @description,
     spec: WrittenSpec.of(@spec),
     stock: @stock,
+  }
+}
+
+pub fn Part.check_fit(self, needs: Requirements) {
+  claim succeeds == fit.is_safe(@spec, needs)
+
+  if fit.misfit(@spec, needs) is some(misfit) {
+    fail error.conflict("the part doesn't fit: {misfit.reason}", code: "does_not_fit")
   }
 }
 

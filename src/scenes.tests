@@ -7,7 +7,7 @@ import server/test_db
 import ./access { Role }
 import ./database
 import ./main
-import ./written { WrittenSpec }
+import ./written { WrittenRequirements, WrittenSpec }
 
 const admin_token: Str = "the admin's token for tests"
 
@@ -57,4 +57,23 @@ pub fn Team.set_stock(self, part: Int, stock: Int) {
 
 pub fn Team.add_kit(self, name: Str) -> Int {
   @engineer.post("/kits", json.object().put("name", name).finish()).int_at("id")
+}
+
+pub fn ohms(min_value: Str, max_value: Str, min_rating: Str = "0.25W") -> WrittenRequirements {
+  WrittenRequirements { kind: :resistor, min_value, max_value, min_rating, lead_spacing: "10.16mm" }
+}
+
+pub fn post_position(
+  client: TestClient,
+  kit: Int,
+  label: Str,
+  part: Int,
+  needs: WrittenRequirements,
+) -> Reply {
+  body = json.object().put("label", label).put("usual_part_id", part).put("requirements", needs)
+  client.post("/kits/{kit}/positions", body.finish())
+}
+
+pub fn Team.add_position(self, kit: Int, label: Str, part: Int, needs: WrittenRequirements) -> Int {
+  post_position(@engineer, kit, label, part, needs).int_at("id")
 }

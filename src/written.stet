@@ -1,7 +1,7 @@
 // Specifications as people write them, with units, in requests and replies.
 import error
 import json { Json }
-import ./fit { Kind, Spec }
+import ./fit { Kind, Requirements, Spec }
 import ./quantity { Amount, Measure, Tolerance }
 
 pub data WrittenSpec { kind: Kind, value: Text, tolerance: Text, rating: Text, lead_spacing: Text }
@@ -28,6 +28,42 @@ pub fn WrittenSpec.parse(self) -> Spec {
     ),
     rating: parse_field("spec.rating", @rating, @kind.rating_measure),
     lead_spacing: parse_field("spec.lead_spacing", @lead_spacing, :length),
+  }
+}
+
+pub data WrittenRequirements {
+  kind: Kind,
+  min_value: Text,
+  max_value: Text,
+  min_rating: Text,
+  lead_spacing: Text,
+}
+
+pub WrittenRequirements is Json
+
+pub fn WrittenRequirements.of(needs: Requirements) -> WrittenRequirements {
+  WrittenRequirements {
+    kind: needs.kind,
+    min_value: needs.kind.value_measure.format(needs.min_value),
+    max_value: needs.kind.value_measure.format(needs.max_value),
+    min_rating: needs.kind.rating_measure.format(needs.min_rating),
+    lead_spacing: Measure.length.format(needs.lead_spacing),
+  }
+}
+
+pub fn WrittenRequirements.parse(self) -> Requirements {
+  min_value = parse_field("requirements.min_value", @min_value, @kind.value_measure)
+  max_value = parse_field("requirements.max_value", @max_value, @kind.value_measure)
+  if max_value < min_value {
+    fail error.with_field(error.bad_request("can't be below min_value"), "requirements.max_value")
+  }
+
+  Requirements {
+    kind: @kind,
+    min_value,
+    max_value,
+    min_rating: parse_field("requirements.min_rating", @min_rating, @kind.rating_measure),
+    lead_spacing: parse_field("requirements.lead_spacing", @lead_spacing, :length),
   }
 }
 

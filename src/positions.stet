@@ -1,0 +1,115 @@
+// Engineers record what each position on a kit's board requires, and which part usually goes there.
+import error
+import json { Json }
+import sql { Row }
+import server/db { Page, Tx }
+import server/http { Created, SignedIn }
+import server/owned
+import server/row
+import server/row_ids { Id }
+import server/verbs { Verbs }
+import ./access { Engineer, Kits, Parts, Positions }
+import ./fit { Requirements }
+import ./kits
+import ./names { Code }
+import ./parts
+import ./written { WrittenRequirements }
+
+pub fn add_routes(edit router: http.Router<Text>) {
+  router.change("POST /kits/:kit_id/positions", add_position)
+  router.query("GET /kits/:kit_id/positions", list_positions)
+  router.query("GET /positions/:id", show_position)
+  router.change("DELETE /positions/:id", remove_position)
+}
+
+// A packing list is worked out for a whole kit at once.
+const max_per_kit = 1000
+
+pub data Position {
+  id: Id<Positions>,
+  kit_id: Id<Kits>,
+  label: Text,
+  usual_part_id: Id<Parts>,  // The one that the printed instructions name.
+  requirements: Requirements,
+  revision: Int,
+}
+
+pub Position is Row
+
+pub data PositionView {
+  id: Id<Positions>,
+  kit_id: Id<Kits>,
+  label: Text,
+  usual_part_id: Id<Parts>,
+  requirements: WrittenRequirements,
+  revision: Int,
+}
+
+pub PositionView is Json
+pub PositionView is row_ids.Searchable { skip requirements }
+
+pub fn Position.view(self) -> PositionView {
+  PositionView {
+    id: @id,
+    kit_id: @kit_id,
+    label: @label,
+    usual_part_id: @usual_part_id,
+    requirements: WrittenRequirements.of(@requirements),
+    revision: @revision,
+  }
+}
+
+pub fn find(edit tx: Tx, id: Id<Positions>) -> Position {
+  tx.find<Position>(access.positions(), id) else fail error.not_found("there's no such position")
+}
+
+data NewPosition is Json {
+  label: Code,
+  usual_part_id: Id<Parts>,
+  requirements: WrittenRequirements,
+}
+
+fn add_position(
+  engineer: Engineer,
+  edit tx: Tx,
+  kit_id: Id<Kits>,
+  new: NewPosition,
+) -> Created<PositionView> {
+  kit = kits.find(edit tx, kit_id)
+  needs = new.requirements.parse()
+  parts.find(edit tx, new.usual_part_id).check_fit(needs)
+
+  count = tx.one<Int>("select count(*) from {access.positions()} where kit_id = {kit.id}")
+  if row.required(count) >= max_per_kit {
+    fail error.conflict("a kit can have {max_per_kit} positions", code: "too_many_positions")
+  }
+
+  position = tx.execute_one<Position>("""
+    insert into {engineer.positions()}
+      (kit_id, label, usual_part_id, kind, min_value, max_value, min_rating, lead_spacing)
+    values ({kit.id}, {new.label}, {new.usual_part_id}, {needs.kind}, {needs.min_value},
+      {needs.max_value}, {needs.min_rating}, {needs.lead_spacing})
+    on conflict do nothing returning *
+    """)
+    else fail error.conflict("the kit already has that label", code: "label_taken")
+  Created(position.view())
+}
+
+fn list_positions(
+  _: SignedIn<Text>,
+  edit tx: Tx,
+  kit_id: Id<Kits>,
+  paging: owned.Wanted<100>,
+) -> Page<PositionView> {
+  kit = kits.find(edit tx, kit_id)
+  page = tx.page<Position>(access.positions().where("kit_id = {kit.id}"), "id", paging.page())
+  Page { items: page.items.map(position => position.view()), next: page.next }
+}
+
+fn show_position(_: SignedIn<Text>, edit tx: Tx, id: Id<Positions>) -> PositionView {
+  find(edit tx, id).view()
+}
+
+fn remove_position(engineer: Engineer, edit tx: Tx, id: Id<Positions>) {
+  tx.must_change("delete from {engineer.positions()} where id = {id}")
+}
