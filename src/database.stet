@@ -62,5 +62,6 @@ pub Migrations is db.Schema {
         create index position_by_part on kit_position (usual_part_id, id)
         """,
     ),
+    db.step("index_part_values", "create index part_by_value on part (value)"),
   ]
 }

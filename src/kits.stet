@@ -17,6 +17,9 @@ pub fn add_routes(edit router: http.Router<Text>) {
   router.query("GET /kits/:id", show_kit)
 }
 
+// How many boxes of a kit are to be filled.
+pub type Boxes = Int where 1 <= it <= 1_000_000_000
+
 pub data Kit { id: Id<Kits>, name: Text }
 pub Kit is Json
 pub Kit is Row

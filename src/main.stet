@@ -15,12 +15,14 @@ import ./database
 import ./kits
 import ./parts
 import ./positions
+import ./search
 
 fn add_routes(edit router: http.Router<Text>) {
   accounts.add_routes(edit router)
   parts.add_routes(edit router)
   kits.add_routes(edit router)
   positions.add_routes(edit router)
+  search.add_routes(edit router)
   router.health("/healthz", () => true)
 }
 

@@ -1,0 +1,100 @@
+// Finds the stocked parts that could stand in for a missing one, position by position.
+import json { Json }
+import server/db { Page, Tx }
+import server/http { SignedIn }
+import server/owned
+import server/row_ids { Id }
+import server/verbs { Verbs }
+import ./access { Kits, Parts }
+import ./fit { Requirements }
+import ./kits { Boxes }
+import ./parts { Part, PartView }
+import ./positions { Position, PositionView }
+
+pub fn add_routes(edit router: http.Router<Text>) {
+  // A wide range can match most of the catalog, and each match is tried in each position.
+  router.with(http.Options { cpu: 5s }, group => group.query("GET /parts/:id/substitutes", search))
+}
+
+type ShortlistSize = Int where 1 <= it <= 100
+
+data Wanted is http.Query { kit_id: Id<Kits>? = none, boxes: Boxes = 1, show: ShortlistSize = 10 }
+
+// `found` counts them all, including those that aren't shown.
+data Shortlist { found: Int, parts: List<Part> }
+data Substitutes is Json { found: Int, parts: List<PartView> }
+data ForPosition is Json { position: PositionView, substitutes: Substitutes }
+data Findings is Json { missing: PartView, everywhere: Substitutes, positions: Page<ForPosition> }
+
+fn search(
+  _: SignedIn<Text>,
+  edit tx: Tx,
+  id: Id<Parts>,
+  wanted: Wanted,
+  paging: owned.Wanted<100>,
+) -> Findings {
+  missing = parts.find(edit tx, id)
+  var used_in = access.positions().where("usual_part_id = {id}")
+  if wanted.kit_id is some(kit_id) {
+    used_in = used_in.where("kit_id = {kits.find(edit tx, kit_id).id}")
+  }
+
+  all_needs = tx.all<Requirements>("select * from {used_in}")
+  stocked = likely_parts(edit tx, id, all_needs)
+  page = tx.page<Position>(used_in, "id", paging.page())
+  items = page.items.map(position => ForPosition {
+    position: position.view(),
+    substitutes: shortlist(stocked, [position.requirements], wanted.boxes, wanted.show).view(),
+  })
+
+  Findings {
+    missing: missing.view(),
+    everywhere: shortlist(stocked, all_needs, wanted.boxes, wanted.show).view(),
+    positions: Page { items, next: page.next },
+  }
+}
+
+// Returns the other parts that might fit one of these positions, those with the most stock first.
+// This only saves reading the whole catalog, and `covers` decides.
+fn likely_parts(edit tx: Tx, missing: Id<Parts>, all_needs: [Requirements]) -> List<Part> {
+  lowest = all_needs.map(needs => needs.min_value).min() else return []
+  highest = all_needs.map(needs => needs.max_value).max() else return []
+  tx.all<Part>("""
+    select * from {access.parts()}
+    where value between {lowest} and {highest} and stock > 0 and id <> {missing}
+    order by stock desc, id
+    """)
+}
+
+// Whether the part fits all of these positions, and there's enough to fill them in every box.
+fn covers(part: Part, all_needs: [Requirements], boxes: Boxes) -> Bool {
+  claim result
+    == (part.stock >= boxes * all_needs.size
+      and every needs in all_needs { fit.is_safe(part.spec, needs) })
+
+  part.stock >= i128(boxes) * all_needs.size and all_needs.all(needs => fit.fits(part.spec, needs))
+}
+
+fn shortlist(
+  stocked: [Part],
+  all_needs: [Requirements],
+  boxes: Boxes,
+  show: ShortlistSize,
+) -> Shortlist {
+  claim every part in result.parts { covers(part, all_needs, boxes) }
+  claim result.found == stocked.count(part => covers(part, all_needs, boxes))
+  claim result.parts.size == min(result.found, show)
+
+  var found = 0, best = List<Part>()
+  for part in stocked {
+    if not covers(part, all_needs, boxes) { continue }
+    found += 1
+    if best.size < show { best.push(part) }
+  }
+
+  Shortlist { found, parts: best }
+}
+
+fn Shortlist.view(self) -> Substitutes {
+  Substitutes { found: @found, parts: @parts.map(part => part.view()) }
+}
