@@ -114,3 +114,13 @@ pub Positions is row_ids.Table {
 
 pub fn positions() -> sql.Rows<Positions> { Positions.rows().read_only() }
 pub fn Engineer.positions(self) -> sql.Writable<Positions, sql.Everyone> { Positions.rows() }
+
+pub type Approvals {}
+
+Approvals is tables.Shared {
+  name = "approval"
+  fixed = ["position_id", "revision", "part_id", "approved_by", "approved_at"]
+}
+
+pub fn approvals() -> sql.Rows<Approvals> { Approvals.rows().read_only() }
+pub fn Engineer.approvals(self) -> sql.Writable<Approvals, sql.Everyone> { Approvals.rows() }

@@ -1,5 +1,6 @@
 // The tables, and the rules that the database keeps whichever route writes to them.
 import server/db
+import server/db_rules
 import server/idempotency_sql
 
 pub type Migrations {}
@@ -63,5 +64,42 @@ pub Migrations is db.Schema {
         """,
     ),
     db.step("index_part_values", "create index part_by_value on part (value)"),
+    db.step(
+      "create_approval",
+      """
+        create table approval (
+          id bigserial primary key,
+          position_id bigint not null references kit_position on delete cascade,
+          revision bigint not null,
+          part_id bigint not null references part,
+          status text not null default 'active'
+            check (status in ('active', 'withdrawn', 'canceled')),
+          approved_by bigint not null references account,
+          approved_at timestamptz not null default now(),
+          ended_at timestamptz,
+          check ((status = 'active') = (ended_at is null)));
+        create unique index approved_once on approval (position_id, part_id) where status = 'active';
+        create index approval_by_position on approval (position_id, id);
+        create index approval_by_part on approval (part_id)
+        """,
+    ),
+    db_rules.on_update("ended_approval_is_final", "approval", "old.status = 'active'"),
+
+    // This is a second statement of the rule in fit.stet, for writes that don't go through that.
+    db_rules.always(
+      "approved_part_fits",
+      "approval",
+      """
+        status <> 'active' or exists (
+          select 1 from kit_position needs, part
+          where needs.id = approval.position_id and part.id = approval.part_id
+            and (part.kind = needs.kind
+              or (part.kind = 'capacitor' and needs.kind = 'polarized_capacitor'))
+            and part.value * (1 - part.ppm_below * 0.000001) >= needs.min_value
+            and part.value * (1 + part.ppm_above * 0.000001) <= needs.max_value
+            and part.rating >= needs.min_rating
+            and part.lead_spacing = needs.lead_spacing)
+        """,
+    ),
   ]
 }

@@ -11,6 +11,7 @@ import server/db { Db }
 import server/http
 import ./access
 import ./accounts
+import ./approvals
 import ./database
 import ./kits
 import ./parts
@@ -23,6 +24,7 @@ fn add_routes(edit router: http.Router<Text>) {
   kits.add_routes(edit router)
   positions.add_routes(edit router)
   search.add_routes(edit router)
+  approvals.add_routes(edit router)
   router.health("/healthz", () => true)
 }
 

@@ -59,6 +59,14 @@ pub fn Position.view(self) -> PositionView {
   }
 }
 
+// An engineer says which revision they looked at, so that they can't act on requirements that
+// someone else has changed since.
+pub fn Position.check_revision(self, seen: Int) {
+  if seen != @revision {
+    fail error.conflict("the position is at revision {@revision}", code: "stale_revision")
+  }
+}
+
 pub fn find(edit tx: Tx, id: Id<Positions>) -> Position {
   tx.find<Position>(access.positions(), id) else fail error.not_found("there's no such position")
 }

@@ -77,3 +77,12 @@ pub fn post_position(
 pub fn Team.add_position(self, kit: Int, label: Str, part: Int, needs: WrittenRequirements) -> Int {
   post_position(@engineer, kit, label, part, needs).int_at("id")
 }
+
+pub fn post_approval(client: TestClient, position: Int, part: Int, revision: Int = 1) -> Reply {
+  body = json.object().put("part_id", part).put("revision", revision).finish()
+  client.post("/positions/{position}/approvals", body)
+}
+
+pub fn Team.approve(self, position: Int, part: Int, revision: Int = 1) -> Int {
+  post_approval(@engineer, position, part, revision).int_at("id")
+}

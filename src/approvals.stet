@@ -1,0 +1,92 @@
+// Engineers approve substitutes, each for one revision of one position.
+import error
+import json { Json }
+import sql { Row }
+import server/db { Page, Tx }
+import server/http { Created, SignedIn }
+import server/owned
+import server/row
+import server/row_ids { Id }
+import server/verbs { Verbs }
+import ./access { Engineer, Parts, Positions }
+import ./parts
+import ./positions
+
+pub fn add_routes(edit router: http.Router<Text>) {
+  router.change("POST /positions/:position_id/approvals", approve)
+  router.query("GET /positions/:position_id/approvals", list_approvals)
+  router.change("DELETE /approvals/:id", withdraw)
+}
+
+// A packing list loads all of a kit's active approvals.
+const max_active_per_position = 20
+
+// An engineer withdraws an approval, and a change to what was approved cancels it. Both are final.
+type Status = active | withdrawn | canceled
+Status is Json
+Status is Row
+
+data Approval is Json, Row {
+  id: Int,
+  position_id: Id<Positions>,
+  revision: Int,
+  part_id: Id<Parts>,
+  status: Status,
+  approved_by: Int,
+  approved_at: Moment,
+  ended_at: Moment?,
+}
+
+data NewApproval is Json { part_id: Id<Parts>, revision: Int }
+
+fn approve(
+  engineer: Engineer,
+  edit tx: Tx,
+  position_id: Id<Positions>,
+  new: NewApproval,
+) -> Created<Approval> {
+  position = positions.find(edit tx, position_id)
+  position.check_revision(new.revision)
+  part = parts.find(edit tx, new.part_id)
+  if part.id == position.usual_part_id {
+    fail error.conflict("that's the position's usual part", code: "usual_part")
+  }
+
+  part.check_fit(position.requirements)
+
+  active = tx.all<Id<Parts>>(
+    "select part_id from {access.approvals()} where position_id = {position.id} and status = 'active'"
+  )
+  if active.has(part.id) {
+    fail error.conflict("it's already approved", code: "already_approved")
+  }
+
+  if active.size >= max_active_per_position {
+    fail error.conflict(
+      "a position can have {max_active_per_position} active approvals",
+      code: "too_many_approvals",
+    )
+  }
+
+  Created(row.required(tx.execute_one<Approval>("""
+    insert into {engineer.approvals()} (position_id, revision, part_id, approved_by)
+    values ({position.id}, {position.revision}, {part.id}, {engineer.account_id}) returning *
+    """)))
+}
+
+fn list_approvals(
+  _: SignedIn<Text>,
+  edit tx: Tx,
+  position_id: Id<Positions>,
+  paging: owned.Wanted<100>,
+) -> Page<Approval> {
+  position = positions.find(edit tx, position_id)
+  tx.page<Approval>(access.approvals().where("position_id = {position.id}"), "id", paging.page())
+}
+
+fn withdraw(engineer: Engineer, edit tx: Tx, id: Int) {
+  tx.must_change("""
+    update {engineer.approvals()} set status = 'withdrawn', ended_at = now()
+    where id = {id} and status = 'active'
+    """)
+}
