@@ -1,8 +1,9 @@
 import keys { KeyChecks }
 import tasks
-import server/scenarios
+import server/scenarios { Reply }
 import server/test_db
-import ./scenes { Team, hire_team, ohms, post_approval, resistor, with_server }
+import ./scenes { Team, hire_team, ohms, post_approval, put_position, resistor, with_server }
+import ./written { WrittenRequirements }
 
 with scenarios
 with Keys, KeyChecks = scenes.server_keys()
@@ -90,5 +91,76 @@ test "the database refuses to leave an approved part unfit, or to revive an appr
 
     expect bench.team.engineer.delete("/approvals/{id}").status() == 204
     expect not database_accepts("update approval set status = 'active', ended_at = null")
+  })
+}
+
+fn Bench.revise(self, revision: Int, needs: WrittenRequirements) -> Reply {
+  put_position(@team.engineer, @position, revision, @usual, needs)
+}
+
+test "changing any requirement cancels the approvals, and changing it back doesn't restore them" {
+  with_server(() => {
+    bench = set_up_bench()
+    _ = bench.team.approve(bench.position, bench.spare)
+    looser = each(ohms("899", "1k1"), ohms("900", "1101"), ohms("900", "1k1", "125mW"))
+    expect bench.revise(1, looser).int_at("revision") == 2
+    expect bench.statuses() == "canceled"
+
+    expect bench.revise(2, ohms("900", "1k1")).int_at("revision") == 3
+    expect post_approval(bench.team.engineer, bench.position, bench.spare, 1).status() == 409
+    _ = bench.team.approve(bench.position, bench.spare, 3)
+    expect bench.statuses() == "canceled active"
+  })
+}
+
+test "a new usual part cancels that position's approvals, and no other's" {
+  with_server(() => {
+    bench = set_up_bench()
+    (team, needs) = (bench.team, ohms("900", "1k1"))
+    other = team.add_position(team.add_kit("Radio"), "R1", bench.usual, needs)
+    for position in [bench.position, other] { _ = team.approve(position, bench.spare) }
+    expect put_position(team.engineer, other, 1, bench.spare, needs).status() == 200
+    expect Bench { ..copy bench, position: other }.statuses() == "canceled"
+    expect bench.statuses() == "active"
+  })
+}
+
+test "approvals outlast a refused change, and the same requirements in other units" {
+  with_server(() => {
+    bench = set_up_bench()
+    _ = bench.team.approve(bench.position, bench.spare)
+    expect bench.revise(1, ohms("0.9k", "1100 ohms", "250mW")).int_at("revision") == 1
+    expect bench.revise(1, ohms("990", "1010")).text_at("code") == "does_not_fit"
+    expect bench.revise(2, ohms("800", "1k1")).text_at("code") == "stale_revision"
+    for other in [bench.team.buyer, bench.team.packer, scenes.admin()] {
+      expect put_position(other, bench.position, 1, bench.usual, ohms("1", "2k")).status() == 403
+    }
+
+    expect bench.statuses() == "active"
+  })
+}
+
+test "an approval that races a change of requirements never stays active" {
+  with_server(() => {
+    bench = set_up_bench()
+    approver = each(0, 1)
+    statuses = tasks.map_index(2, at => {
+      if at != approver { return bench.revise(1, ohms("800", "1k1")).status() }
+      post_approval(bench.team.engineer, bench.position, bench.spare).status()
+    })
+
+    expect statuses[1 - approver] == 200
+    expect (statuses[approver], bench.statuses()) is (201, "canceled") | (409, "")
+  })
+}
+
+test "the database refuses a change to a position that leaves an approval active" {
+  with_server(() => {
+    bench = set_up_bench()
+    id = bench.team.approve(bench.position, bench.spare)
+    expect not database_accepts("update kit_position set min_value = 0")
+    expect not database_accepts("update kit_position set min_value = 0, revision = 2")
+    expect bench.team.engineer.delete("/approvals/{id}").status() == 204
+    expect database_accepts("update kit_position set min_value = 0, revision = 2")
   })
 }

@@ -101,5 +101,26 @@ pub Migrations is db.Schema {
             and part.lead_spacing = needs.lead_spacing)
         """,
     ),
+
+    // Together, these refuse a change to a position that leaves one of its approvals active.
+    db_rules.on_update(
+      "changed_position_has_new_revision",
+      "kit_position",
+      """
+        new.revision > old.revision
+          or (new.revision = old.revision and new.usual_part_id = old.usual_part_id
+            and new.kind = old.kind and new.min_value = old.min_value and new.max_value = old.max_value
+            and new.min_rating = old.min_rating and new.lead_spacing = old.lead_spacing)
+        """,
+    ),
+    db_rules.always(
+      "approval_is_for_current_revision",
+      "approval",
+      """
+        status <> 'active' or exists (
+          select 1 from kit_position
+          where kit_position.id = approval.position_id and kit_position.revision = approval.revision)
+        """,
+    ),
   ]
 }

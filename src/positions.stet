@@ -19,6 +19,7 @@ pub fn add_routes(edit router: http.Router<Text>) {
   router.change("POST /kits/:kit_id/positions", add_position)
   router.query("GET /kits/:kit_id/positions", list_positions)
   router.query("GET /positions/:id", show_position)
+  router.change("PUT /positions/:id", revise_position)
   router.change("DELETE /positions/:id", remove_position)
 }
 
@@ -116,6 +117,39 @@ fn list_positions(
 
 fn show_position(_: SignedIn<Text>, edit tx: Tx, id: Id<Positions>) -> PositionView {
   find(edit tx, id).view()
+}
+
+data Revision is Json { revision: Int, usual_part_id: Id<Parts>, requirements: WrittenRequirements }
+
+fn revise_position(
+  engineer: Engineer,
+  edit tx: Tx,
+  id: Id<Positions>,
+  new: Revision,
+) -> PositionView {
+  current = find(edit tx, id)
+  current.check_revision(new.revision)
+  needs = new.requirements.parse()
+  parts.find(edit tx, new.usual_part_id).check_fit(needs)
+
+  // Writing the same values in other units isn't a change.
+  if needs == current.requirements and new.usual_part_id == current.usual_part_id {
+    return current.view()
+  }
+
+  revised = Position {
+    ..copy current,
+    usual_part_id: new.usual_part_id,
+    requirements: needs,
+    revision: current.revision + 1,
+  }
+
+  tx.save(engineer.positions(), current, revised)
+  tx.execute("""
+    update {engineer.approvals()} set status = 'canceled', ended_at = now()
+    where position_id = {id} and status = 'active'
+    """)
+  revised.view()
 }
 
 fn remove_position(engineer: Engineer, edit tx: Tx, id: Id<Positions>) {

@@ -86,3 +86,14 @@ pub fn post_approval(client: TestClient, position: Int, part: Int, revision: Int
 pub fn Team.approve(self, position: Int, part: Int, revision: Int = 1) -> Int {
   post_approval(@engineer, position, part, revision).int_at("id")
 }
+
+pub fn put_position(
+  client: TestClient,
+  id: Int,
+  revision: Int,
+  part: Int,
+  needs: WrittenRequirements,
+) -> Reply {
+  body = json.object().put("revision", revision).put("usual_part_id", part)
+  client.put("/positions/{id}", body.put("requirements", needs).finish())
+}
