@@ -6,8 +6,9 @@ import json { Json }
 import keys
 import sql { Row }
 import server/auth
+import server/db { Tx }
 import server/http { SignedIn, Staff }
-import server/row_ids
+import server/row_ids { Id }
 import server/tables
 import server/verbs
 
@@ -124,3 +125,11 @@ Approvals is tables.Shared {
 
 pub fn approvals() -> sql.Rows<Approvals> { Approvals.rows().read_only() }
 pub fn Engineer.approvals(self) -> sql.Writable<Approvals, sql.Everyone> { Approvals.rows() }
+
+// This is all that a buyer can do to approvals.
+pub fn Buyer.cancel_approvals_of(self, edit tx: Tx, part_id: Id<Parts>) {
+  tx.execute("""
+    update {Approvals.rows()} set status = 'canceled', ended_at = now()
+    where part_id = {part_id} and status = 'active'
+    """)
+}

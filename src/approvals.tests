@@ -2,7 +2,9 @@ import keys { KeyChecks }
 import tasks
 import server/scenarios { Reply }
 import server/test_db
-import ./scenes { Team, hire_team, ohms, post_approval, put_position, resistor, with_server }
+import ./scenes {
+  Team, hire_team, ohms, post_approval, put_part, put_position, resistor, with_server,
+}
 import ./written { WrittenRequirements }
 
 with scenarios
@@ -162,5 +164,22 @@ test "the database refuses a change to a position that leaves an approval active
     expect not database_accepts("update kit_position set min_value = 0, revision = 2")
     expect bench.team.engineer.delete("/approvals/{id}").status() == 204
     expect database_accepts("update kit_position set min_value = 0, revision = 2")
+  })
+}
+
+test "correcting a part's spec cancels its approvals, but its description or stock doesn't" {
+  with_server(() => {
+    bench = set_up_bench()
+    team = bench.team
+    for part in [bench.spare, team.add_part("OTHER", resistor("1k"), 5)] {
+      _ = team.approve(bench.position, part)
+    }
+
+    team.set_stock(bench.spare, 0)
+    expect put_part(team.buyer, bench.spare, resistor("1000", "1%"), "blue").status() == 200
+    expect bench.statuses() == "active active"
+
+    expect put_part(team.buyer, bench.spare, resistor("1k", each("2%", "20%"))).status() == 200
+    expect bench.statuses() == "canceled active"
   })
 }

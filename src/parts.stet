@@ -16,6 +16,7 @@ pub fn add_routes(edit router: http.Router<Text>) {
   router.change("POST /parts", add_part)
   router.read("GET /parts", list_parts)
   router.query("GET /parts/:id", show_part)
+  router.change("PUT /parts/:id", correct_part)
   router.change("PUT /parts/:id/stock", set_stock)
 }
 
@@ -76,6 +77,18 @@ fn list_parts(_: SignedIn<Text>, filter: Filter, paging: owned.Wanted<100>) -> P
 }
 
 fn show_part(_: SignedIn<Text>, edit tx: Tx, id: Id<Parts>) -> PartView { find(edit tx, id).view() }
+
+data Correction is Json { description: Description, spec: WrittenSpec }
+
+// A correction is never refused for what it does to a kit, since the record has to match the parts
+// on the shelf. Engineers approved the part as it was described, so they have to look again.
+fn correct_part(buyer: Buyer, edit tx: Tx, id: Id<Parts>, new: Correction) -> PartView {
+  current = find(edit tx, id)
+  corrected = Part { ..copy current, description: new.description, spec: new.spec.parse() }
+  tx.save(buyer.parts(), current, corrected)
+  if corrected.spec != current.spec { buyer.cancel_approvals_of(edit tx, id) }
+  corrected.view()
+}
 
 data NewStock is Json { stock: Stock }
 

@@ -50,6 +50,7 @@ test "only buyers change parts" {
     id = team.add_part("A", resistor("1k"), 5)
     for other in [team.engineer, team.packer, scenes.admin()] {
       expect post_part(other, "B", resistor("1k"), 5).status() == 403
+      expect scenes.put_part(other, id, resistor("2k")).status() == 403
       expect other.put("/parts/{id}/stock", `{"stock":1}`).status() == 403
     }
   })

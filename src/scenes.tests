@@ -97,3 +97,10 @@ pub fn put_position(
   body = json.object().put("revision", revision).put("usual_part_id", part)
   client.put("/positions/{id}", body.put("requirements", needs).finish())
 }
+
+pub fn put_part(client: TestClient, id: Int, part: WrittenSpec, description: Str = "") -> Reply {
+  client.put(
+    "/parts/{id}",
+    json.object().put("description", description).put("spec", part).finish(),
+  )
+}
