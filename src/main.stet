@@ -14,6 +14,7 @@ import ./accounts
 import ./approvals
 import ./database
 import ./kits
+import ./packing_list
 import ./parts
 import ./positions
 import ./search
@@ -25,6 +26,7 @@ fn add_routes(edit router: http.Router<Text>) {
   positions.add_routes(edit router)
   search.add_routes(edit router)
   approvals.add_routes(edit router)
+  packing_list.add_routes(edit router)
   router.health("/healthz", () => true)
 }
 

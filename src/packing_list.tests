@@ -1,0 +1,123 @@
+import keys { KeyChecks }
+import tasks
+import server/scenarios { Reply, kill, start }
+import ./scenes { Team, hire_team, ohms, put_part, put_position, resistor, with_server }
+
+with scenarios
+with Keys, KeyChecks = scenes.server_keys()
+
+// The part in R1 and R2 has run out, and `spare` fits both. R3's part is in stock.
+data Blinky { team: Team, kit: Int, missing: Int, spare: Int, r1: Int, r2: Int }
+
+fn set_up_blinky() -> Blinky {
+  team = hire_team()
+  kit = team.add_kit("Blinky")
+  missing = team.add_part("USUAL", resistor("1k"), 0)
+  spare = team.add_part("SPARE", resistor("1020", "1%", "0.5W"), 200)
+  r1 = team.add_position(kit, "R1", missing, ohms("900", "1k1"))
+  r2 = team.add_position(kit, "R2", missing, ohms("950", "1050"))
+  _ = team.add_position(kit, "R3", team.add_part("TEN-K", resistor("10k"), 500), ohms("9k", "11k"))
+  Blinky { team, kit, missing, spare, r1, r2 }
+}
+
+fn Blinky.approve_both(self) {
+  for position in [@r1, @r2] { _ = @team.approve(position, @spare) }
+}
+
+fn Blinky.list(self, boxes: Int = 100) -> Reply {
+  @team.packer.get("/kits/{@kit}/packing-list?boxes={boxes}")
+}
+
+fn joined(reply: Reply, list: Str, field: Str) -> Text {
+  List.filled_by(reply.int_at("{list}.size"), at => reply.text_at("{list}.{at}.{field}")).join(" ")
+}
+
+fn unfilled(reply: Reply) -> Text {
+  expect reply.status() == 409 and reply.text_at("code") == "shortage"
+  joined(reply, "unfilled", "position.label")
+}
+
+test "there's no list until an engineer has approved a substitute for each position" {
+  with_server(() => {
+    blinky = set_up_blinky()
+    expect unfilled(blinky.list()) == "R1 R2"
+    _ = blinky.team.approve(blinky.r1, blinky.spare)
+    expect unfilled(blinky.list()) == "R2"
+    _ = blinky.team.approve(blinky.r2, blinky.spare)
+
+    kill()
+    start([])
+    list = blinky.list()
+    expect joined(list, "lines", "part.sku") == "SPARE TEN-K"
+    expect list.json_at("lines.0.positions") == `["R1","R2"]`
+    expect list.int_at("lines.0.per_box") == 2 and list.int_at("lines.0.total") == 200
+    expect joined(list, "corrections", "position") == "R1 R2"
+    expect joined(list, "corrections", "use.sku") == "SPARE SPARE"
+    expect joined(list, "corrections", "in_place_of.sku") == "USUAL USUAL"
+
+    expect blinky.list(101).int_at("unfilled.size") == 1
+    expect blinky.list(0).status() == 400
+  })
+}
+
+test "the usual part comes back once it's in stock" {
+  with_server(() => {
+    blinky = set_up_blinky()
+    blinky.approve_both()
+    blinky.team.set_stock(blinky.missing, 200)
+    expect joined(blinky.list(), "lines", "part.sku") == "USUAL TEN-K"
+    expect blinky.list().int_at("corrections.size") == 0
+  })
+}
+
+test "an approval that's canceled or withdrawn is no longer packed" {
+  with_server(() => {
+    blinky = set_up_blinky()
+    eve = blinky.team.engineer
+    approval = blinky.team.approve(blinky.r1, blinky.spare)
+    _ = blinky.team.approve(blinky.r2, blinky.spare)
+    expect put_position(eve, blinky.r2, 1, blinky.missing, ohms("900", "1k1")).status() == 200
+    expect unfilled(blinky.list()) == "R2"
+    expect eve.delete("/approvals/{approval}").status() == 204
+    expect unfilled(blinky.list()) == "R1 R2"
+  })
+}
+
+test "a usual part that turns out not to fit is no longer packed" {
+  with_server(() => {
+    blinky = set_up_blinky()
+    blinky.team.set_stock(blinky.missing, 200)
+    expect put_part(blinky.team.buyer, blinky.missing, resistor("1k", "10%")).status() == 200
+    expect unfilled(blinky.list()) == "R2"
+    expect blinky.list().json_at("unfilled.0.usual_part_fits") == "false"
+  })
+}
+
+test "a removed position leaves the list, and another kit's never joins it" {
+  with_server(() => {
+    blinky = set_up_blinky()
+    blinky.approve_both()
+    _ = blinky.team.add_position(blinky.team.add_kit("Radio"), "R9", blinky.spare, ohms("1", "2k"))
+    expect blinky.team.engineer.delete("/positions/{blinky.r1}").status() == 204
+    expect blinky.list().json_at("lines.0.positions") == `["R2"]`
+  })
+}
+
+test "a list that races a correction is from before it or after it" {
+  with_server(() => {
+    blinky = set_up_blinky()
+    blinky.approve_both()
+    before = blinky.list()
+    packer = each(0, 1)
+    replies = tasks.map_index(2, at => {
+      if at == packer {
+        blinky.list()
+      } else {
+        put_part(blinky.team.buyer, blinky.spare, resistor("1k"))
+      }
+    })
+
+    expect replies[1 - packer].status() == 200 and unfilled(blinky.list()) == "R1 R2"
+    expect replies[packer].body == before.body or replies[packer].body == blinky.list().body
+  })
+}
