@@ -1,5 +1,6 @@
 // Packers get a kit's revised list. It's worked out on each request, from one snapshot, so it can't
-// rely on an approval that has ended.
+// rely on an approval that has ended. The slip comes in the same reply as its list, since the
+// stock could change between two requests.
 import json { Json }
 import sql { Row }
 import server/db { Tx }
@@ -12,10 +13,12 @@ import ./kits { Boxes, Kit }
 import ./packing { Plan, Shortage, Slot }
 import ./parts { Part, PartView }
 import ./positions { Position, PositionView }
+import ./printout
 
 pub fn add_routes(edit router: http.Router<Text>) {
   router.with(http.Options { cpu: 5s }, group => {
     group.query("GET /kits/:id/packing-list", show_list)
+    group.query("GET /kits/:id/packing-list.txt", print_list)
   })
 }
 
@@ -29,6 +32,7 @@ data ListView is Json {
   boxes: Int,
   lines: List<LineView>,
   corrections: List<CorrectionView>,
+  correction_slip: Text?,
 }
 
 fn show_list(_: SignedIn<Text>, edit tx: Tx, id: Id<Kits>, run: Run) -> http.Response {
@@ -36,6 +40,16 @@ fn show_list(_: SignedIn<Text>, edit tx: Tx, id: Id<Kits>, run: Run) -> http.Res
   slots = load_slots(edit tx, id)
   plan = packing.plan(slots, run.boxes) catch shortage { return refusal(shortage) }
   http.json(200, json.encode(list_view(kit, run.boxes, plan)))
+}
+
+// A form feed puts the slip on a page of its own.
+fn print_list(_: SignedIn<Text>, edit tx: Tx, id: Id<Kits>, run: Run) -> http.Response {
+  kit = kits.find(edit tx, id)
+  slots = load_slots(edit tx, id)
+  plan = packing.plan(slots, run.boxes) catch shortage { return refusal(shortage) }
+  var pages = printout.list(kit.name, run.boxes, plan)
+  if printout.slip(kit.name, plan) is some(slip) { pages.add("\u{c}\n{slip}") }
+  http.text(200, pages)
 }
 
 fn list_view(kit: Kit, boxes: Boxes, plan: Plan) -> ListView {
@@ -52,7 +66,7 @@ fn list_view(kit: Kit, boxes: Boxes, plan: Plan) -> ListView {
     in_place_of: pick.usual.view(),
   })
 
-  ListView { kit, boxes, lines, corrections }
+  ListView { kit, boxes, lines, corrections, correction_slip: printout.slip(kit.name, plan) }
 }
 
 data Unfilled is Json { position: PositionView, usual_part: PartView, usual_part_fits: Bool }

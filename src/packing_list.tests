@@ -2,6 +2,7 @@ import keys { KeyChecks }
 import tasks
 import server/scenarios { Reply, kill, start }
 import ./scenes { Team, hire_team, ohms, put_part, put_position, resistor, with_server }
+import ./written { WrittenRequirements, WrittenSpec }
 
 with scenarios
 with Keys, KeyChecks = scenes.server_keys()
@@ -119,5 +120,82 @@ test "a list that races a correction is from before it or after it" {
 
     expect replies[1 - packer].status() == 200 and unfilled(blinky.list()) == "R1 R2"
     expect replies[packer].body == before.body or replies[packer].body == blinky.list().body
+  })
+}
+
+fn Blinky.print(self) -> Reply { @team.packer.get("/kits/{@kit}/packing-list.txt?boxes=100") }
+
+test "the printed list comes with a slip that names just the substitutes" {
+  with_server(() => {
+    blinky = set_up_blinky()
+    expect unfilled(blinky.print()) == "R1 R2"
+    expect put_part(blinky.team.buyer, blinky.spare, resistor("1020", "1%", "0.5W"), "blue")
+        .status()
+      == 200
+    _ = blinky.team.approve(blinky.r2, blinky.spare)
+    blinky.team.set_stock(blinky.missing, 150)
+
+    list = """
+      Packing list: Blinky, 100 boxes
+
+      Per box  Total  SKU    Part                               Positions
+            1    100  USUAL  1 kΩ ±5% 250 mW resistor           R1
+            1    100  SPARE  1.02 kΩ ±1% 500 mW resistor, blue  R2
+            1    100  TEN-K  10 kΩ ±5% 250 mW resistor          R3
+
+      Put a correction slip in each box.
+
+      """
+    slip = """
+      Correction slip: Blinky
+
+      Some parts in this box differ from those in the instructions.
+
+      R2
+        Use:         1.02 kΩ ±1% 500 mW resistor, blue [SPARE]
+        In place of: 1 kΩ ±5% 250 mW resistor [USUAL]
+
+      """
+    expect blinky.print().body == "{list}\u{c}\n{slip}"
+    expect blinky.list().text_at("correction_slip") == slip
+
+    blinky.team.set_stock(blinky.missing, 200)
+    expect not blinky.print().contains("slip") and not blinky.list().contains("slip")
+  })
+}
+
+test "the slip warns of a polarized substitute" {
+  with_server(() => {
+    team = hire_team()
+    film = WrittenSpec {
+      kind: :capacitor,
+      value: "1uF",
+      tolerance: "10%",
+      rating: "63V",
+      lead_spacing: "5mm",
+    }
+
+    electrolytic = WrittenSpec {
+      ..copy film,
+      kind: :polarized_capacitor,
+      value: "1000n",
+      tolerance: "+80/-20%",
+    }
+
+    needs = WrittenRequirements {
+      kind: :polarized_capacitor,
+      min_value: "800000pF",
+      max_value: "1u8",
+      min_rating: "16V",
+      lead_spacing: "5mm",
+    }
+
+    kit = team.add_kit("Radio")
+    position = team.add_position(kit, "C1", team.add_part("FILM", film, 0), needs)
+    _ = team.approve(position, team.add_part("ELEC", electrolytic, 1))
+
+    slip = team.packer.get("/kits/{kit}/packing-list?boxes=1").text_at("correction_slip")
+    expect slip.contains("Use:         1 µF -20/+80% 63 V polarized capacitor [ELEC]")
+    expect slip.contains("This part is polarized.")
   })
 }
