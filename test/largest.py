@@ -1,0 +1,117 @@
+#!/usr/bin/env python3
+"""Runs the built server with the largest kit that its limits allow, beside a large catalog."""
+import json
+import os
+import subprocess
+import time
+import urllib.error
+import urllib.request
+from concurrent.futures import ThreadPoolExecutor
+
+ADMIN = "the-admin-token-for-this-script"
+POSITIONS, APPROVALS, CATALOG, BOXES = 1000, 20, 100_000, 100
+SPEC = dict(kind="resistor", value="1k", tolerance="5%", rating="0.25W", lead_spacing="0.4in")
+NEEDS = dict(
+    kind="resistor", min_value="900", max_value="1k1", min_rating="250mW", lead_spacing="10.16mm"
+)
+
+
+def call(token, method, path, body=None, status=200):
+    request = urllib.request.Request(
+        os.environ["URL"] + path,
+        data=None if body is None else json.dumps(body).encode(),
+        headers={"authorization": f"Bearer {token}", "content-type": "application/json"},
+        method=method,
+    )
+    try:
+        reply = urllib.request.urlopen(request, timeout=60)
+    except urllib.error.HTTPError as refusal:
+        reply = refusal
+    text = reply.read().decode()
+    assert reply.status == status, (method, path, reply.status, text[:300])
+    return json.loads(text) if "json" in reply.headers.get("content-type", "") else text
+
+
+def timed_get(token, path, status=200):
+    start = time.monotonic()
+    reply = call(token, "GET", path, status=status)
+    print(f"{time.monotonic() - start:.2f} s  GET {path}")
+    return reply
+
+
+def sql(statements):
+    command = ["psql", "-qX", "-v", "ON_ERROR_STOP=1", "-c", statements, os.environ["DATABASE_URL"]]
+    subprocess.run(command, check=True)
+
+
+def wait_until_up():
+    for _ in range(300):
+        try:
+            return call(ADMIN, "GET", "/accounts")
+        except OSError:
+            time.sleep(0.1)
+    raise SystemExit("the server didn't start")
+
+
+def run():
+    engineer, buyer, packer = (
+        call(ADMIN, "POST", "/accounts", dict(name=role, role=role), 201)["token"]
+        for role in ["engineer", "buyer", "packer"]
+    )
+    usual = call(buyer, "POST", "/parts", dict(sku="USUAL", spec=SPEC, stock=0), 201)["id"]
+    kit = call(engineer, "POST", "/kits", dict(name="Synthesizer"), 201)["id"]
+
+    def add_position(number, status=201):
+        body = dict(label=f"R{number}", usual_part_id=usual, requirements=NEEDS)
+        return call(engineer, "POST", f"/kits/{kit}/positions", body, status)
+
+    # Several engineers work on the kit at once.
+    with ThreadPoolExecutor(4) as pool:
+        positions = list(pool.map(add_position, range(POSITIONS)))
+    assert add_position(POSITIONS, 409)["code"] == "too_many_positions"
+
+    # Every part in the catalog fits, and has enough stock for one position. The positions compete
+    # for the first thousand, so that the list needs every one of those.
+    sql(f"""
+        insert into part
+          (sku, description, kind, value, ppm_below, ppm_above, rating, lead_spacing, stock)
+        select 'SPARE-' || n, repeat('x', 200), kind, value + n, 0, 0, rating, lead_spacing, {BOXES}
+        from part, generate_series(1, {CATALOG}) n order by n;
+        analyze part, kit_position;
+        insert into approval (position_id, revision, part_id, approved_by)
+        select kit_position.id, 1, {usual} + 1 + (substr(label, 2)::int + n * 37) % {POSITIONS}, 1
+        from kit_position, generate_series(1, {APPROVALS}) n;
+        analyze approval""")
+    one_more = dict(part_id=usual + CATALOG, revision=1)
+    refusal = call(engineer, "POST", f"/positions/{positions[0]['id']}/approvals", one_more, 409)
+    assert refusal["code"] == "too_many_approvals"
+
+    found = timed_get(buyer, f"/parts/{usual}/substitutes?show=100")
+    assert found["everywhere"]["found"] == 0
+    assert [item["substitutes"]["found"] for item in found["positions"]["items"]] == [CATALOG] * 100
+
+    packed = timed_get(packer, f"/kits/{kit}/packing-list?boxes={BOXES}")
+    labels = [label for line in packed["lines"] for label in line["positions"]]
+    assert sorted(labels) == sorted(position["label"] for position in positions)
+    assert all(line["total"] == BOXES for line in packed["lines"])
+
+    printed = timed_get(packer, f"/kits/{kit}/packing-list.txt?boxes={BOXES}")
+    assert printed.count("In place of:") == POSITIONS
+
+    call(buyer, "PUT", f"/parts/{usual + 1}/stock", dict(stock=BOXES - 1))
+    short = timed_get(packer, f"/kits/{kit}/packing-list?boxes={BOXES}", 409)
+    assert len(short["unfilled"]) == 1
+
+    # Now every part has enough for all the positions, so each has to be tried in all of them.
+    sql(f"update part set stock = {POSITIONS} where id > {usual + POSITIONS}")
+    found = timed_get(buyer, f"/parts/{usual}/substitutes?show=100")
+    assert found["everywhere"]["found"] == CATALOG - POSITIONS
+
+
+server = subprocess.Popen([os.environ["PROGRAM"]], env={**os.environ, "ADMIN_TOKEN": ADMIN})
+try:
+    wait_until_up()
+    run()
+finally:
+    server.terminate()
+    server.wait()
