@@ -29,6 +29,7 @@ data Findings is Json { missing: PartView, everywhere: Substitutes, positions: P
 fn search(
   _: SignedIn<Text>,
   edit tx: Tx,
+  request: http.Request,
   id: Id<Parts>,
   wanted: Wanted,
   paging: owned.Wanted<100>,
@@ -42,16 +43,19 @@ fn search(
   all_needs = tx.all<Requirements>("select * from {used_in}")
   stocked = likely_parts(edit tx, id, all_needs)
   page = tx.page<Position>(used_in, "id", paging.page())
-  items = page.items.map(position => ForPosition {
-    position: position.view(),
-    substitutes: shortlist(stocked, [position.requirements], wanted.boxes, wanted.show).view(),
-  })
 
-  Findings {
-    missing: missing.view(),
-    everywhere: shortlist(stocked, all_needs, wanted.boxes, wanted.show).view(),
-    positions: Page { items, next: page.next },
-  }
+  request.compute(() => {
+    items = page.items.map(position => ForPosition {
+      position: position.view(),
+      substitutes: shortlist(stocked, [position.requirements], wanted.boxes, wanted.show).view(),
+    })
+
+    Findings {
+      missing: missing.view(),
+      everywhere: shortlist(stocked, all_needs, wanted.boxes, wanted.show).view(),
+      positions: Page { items, next: page.next },
+    }
+  })
 }
 
 // Returns the other parts that might fit one of these positions, those with the most stock first.
