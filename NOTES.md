@@ -15,3 +15,14 @@
 6. The correction slip names every position whose part differs from the instructions, and no other.
 
 ## Other rules
+- A part's SKU, a kit's name and a position's label can't be changed. Each is unique whatever its case, and a label only within its kit.
+- Parts and kits can't be deleted. To retire a part, set its stock to 0. Deleting a position deletes its approvals, with their history.
+- A position is refused unless its usual part fits it. A buyer's later correction can make that part unfit, and it's then not packed there.
+- Giving a position another usual part cancels its approvals, as does loosening its requirements. Sending the same requirements in other units doesn't.
+- A part can be approved while it's out of stock. A position's usual part can't be approved as its substitute.
+- An approval stays active after its engineer's token is revoked.
+- A search counts only the missing part's positions against a substitute's stock. A packing list also counts the kit's other uses of it.
+- If several choices of substitutes are equally good, any of them may be on the list. So may any of the positions that compete for a part be the one that's reported as unfilled.
+- A kit with no positions has an empty list.
+- A quantity is refused unless it's a whole number of µΩ, fF, µW, µV or nm, up to 10^18 of them. A tolerance has up to four decimal places, and goes from -100% to +1000%.
+- A kit can have 1,000 positions, and a position 20 active approvals. A part's stock goes up to 10^12, and a list is for up to 10^9 boxes.

@@ -1,3 +1,104 @@
 # Substitute Parts for Kits
 
-An HTTP service on Postgres that finds stocked substitutes for a hobby kit's missing parts. SPEC.md describes it.
+An HTTP service on Postgres for a hobby kit maker whose resistors or capacitors have run out. Engineers record what each position on a board requires, buyers enter parts, and the service finds substitutes position by position. Once an engineer approves, packers get a revised packing list and a correction slip. NOTES.md has its rules, and the questions that SPEC.md leaves open.
+
+## Running it
+
+`stet build` writes tmp/main, and `stet release` writes a release to out/. It needs Postgres 14 or later, and creates its tables as it starts.
+
+    export DATABASE_URL=postgres://localhost/kits
+    export ADMIN_TOKEN=$(openssl rand -hex 16)
+    tmp/main &
+
+It listens on 127.0.0.1:8080, unless you set HOST or PORT. If it's called by a domain name, list that in HOSTS.
+
+## An example
+
+This starts from an empty database, so the ids count from 1.
+
+```sh
+call() { curl -s "127.0.0.1:8080$2" -H "Authorization: Bearer $1" ${3:+--json "$3"}; echo; }
+hire() { call "$ADMIN_TOKEN" /accounts "{\"name\": \"$1\", \"role\": \"$2\"}" | sed 's/.*"token":"\([^"]*\)".*/\1/'; }
+engineer=$(hire Eve engineer) buyer=$(hire Bo buyer) packer=$(hire Pat packer)
+
+call "$buyer" /parts '{"sku": "CF-4K7", "stock": 0, "spec": {"kind": "resistor",
+  "value": "4k7", "tolerance": "5%", "rating": "0.25W", "lead_spacing": "0.4in"}}'
+call "$buyer" /parts '{"sku": "MF-4K75", "description": "blue body", "stock": 800, "spec": {"kind": "resistor",
+  "value": "4750", "tolerance": "1%", "rating": "500mW", "lead_spacing": "10.16mm"}}'
+
+call "$engineer" /kits '{"name": "Blinky"}'
+call "$engineer" /kits/1/positions '{"label": "R1", "usual_part_id": 1, "requirements": {"kind": "resistor",
+  "min_value": "4.3k", "max_value": "5.1k", "min_rating": "125mW", "lead_spacing": "400mil"}}'
+
+call "$buyer" '/parts/1/substitutes?boxes=500'
+call "$engineer" /positions/1/approvals '{"part_id": 2, "revision": 1}'
+call "$packer" '/kits/1/packing-list.txt?boxes=500'
+```
+
+The last call prints the list, and then the slip on a page of its own:
+
+    Packing list: Blinky, 500 boxes
+
+    Per box  Total  SKU      Part                                    Positions
+          1    500  MF-4K75  4.75 kΩ ±1% 500 mW resistor, blue body  R1
+
+    Put a correction slip in each box.
+
+    Correction slip: Blinky
+
+    Some parts in this box differ from those in the instructions.
+
+    R1
+      Use:         4.75 kΩ ±1% 500 mW resistor, blue body [MF-4K75]
+      In place of: 4.7 kΩ ±5% 250 mW resistor [CF-4K7]
+
+## Routes
+
+Each needs a bearer token, apart from `GET /healthz`. "All" is anyone who has one.
+
+| Route | Who | What it does |
+|-|-|-|
+| `POST /accounts` | admin | Takes `name` and `role` (`engineer`, `buyer` or `packer`), and shows the `token` once |
+| `GET /accounts` | admin | Lists them |
+| `POST`, `DELETE /accounts/:id/token` | admin | Replaces or revokes a token |
+| `POST /parts` | buyer | Takes `sku`, `spec`, `stock` and an optional `description` |
+| `PUT /parts/:id/stock` | buyer | Sets `stock` |
+| `PUT /parts/:id` | buyer | Corrects `description` and `spec`. A changed spec cancels the part's approvals |
+| `GET /parts`, `/parts/:id` | all | The list can be narrowed by `sku` or `max_stock` |
+| `GET /parts/:id/substitutes` | all | Searches, as described below |
+| `POST /kits` | engineer | Takes `name` |
+| `GET /kits`, `/kits/:id` | all | Shows kits |
+| `POST /kits/:id/positions` | engineer | Takes `label`, `requirements`, and the `usual_part_id` that the instructions name |
+| `PUT /positions/:id` | engineer | Takes `requirements`, `usual_part_id` and the current `revision`. A change cancels its approvals |
+| `DELETE /positions/:id` | engineer | Removes a position |
+| `GET /kits/:id/positions`, `/positions/:id` | all | Shows positions |
+| `POST /positions/:id/approvals` | engineer | Takes `part_id`, and the position's current `revision` |
+| `DELETE /approvals/:id` | engineer | Withdraws an approval |
+| `GET /positions/:id/approvals` | all | Lists them, as `active`, `withdrawn` or `canceled` |
+| `GET /kits/:id/packing-list?boxes=N` | all | Returns `lines`, `corrections`, and a `correction_slip` if one is needed |
+| `GET /kits/:id/packing-list.txt?boxes=N` | all | The same, to print |
+
+A list has up to 100 `items`. Pass its `next` as `after` to get more. An error has a message in `error`, and may have a `code` or a `field`. To retry a write safely, send an `idempotency-key` header.
+
+**Quantities** are text, such as `4.7 kΩ`, `4k7`, `470`, `100nF`, `0.1uF`, `0.25W`, `50V`, `2.54mm`, `0.1in` or `100mil`. A tolerance is like `5%` or `-20/+80%`. A `kind` is `resistor`, `capacitor` or `polarized_capacitor`, and a position of the last kind takes either kind of capacitor.
+
+**A search** lists each position whose usual part this is, with the other parts that fit there and have stock for `boxes` (1 by default). `everywhere` has those that fit all the positions, with stock for them all. Each `found` is a full count, and `parts` has the 10 with the most stock, or up to 100 if you pass `show`. Pass `kit_id` to look at just one kit.
+
+**A packing list** is the same for every box, and uses as few substitutes as the stock allows. So the usual part returns by itself once it's back in stock. If some position can't be filled, the reply is a 409 that lists those in `unfilled`.
+
+## What's proved, and what isn't
+
+Proved, for every input:
+- A part is judged to fit exactly when its whole tolerance range is inside the allowed range, its rating is enough, and its kind and lead spacing are right.
+- Scaling a number by its unit never rounds. Reading the digits and the unit from text is only tested.
+- A search only offers parts that fit and have enough stock, and counts all such parts among those that it loaded. Loading them is only tested.
+- Given a kit's positions and approvals, a packing plan has exactly one part for each position. That part fits, and is the usual one or an approved one. The plan's lines have just those parts, and its corrections are just the positions whose part isn't the usual one. Loading the rows, and writing the plan as JSON or text, are only tested.
+
+Checked as it runs:
+- Each packing list is checked against the stock before it's sent.
+- The database refuses any write that would leave an approval active for a changed position or for a part that doesn't fit, or would revive an approval that has ended.
+
+Only tested:
+- That a list is found whenever one is possible, with the fewest substitutes. Small cases are compared with trying every way.
+- Who may do what, and requests that race or are retried.
+- The largest kit beside a catalog of 100,000 parts, in test/largest.py, which needs Python and psql.
