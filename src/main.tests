@@ -58,5 +58,5 @@ test "each role can only change what's its own job" {
 
 test "no sequence of requests breaks a rule or gets a 500" (seed: request_search.Seed) {
   set_time_limit(5m)
-  request_search.run(with_server, seed, set_up_team)
+  request_search.run(with_server, seed, set_up_team, requests: 250)
 }
