@@ -6,7 +6,7 @@ An HTTP service on Postgres for a hobby kit maker whose resistors or capacitors 
 
 `stet build` writes tmp/main, and `stet release` writes a release to out/. It needs Postgres 14 or later, and creates its tables as it starts.
 
-    export DATABASE_URL=postgres://localhost/kits
+    export DATABASE_URL=postgres://USER:PASSWORD@localhost/kits
     export ADMIN_TOKEN=$(openssl rand -hex 16)
     tmp/main &
 
@@ -91,7 +91,7 @@ A list has up to 100 `items`. Pass its `next` as `after` to get more. An error h
 Proved, for every input:
 - A part is judged to fit exactly when its whole tolerance range is inside the allowed range, its rating is enough, and its kind and lead spacing are right.
 - Scaling a number by its unit never rounds. Reading the digits and the unit from text is only tested.
-- A search only offers parts that fit and have enough stock, and counts all such parts among those that it loaded. Loading them is only tested.
+- A search only offers parts that fit and have enough stock, and counts all such parts among those that it loaded. Loading the parts and the positions is only tested.
 - Given a kit's positions and approvals, a packing plan has exactly one part for each position. That part fits, and is the usual one or an approved one. The plan's lines have just those parts, and its corrections are just the positions whose part isn't the usual one. Loading the rows, and writing the plan as JSON or text, are only tested.
 
 Checked as it runs:
