@@ -6,6 +6,7 @@ import server/scenarios { Reply, TestClient, as_user }
 import server/test_db
 import ./access { Role }
 import ./database
+import ./fit { Kind }
 import ./main
 import ./written { WrittenRequirements, WrittenSpec }
 
@@ -39,6 +40,15 @@ pub fn resistor(value: Str, tolerance: Str = "5%", rating: Str = "0.25W") -> Wri
   WrittenSpec { kind: :resistor, value, tolerance, rating, lead_spacing: "0.4in" }
 }
 
+pub fn capacitor(
+  kind: Kind,
+  value: Str,
+  tolerance: Str = "10%",
+  rating: Str = "50V",
+) -> WrittenSpec {
+  WrittenSpec { kind, value, tolerance, rating, lead_spacing: "0.2in" }
+}
+
 pub fn post_part(client: TestClient, sku: Str, part: WrittenSpec, stock: Int) -> Reply {
   client.post(
     "/parts",
@@ -61,6 +71,10 @@ pub fn Team.add_kit(self, name: Str) -> Int {
 
 pub fn ohms(min_value: Str, max_value: Str, min_rating: Str = "0.25W") -> WrittenRequirements {
   WrittenRequirements { kind: :resistor, min_value, max_value, min_rating, lead_spacing: "10.16mm" }
+}
+
+pub fn farads(kind: Kind, min_value: Str, max_value: Str) -> WrittenRequirements {
+  WrittenRequirements { kind, min_value, max_value, min_rating: "16V", lead_spacing: "5.08mm" }
 }
 
 pub fn post_position(

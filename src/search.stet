@@ -6,10 +6,11 @@ import server/owned
 import server/row_ids { Id }
 import server/verbs { Verbs }
 import ./access { Kits, Parts }
-import ./fit { Requirements }
+import ./fit { Requirements, Spec }
 import ./kits { Boxes }
 import ./parts { Part, PartView }
 import ./positions { Position, PositionView }
+import ./quantity { Amount }
 
 pub fn add_routes(edit router: http.Router<Text>) {
   // A wide range can match most of the catalog, and each match is tried in each position.
@@ -61,13 +62,28 @@ fn search(
 // Returns the other parts that might fit one of these positions, those with the most stock first.
 // This only saves reading the whole catalog, and `covers` decides.
 fn likely_parts(edit tx: Tx, missing: Id<Parts>, all_needs: [Requirements]) -> List<Part> {
-  lowest = all_needs.map(needs => needs.min_value).min() else return []
-  highest = all_needs.map(needs => needs.max_value).max() else return []
+  (lowest, highest) = values_to_load(all_needs) else return []
   tx.all<Part>("""
     select * from {access.parts()}
     where value between {lowest} and {highest} and stock > 0 and id <> {missing}
     order by stock desc, id
     """)
+}
+
+// Returns the lowest and the highest nominal value that a substitute could have.
+fn values_to_load(all_needs: [Requirements]) -> (Amount, Amount)? {
+  // No part is left out that's safe in even one of the positions.
+  claim every part: Spec {
+    every needs in all_needs {
+      if fit.is_safe(part, needs) {
+        result is some((least, most)) and least <= part.value <= most
+      }
+    }
+  }
+
+  lowest = try all_needs.map(needs => needs.min_value).min()
+  highest = try all_needs.map(needs => needs.max_value).max()
+  (lowest, highest)
 }
 
 // Whether the part fits all of these positions, and there's enough to fill them in every box.
@@ -88,6 +104,9 @@ fn shortlist(
   claim every part in result.parts { covers(part, all_needs, boxes) }
   claim result.found == stocked.count(part => covers(part, all_needs, boxes))
   claim result.parts.size == min(result.found, show)
+
+  // Those shown are the first that were loaded, so none is repeated or passed over.
+  claim result.parts.is_prefix_of(stocked.filter(part => covers(part, all_needs, boxes)))
 
   var found = 0, best = List<Part>()
   for part in stocked {

@@ -1,6 +1,6 @@
 import keys { KeyChecks }
 import server/scenarios { Reply }
-import ./scenes { Team, hire_team, ohms, resistor, with_server }
+import ./scenes { Team, capacitor, farads, hire_team, ohms, resistor, with_server }
 import ./written
 
 with scenarios
@@ -66,5 +66,60 @@ test "a part at the very end of the range is found, and an unused part has no su
 
     team.set_stock(missing, 5)
     expect team.buyer.get("/parts/{twin}/substitutes").int_at("everywhere.found") == 0
+  })
+}
+
+test "a part that only fits one position is found, at either end of that position's range" {
+  with_server(() => {
+    team = hire_team()
+    (kit, missing) = (team.add_kit("Blinky"), team.add_part("MISSING", resistor("1k"), 0))
+    for (label, low, high) in [("R1", "950", "1050"), ("R2", "500", "1050"), ("R3", "950", "2k")] {
+      _ = team.add_position(kit, label, missing, ohms(low, high))
+    }
+
+    for value in ["499.999999", "500", "2k", "2000.000001"] {
+      _ = team.add_part(value, resistor(value, "0%"), 3)
+    }
+
+    reply = team.buyer.get("/parts/{missing}/substitutes")
+    expect skus(reply, "positions.items.0.substitutes") == ""
+    expect skus(reply, "positions.items.1.substitutes") == "500"
+    expect skus(reply, "positions.items.2.substitutes") == "2k"
+    expect skus(reply, "everywhere") == ""
+  })
+}
+
+test "a polarized capacitor is only offered where one is asked for, and a plain one anywhere" {
+  with_server(() => {
+    team = hire_team()
+    kit = team.add_kit("Radio")
+    missing = team.add_part("MISSING", capacitor(:capacitor, "1uF"), 0)
+    _ = team.add_position(kit, "C1", missing, farads(:capacitor, "800n", "1u8"))
+    _ = team.add_position(kit, "C2", missing, farads(:polarized_capacitor, "800n", "1u8"))
+
+    _ = team.add_part("FILM", capacitor(:capacitor, "1000nF", "5%", "16V"), 10)
+    _ = team.add_part("ELEC", capacitor(:polarized_capacitor, "1uF", "-20/+80%"), 20)
+    _ = team.add_part("LOW", capacitor(:polarized_capacitor, "1uF", "-80/+20%"), 30)
+    _ = team.add_part("WEAK", capacitor(:capacitor, "1uF", rating: "10V"), 30)
+
+    // This is stored as the same numbers as MISSING.
+    _ = team.add_part("OHMS", capacitor(:resistor, "1k", rating: "50W"), 30)
+
+    reply = team.buyer.get("/parts/{missing}/substitutes")
+    expect skus(reply, "positions.items.0.substitutes") == "FILM"
+    expect skus(reply, "positions.items.1.substitutes") == "ELEC FILM"
+    expect skus(reply, "everywhere") == "FILM"
+  })
+}
+
+test "a missing polarized capacitor can be replaced by either kind" {
+  with_server(() => {
+    team = hire_team()
+    missing = team.add_part("MISSING", capacitor(:polarized_capacitor, "1uF"), 0)
+    needs = farads(:polarized_capacitor, "800n", "1u8")
+    _ = team.add_position(team.add_kit("Radio"), "C1", missing, needs)
+    _ = team.add_part("FILM", capacitor(:capacitor, "1uF"), 1)
+    _ = team.add_part("ELEC", capacitor(:polarized_capacitor, "1uF"), 1)
+    expect skus(team.buyer.get("/parts/{missing}/substitutes"), "everywhere") == "FILM ELEC"
   })
 }
