@@ -3,9 +3,10 @@ import tasks
 import server/scenarios { Reply }
 import server/test_db
 import ./scenes {
-  Team, hire_team, ohms, post_approval, put_part, put_position, resistor, with_server,
+  Team, capacitor, farads, hire_team, ohms, post_approval, put_part, put_position, resistor,
+  with_server,
 }
-import ./written { WrittenRequirements }
+import ./written { WrittenRequirements, WrittenSpec }
 
 with scenarios
 with Keys, KeyChecks = scenes.server_keys()
@@ -19,6 +20,18 @@ fn set_up_bench() -> Bench {
   position = team.add_position(team.add_kit("Blinky"), "R1", usual, ohms("900", "1k1"))
   Bench { team, position, usual, spare }
 }
+
+// The position takes either kind of capacitor, so a change of kind can leave both parts fitting.
+fn set_up_capacitor_bench() -> Bench {
+  team = hire_team()
+  usual = team.add_part("USUAL", film(), 0)
+  spare = team.add_part("SPARE", film(), 100)
+  position = team.add_position(team.add_kit("Radio"), "C1", usual, either_capacitor())
+  Bench { team, position, usual, spare }
+}
+
+fn film() -> WrittenSpec { capacitor(:capacitor, "1uF") }
+fn either_capacitor() -> WrittenRequirements { farads(:polarized_capacitor, "800n", "1u2") }
 
 fn Bench.statuses(self) -> Text {
   reply = @team.packer.get("/positions/{@position}/approvals")
@@ -80,18 +93,48 @@ test "a retry gets the first approval, even if a reply is lost" {
   })
 }
 
-test "the database refuses to leave an approved part unfit, or to revive an approval" {
+// A new approval is written for each try, so that only the rule about fitting can refuse it.
+test "the database refuses to approve a part that doesn't fit" {
+  with_server(() => {
+    Bench { position, spare, .. } = set_up_bench()
+    tries: List<(sql.Statement, Bool)> = [
+      ("update part set ppm_below = 100001, ppm_above = 100000", false),
+      ("update part set ppm_below = 100000, ppm_above = 100001", false),
+      ("update part set ppm_above = 100000, rating = rating - 1", false),
+      ("update part set rating = rating + 1, lead_spacing = lead_spacing + 1", false),
+      ("update part set lead_spacing = lead_spacing - 1, kind = 'capacitor'", false),
+      ("update kit_position set kind = 'polarized_capacitor', revision = 2", true),
+      ("update part set kind = 'polarized_capacitor'", true),
+      ("update kit_position set kind = 'capacitor', revision = 3", false),
+      ("update part set kind = 'capacitor'", true),
+    ]
+    for (change, fits) in tries {
+      expect database_accepts("delete from approval") and database_accepts(change)
+      expect database_accepts("""
+          insert into approval (position_id, revision, part_id, approved_by)
+          select id, revision, {spare}, 1 from kit_position where id = {position}
+          """)
+        == fits
+    }
+  })
+}
+
+test "the database refuses to revive an approval, or to move it" {
   with_server(() => {
     bench = set_up_bench()
-    id = bench.team.approve(bench.position, bench.spare)
-    expect database_accepts("update part set ppm_below = 100000, ppm_above = 100000")
-    expect not database_accepts("update part set ppm_below = 100001")
-    expect not database_accepts("update part set ppm_above = 100001")
-    expect not database_accepts("update part set rating = rating - 1")
-    expect not database_accepts("update part set lead_spacing = lead_spacing + 1")
-    expect not database_accepts("update part set kind = 'capacitor'")
+    team = bench.team
+    id = team.approve(bench.position, bench.spare)
+    other = team.add_position(team.add_kit("Radio"), "R1", bench.usual, ohms("900", "1k1"))
+    twin = team.add_part("TWIN", resistor("1k", "1%"), 100)
+    expect not database_accepts("update approval set position_id = {other}")
+    expect not database_accepts("update approval set part_id = {twin}")
+    expect not database_accepts("update approval set approved_by = approved_by + 1")
+    expect not database_accepts("""
+      with revised as (update kit_position set min_value = 0, revision = 2)
+      update approval set revision = 2
+      """)
 
-    expect bench.team.engineer.delete("/approvals/{id}").status() == 204
+    expect team.engineer.delete("/approvals/{id}").status() == 204
     expect not database_accepts("update approval set status = 'active', ended_at = null")
   })
 }
@@ -181,5 +224,98 @@ test "correcting a part's spec cancels its approvals, but its description or sto
 
     expect put_part(team.buyer, bench.spare, resistor("1k", each("2%", "20%"))).status() == 200
     expect bench.statuses() == "canceled active"
+  })
+}
+
+test "correcting any one field of a spec cancels the approval, even if the part still fits" {
+  with_server(() => {
+    bench = set_up_capacitor_bench()
+    var history = List<Text>()
+    for corrected in [
+      WrittenSpec { ..film(), kind: :polarized_capacitor },
+      WrittenSpec { ..film(), value: "1001nF" },
+      WrittenSpec { ..film(), tolerance: "-9/+10%" },
+      WrittenSpec { ..film(), tolerance: "-10/+9%" },
+      WrittenSpec { ..film(), rating: "63V" },
+      WrittenSpec { ..film(), lead_spacing: "5mm" },
+    ] {
+      _ = bench.team.approve(bench.position, bench.spare)
+      history.push("canceled")
+      for part in [corrected, film()] {
+        expect put_part(bench.team.buyer, bench.spare, part).status() == 200
+        expect bench.statuses() == history.join(" ")
+      }
+    }
+  })
+}
+
+test "the database refuses any change to an approved part's spec, even if it would still fit" {
+  with_server(() => {
+    bench = set_up_capacitor_bench()
+    id = bench.team.approve(bench.position, bench.spare)
+    changes: List<sql.Statement> = [
+      "update part set kind = 'polarized_capacitor'",
+      "update part set value = value + 1",
+      "update part set ppm_below = 0",
+      "update part set ppm_above = 0",
+      "update part set rating = rating + 1",
+      "update part set lead_spacing = lead_spacing + 1",
+    ]
+    for change in changes { expect not database_accepts(change) }
+    expect database_accepts("update part set stock = 7, description = 'blue'")
+
+    expect bench.team.engineer.delete("/approvals/{id}").status() == 204
+    for change in changes { expect database_accepts(change) }
+  })
+}
+
+test "an approval that races a correction never stays active" {
+  with_server(() => {
+    bench = set_up_capacitor_bench()
+    approver = each(0, 1)
+    statuses = tasks.map_index(2, at => {
+      if at == approver {
+        post_approval(bench.team.engineer, bench.position, bench.spare).status()
+      } else {
+        put_part(bench.team.buyer, bench.spare, capacitor(:capacitor, "2uF")).status()
+      }
+    })
+
+    expect statuses[1 - approver] == 200
+    expect (statuses[approver], bench.statuses()) is (201, "canceled") | (409, "")
+  })
+}
+
+test "changing only a position's kind or lead spacing cancels its approvals" {
+  with_server(() => {
+    bench = set_up_capacitor_bench()
+    _ = bench.team.approve(bench.position, bench.spare)
+    plain = WrittenRequirements { ..either_capacitor(), kind: :capacitor }
+    expect bench.revise(1, plain).int_at("revision") == 2
+    expect bench.statuses() == "canceled"
+
+    // The usual part has to fit the new spacing.
+    _ = bench.team.approve(bench.position, bench.spare, 2)
+    narrower = WrittenSpec { ..film(), lead_spacing: "5mm" }
+    expect put_part(bench.team.buyer, bench.usual, narrower).status() == 200
+    expect bench.statuses() == "canceled active"
+    expect bench.revise(2, WrittenRequirements { ..plain, lead_spacing: "5mm" }).status() == 200
+    expect bench.statuses() == "canceled canceled"
+  })
+}
+
+test "the database refuses to change any of a position's requirements within one revision" {
+  with_server(() => {
+    bench = set_up_capacitor_bench()
+    changes: List<sql.Statement> = [
+      "update kit_position set usual_part_id = {bench.spare}",
+      "update kit_position set kind = 'capacitor'",
+      "update kit_position set min_value = 0",
+      "update kit_position set max_value = max_value + 1",
+      "update kit_position set min_rating = 0",
+      "update kit_position set lead_spacing = 0",
+      "update kit_position set revision = 0",
+    ]
+    for change in changes { expect not database_accepts(change) }
   })
 }

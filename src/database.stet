@@ -122,5 +122,27 @@ pub Migrations is db.Schema {
           where kit_position.id = approval.position_id and kit_position.revision = approval.revision)
         """,
     ),
+
+    // Engineers approve a part as it's described, so this holds even if the part would still fit.
+    db_rules.on_update(
+      "changed_part_has_no_approvals",
+      "part",
+      """
+        (new.kind = old.kind and new.value = old.value
+            and new.ppm_below = old.ppm_below and new.ppm_above = old.ppm_above
+            and new.rating = old.rating and new.lead_spacing = old.lead_spacing)
+          or not exists (select 1 from approval where part_id = new.id and status = 'active')
+        """,
+    ),
+
+    // Otherwise an approval could be moved to what its engineer never saw.
+    db_rules.on_update(
+      "approval_keeps_its_subject",
+      "approval",
+      """
+        new.position_id = old.position_id and new.revision = old.revision
+          and new.part_id = old.part_id and new.approved_by = old.approved_by
+        """,
+    ),
   ]
 }
