@@ -56,3 +56,10 @@ test "no other way fills more positions, or needs fewer substitutes" (
   expect (6 - taken.size, taken.count(choice => choice.is_substitute))
     == best_by_trying(choices, room)
 }
+
+test "a part only has a price if a position has to do without it" {
+  choices: List<List<Choice>> = [[usual(0), substitute(1)], [usual(0)]]
+  expect prices(choices, allocate(choices, [2, 1]), 2, 3) == [0, 0]
+  expect prices(choices, allocate(choices, [1, 1]), 2, 3) == [1, 0]
+  expect prices(choices, allocate(choices, [1, 0]), 2, 3) == [3, 2]
+}

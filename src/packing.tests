@@ -64,3 +64,55 @@ test "a part that doesn't fit isn't packed, even if it's the usual one or is app
 
 expect summary([], 1) == ""
 expect summary([slot(1, part(1, 1_000_000_000_000))], each(1, 1_000_000_000)) == "P1:R1"
+
+type Few = Int where 0 <= it <= 3
+
+// `plan` checks its own answer, so this tests that the solver always finds one that passes.
+test "every small kit gets a plan or a shortage" (
+  positions: [(Few, [Bool; 4]); 6],
+  stock: [Few; 4],
+  has_misfit: Bool,
+) {
+  shelf = List.filled_by(
+    4,
+    at => part(at, stock[at] * 2 + 1, if has_misfit and at == 0 { 1 } else { 100 }),
+  )
+  slots = List.filled_by(6, at => {
+    (usual, is_approved) = positions[at]
+    slot(
+      at,
+      shelf[usual],
+      shelf.filter(other => other.id != shelf[usual].id and is_approved[other.id.value]),
+    )
+  })
+
+  for size in 1..=6 { expect summary(slots[..size], each(1, 2)) != "" }
+}
+
+// Position n takes part n or part n + 1, and there's one of each but for the missing part 0.
+test "a shortage is passed along the longest chain of positions" {
+  set_time_limit(120s)
+  size = 200
+  var slots = List.filled_by(size, at => slot(at, part(at, min(at, 1)), [part(at + 1, 1)]))
+  if each(false, true) { slots.reverse() }
+  expect plan(slots, 1).corrections.size == size
+
+  slots.push(slot(size, part(size, 1)))
+  expect plan(slots, 1) fails Shortage { unfilled: [_] }
+}
+
+test "the check refuses a way that's needlessly worse or over the stock, whatever the prices" {
+  (usual, spare) = (part(1, 1), part(2, 2))
+  slots = [slot(1, usual, [spare]), slot(2, usual, [spare])]
+  expect prices_show_best([usual, spare], Map.of_pairs([(usual.id, 1)]), slots, 1)
+
+  prices: Prices = Map.of_pairs([(usual.id, each(0..5)), (spare.id, each(0..5))])
+  ways: List<Way> = [
+    [spare, spare],
+    [usual, none],
+    [none, none],
+    [usual, usual],
+    [usual, part(3, 9)],
+  ]
+  for way in ways { expect not prices_show_best(way, prices, slots, 1) }
+}
