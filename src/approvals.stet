@@ -22,11 +22,11 @@ pub fn add_routes(edit router: http.Router<Text>) {
 const max_active_per_position = 20
 
 // An engineer withdraws an approval, and a change to what was approved cancels it. Both are final.
-type Status = active | withdrawn | canceled
+pub type Status = active | withdrawn | canceled
 Status is Json
 Status is Row
 
-data Approval is Json, Row {
+pub data Approval {
   id: Int,
   position_id: Id<Positions>,
   revision: Int,
@@ -36,6 +36,9 @@ data Approval is Json, Row {
   approved_at: Moment,
   ended_at: Moment?,
 }
+
+Approval is Json
+pub Approval is Row
 
 data NewApproval is Json { part_id: Id<Parts>, revision: Int }
 

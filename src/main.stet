@@ -13,11 +13,16 @@ import ./access
 import ./accounts
 import ./approvals
 import ./database
+import ./kit_records
 import ./kits
+import ./packing
 import ./packing_list
 import ./parts
 import ./positions
 import ./search
+
+// Every plan is made from a kit's rows, so what's proved of those covers any route that packs.
+claim never uses packing.plan except [kit_records.KitRecords.plan]
 
 fn add_routes(edit router: http.Router<Text>) {
   accounts.add_routes(edit router)

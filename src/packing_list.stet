@@ -2,17 +2,17 @@
 // rely on an approval that has ended. The slip comes in the same reply as its list, since the
 // stock could change between two requests.
 import json { Json }
-import sql { Row }
 import server/db { Tx }
 import server/http { SignedIn }
 import server/row_ids { Id }
 import server/verbs { Verbs }
-import ./access { Kits, Parts, Positions }
+import ./access { Kits }
 import ./fit
+import ./kit_records
 import ./kits { Boxes, Kit }
-import ./packing { Plan, Shortage, Slot }
-import ./parts { Part, PartView }
-import ./positions { Position, PositionView }
+import ./packing { Plan, Shortage }
+import ./parts { PartView }
+import ./positions { PositionView }
 import ./printout
 
 pub fn add_routes(edit router: http.Router<Text>) {
@@ -37,16 +37,16 @@ data ListView is Json {
 
 fn show_list(_: SignedIn<Text>, edit tx: Tx, id: Id<Kits>, run: Run) -> http.Response {
   kit = kits.find(edit tx, id)
-  slots = load_slots(edit tx, id)
-  plan = packing.plan(slots, run.boxes) catch shortage { return refusal(shortage) }
+  records = kit_records.load(edit tx, id)
+  plan = records.plan(run.boxes) catch shortage { return refusal(shortage) }
   http.json(200, json.encode(list_view(kit, run.boxes, plan)))
 }
 
 // A form feed puts the slip on a page of its own.
 fn print_list(_: SignedIn<Text>, edit tx: Tx, id: Id<Kits>, run: Run) -> http.Response {
   kit = kits.find(edit tx, id)
-  slots = load_slots(edit tx, id)
-  plan = packing.plan(slots, run.boxes) catch shortage { return refusal(shortage) }
+  records = kit_records.load(edit tx, id)
+  plan = records.plan(run.boxes) catch shortage { return refusal(shortage) }
   var pages = printout.list(kit.name, run.boxes, plan)
   if printout.slip(kit.name, plan) is some(slip) { pages.add("\u{c}\n{slip}") }
   http.text(200, pages)
@@ -81,32 +81,4 @@ fn refusal(shortage: Shortage) -> http.Response {
 
   message = "there aren't enough usual or approved parts for every position"
   http.json(409, json.encode(Refusal { error: message, code: "shortage", unfilled }))
-}
-
-data Approved is Row { position_id: Id<Positions>, part: Part }
-
-fn load_slots(edit tx: Tx, kit_id: Id<Kits>) -> List<Slot> {
-  in_kit =
-    tx.all<Position>("select * from {access.positions()} where kit_id = {kit_id} order by id")
-  usual_ids = in_kit.map(position => position.usual_part_id)
-  usual_parts = tx.all<Part>("select * from {access.parts()} where id = any({usual_ids})")
-  approvals = tx.all<Approved>("""
-    select approval.position_id, part.*
-    from {access.approvals()} join {access.parts()} on part.id = approval.part_id
-    where approval.position_id = any({in_kit.map(position => position.id)})
-      and approval.status = 'active'
-    order by approval.id
-    """)
-
-  usual_by_id = Map.of(usual_parts, part => (part.id, part))
-  var approved = Map<Id<Positions>, List<Part>>()
-  for approval in approvals {
-    approved.get_or_insert(approval.position_id, []).push(approval.part)
-  }
-
-  in_kit.map(position => Slot {
-    position,
-    usual: usual_by_id.get(position.usual_part_id) else panic("a foreign key keeps the usual part"),
-    approved: approved.swap_remove(position.id) else [],
-  })
 }
