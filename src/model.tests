@@ -1,0 +1,308 @@
+// Runs generated work on the server and on a plain model, and compares every search, approval and
+// packing list after each step. The model is written from SPEC.md and NOTES.md, and has its own
+// arithmetic. It covers what the proofs can't see: the SQL, and the writing of replies.
+import keys { KeyChecks }
+import random
+import server/scenarios { Reply }
+import ./fit { Kind }
+import ./scenes { Team, hire_team, post_approval, put_part, put_position, with_server }
+import ./written { WrittenRequirements, WrittenSpec }
+
+with scenarios
+with Keys, KeyChecks = scenes.server_keys()
+
+// ## The model
+
+table Variety | kind: Kind           | nf: Int | percent: Int | volts: Int | written: Str {
+  plain       | :capacitor           | 100     | 5            | 50         | "0.1uF"
+  precise     | :capacitor           | 100     | 1            | 25         | "100000pF"
+  low         | :capacitor           | 80      | 0            | 50         | "80n"
+  high        | :capacitor           | 120     | 0            | 50         | "0u12"
+  polarized   | :polarized_capacitor | 100     | 5            | 50         | "100nF"
+  weak        | :capacitor           | 100     | 5            | 16         | "100nF"
+}
+
+table Need | kind: Kind           | min_nf: Int | max_nf: Int | volts: Int {
+  loose    | :polarized_capacitor | 80          | 120         | 16
+  below    | :capacitor           | 80          | 105         | 16
+  above    | :capacitor           | 95          | 120         | 25
+  tight    | :capacitor           | 95          | 105         | 50
+}
+
+fn Variety.suits(self, need: Need) -> Bool {
+  (@kind == :capacitor or need.kind == :polarized_capacitor)
+    and @nf * (100 - @percent) >= need.min_nf * 100
+    and @nf * (100 + @percent) <= need.max_nf * 100
+    and @volts >= need.volts
+}
+
+// There are four parts and four positions. The last position is in the second kit.
+type Index = Int where 0 <= it <= 3
+type Pieces = Int where 0 <= it <= 5
+
+data Bin { id: Int, variety: Variety, stock: Int }
+data Consent { id: Int, part: Index, status: Text }
+
+data Place {
+  id: Int,
+  kit: Int,
+  label: Text,
+  usual: Index,
+  need: Need,
+  revision: Int = 1,
+  history: List<Consent> = [],
+}
+
+data Shop { team: Team, kits: List<Int>, bins: List<Bin>, places: List<Place> }
+
+fn Place.has_approved(self, part: Int) -> Bool {
+  @history.any(consent => consent.part == part and consent.status == "active")
+}
+
+fn Shop.may_pack(self, place: Place, part: Int) -> Bool {
+  @bins[part].variety.suits(place.need) and (part == place.usual or place.has_approved(part))
+}
+
+// Tries every way, and returns the fewest empty positions, and then the fewest substitutes.
+fn Shop.best(self, places: [Place], left: [Int], boxes: Int) -> (Int, Int) {
+  place = places.first() else return (0, 0)
+  without = @best(places[1..], left, boxes)
+  var best = (without.0 + 1, without.1)
+  for part in 0..4 {
+    if not @may_pack(place, part) or left[part] < boxes { continue }
+    var after = copy left
+    after[part] -= boxes
+    (empty, substitutes) = @best(places[1..], after, boxes)
+    score = (empty, substitutes + if part == place.usual { 0 } else { 1 })
+    if score < best { best = score }
+  }
+
+  best
+}
+
+// ## Steps
+
+type Step =
+  | approve(Index, Index)
+  | withdraw(Index)
+  | restock(Index, Pieces)
+  | correct(Index, Variety)
+  | revise(Index, Index, Need)
+  | remove_and_add(Index)
+
+fn Variety.spec(self) -> WrittenSpec {
+  scenes.capacitor(@kind, @written, "{@percent}%", "{@volts}V")
+}
+
+fn Need.requirements(self) -> WrittenRequirements {
+  WrittenRequirements {
+    ..scenes.farads(@kind, "{@min_nf}n", "{@max_nf}n"),
+    min_rating: "{@volts}V",
+  }
+}
+
+// Every part starts out plain, which suits every position.
+fn open_shop(stock: [Pieces; 4], places: [(Index, Need); 4]) -> Shop {
+  team = hire_team()
+  kits: List<Int> = [team.add_kit("Blinky"), team.add_kit("Radio")]
+  var shop = Shop { team, kits, bins: [], places: [] }
+  for at, pieces in stock {
+    id = team.add_part("P{at}", Variety.plain.spec(), pieces)
+    shop.bins.push(Bin { id, variety: :plain, stock: pieces })
+  }
+
+  for at, (usual, need) in places {
+    (kit, label) = (kits[at / 3], "C{at % 3}")
+    id = team.add_position(kit, label, shop.bins[usual].id, need.requirements())
+    shop.places.push(Place { id, kit, label, usual, need })
+  }
+
+  shop
+}
+
+fn Shop.take(edit self, step: Step) {
+  match step {
+    :approve(at, part) => {
+      edit place = @places[at]
+      reply = post_approval(@team.engineer, place.id, @bins[part].id, place.revision)
+      is_valid = @bins[part].variety.suits(place.need)
+        and part != place.usual
+        and not place.has_approved(part)
+      expect reply.status() == if is_valid { 201 } else { 409 }
+      if is_valid {
+        place.history.push(Consent { id: reply.int_at("id"), part, status: "active" })
+      }
+    }
+    :withdraw(at) => if edit @places[at].history.first_where(consent => consent.status == "active")
+        is some(consent) {
+      expect @team.engineer.delete("/approvals/{consent.id}").status() == 204
+      consent.status = "withdrawn"
+    }
+    :restock(part, pieces) => {
+      @team.set_stock(@bins[part].id, pieces)
+      @bins[part].stock = pieces
+    }
+    :correct(part, variety) => {
+      expect put_part(@team.buyer, @bins[part].id, variety.spec()).status() == 200
+      if variety == @bins[part].variety { return }
+      @bins[part].variety = variety
+      for edit place in @places { place.cancel(approved => approved == part) }
+    }
+    :revise(at, usual, need) => {
+      edit place = @places[at]
+      reply =
+        put_position(@team.engineer, place.id, place.revision, @bins[usual].id, need.requirements())
+      is_valid = @bins[usual].variety.suits(need)
+      expect reply.status() == if is_valid { 200 } else { 409 }
+      if not is_valid or (usual, need) == (place.usual, place.need) { return }
+      (place.usual, place.need, place.revision) = (usual, need, place.revision + 1)
+      place.cancel(_ => true)
+    }
+    :remove_and_add(at) => {
+      edit place = @places[at]
+      if not @bins[place.usual].variety.suits(place.need) { return }
+      expect @team.engineer.delete("/positions/{place.id}").status() == 204
+      place.id =
+        @team.add_position(place.kit, place.label, @bins[place.usual].id, place.need.requirements())
+      (place.revision, place.history) = (1, [])
+    }
+  }
+}
+
+fn Place.cancel(edit self, is_affected: fn(Int) -> Bool) {
+  for edit consent in @history {
+    if consent.status == "active" and is_affected(consent.part) { consent.status = "canceled" }
+  }
+}
+
+// ## Comparing
+
+fn texts(reply: Reply, list: Str, field: Str = "") -> List<Text> {
+  List.filled_by(reply.int_at("{list}.size"), at => reply.text_at("{list}.{at}{field}"))
+}
+
+fn Shop.places_where(self, is_wanted: fn(Place) -> Bool) -> List<Place> {
+  @places.filter(place => is_wanted(place)).sorted_by(place => place.id)
+}
+
+fn Shop.compare_search(self, missing: Int, boxes: Int) {
+  reply = @team.buyer.get("/parts/{@bins[missing].id}/substitutes?boxes={boxes}")
+  places = @places_where(place => place.usual == missing)
+  expect texts(reply, "positions.items", ".position.id") == places.map(place => "{place.id}")
+  for at in 0..places.size {
+    @compare_offers(reply, "positions.items.{at}.substitutes", places[at..at + 1], boxes)
+  }
+
+  @compare_offers(reply, "everywhere", places, boxes)
+}
+
+fn Shop.compare_offers(self, reply: Reply, path: Str, places: [Place], boxes: Int) {
+  offers = @bins.filter(bin => {
+    not places.is_empty()
+      and bin.stock >= boxes * places.size
+      and places.all(place => bin.id != @bins[place.usual].id and bin.variety.suits(place.need))
+  })
+
+  expect texts(reply, "{path}.parts", ".id")
+    == offers.sorted_by(bin => -bin.stock).map(bin => "{bin.id}")
+  expect reply.int_at("{path}.found") == offers.size
+}
+
+// Several lists may be equally good, so this judges the one that it's sent.
+fn Shop.compare_list(self, kit: Int, boxes: Int) {
+  reply = @team.packer.get("/kits/{kit}/packing-list?boxes={boxes}")
+  printed = @team.packer.get("/kits/{kit}/packing-list.txt?boxes={boxes}")
+  places = @places_where(place => place.kit == kit)
+  stock = @bins.map(bin => bin.stock)
+  (empty, substitutes) = @best(places, stock, boxes)
+  if empty > 0 {
+    expect reply.status() == 409 and printed.status() == 409 and printed.body == reply.body
+    unfilled = texts(reply, "unfilled", ".position.label")
+    others = places.filter(place => not unfilled.has(place.label))
+    expect unfilled.size == empty and others.size == places.size - empty
+    expect @best(others, stock, boxes).0 == 0
+    return
+  }
+
+  (list, slip) = printed.body.cut('\u{c}')
+  rows =
+    list.lines().filter(row => row.contains("capacitor")).map(row => row.words().list().join(" "))
+  expect rows.size == reply.int_at("lines.size")
+
+  var packed = Map<Text, Int>()
+  for at, row in rows {
+    labels = texts(reply, "lines.{at}.positions")
+    part = @bins.find_where(bin => bin.id == reply.int_at("lines.{at}.part.id"))
+      else panic("it's a known part")
+    total = labels.size * boxes
+    expect total <= stock[part] and not packed.values().has(part)
+    expect reply.int_at("lines.{at}.per_box") == labels.size
+      and reply.int_at("lines.{at}.total") == total
+    expect row.starts_with("{labels.size} {total} P{part} {@bins[part].variety.nf} nF ")
+    expect row.ends_with("capacitor {labels.join(" ")}")
+    for label in labels { expect packed.put(label, part) is none }
+  }
+
+  expect packed.size == places.size and places.all(place => @may_pack(place, packed[place.label]))
+
+  changed = places.filter(place => packed[place.label] != place.usual)
+  expect changed.size == substitutes
+  expect texts(reply, "corrections", ".position") == changed.map(place => place.label)
+  expect texts(reply, "corrections", ".use.sku") == changed.map(place => "P{packed[place.label]}")
+  expect texts(reply, "corrections", ".in_place_of.sku") == changed.map(place => "P{place.usual}")
+
+  expect (slip is none) == changed.is_empty()
+  page = slip else return
+  expect page == "\n{reply.text_at("correction_slip")}"
+  expect page.words().filter(word => word.starts_with("[") or packed.has(word)).join(" ")
+    == changed.map(place => "{place.label} [P{packed[place.label]}] [P{place.usual}]").join(" ")
+}
+
+fn Shop.compare(self, boxes: Int) {
+  for place in @places {
+    reply = @team.packer.get("/positions/{place.id}/approvals")
+    expect texts(reply, "items", ".status") == place.history.map(consent => consent.status)
+  }
+
+  for part in 0..4 { @compare_search(part, boxes) }
+  for kit in @kits { @compare_list(kit, boxes) }
+}
+
+test "the server agrees with a plain model" (
+  stock: [Pieces; 4],
+  places: [(Index, Need); 4],
+  approvals: [(Index, Index); 8],
+  steps: [Step; 8],
+) {
+  set_time_limit(5m)
+  with_server(() => {
+    var shop = open_shop(stock, places)
+    for (at, part) in approvals { shop.take(:approve(at, part)) }
+    for at, step in steps {
+      shop.take(step)
+      shop.compare(1 + at % 2)
+    }
+  })
+}
+
+// A quick run only tries the test above a few times, and on simple inputs.
+test "the server agrees with the model through a long, busy day" {
+  set_time_limit(5m)
+  with_server(() => {
+    var rng = random.new(each(1, 2, 3))
+    var shop = open_shop([0, 2, 3, 5], [(0, :loose), (0, :below), (1, :above), (0, :loose)])
+    for _ in 0..80 {
+      (at, part) = (rng.below(4), rng.below(4))
+      shop.take(match rng.below(16) {
+        0 => :withdraw(at)
+        1 => :remove_and_add(at)
+        2 | 3 => :revise(at, part, Need.all[rng.below(Need.all.size)])
+        4 | 5 => :correct(part, Variety.all[rng.below(Variety.all.size)])
+        6 | 7 => :restock(part, rng.below(6))
+        else => :approve(at, part)
+      })
+
+      shop.compare(1 + rng.below(2))
+    }
+  })
+}
