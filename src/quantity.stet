@@ -1,5 +1,7 @@
 // Exact quantities. Each is a whole number of its measure's smallest step, so that values written
 // with different prefixes are equal as numbers. Text that would need rounding is refused.
+part notation
+
 import sql { Row }
 
 // A step is 1 µΩ, 1 fF, 1 µW, 1 µV or 1 nm.
@@ -31,22 +33,45 @@ fn by_thousands(symbols: [Str]) -> List<Unit> {
 // Only a resistance can be a bare number: "104" on a capacitor doesn't mean 104 F. Case matters,
 // since mΩ isn't MΩ.
 fn Measure.unit_size(self, written: Str) -> UnitSize? {
-  // The Greek mu and the ohm sign look just like the micro sign and the omega that are used here.
-  spelled = written.replace("\u{3bc}", "µ").replace("u", "µ").replace("\u{2126}", "Ω")
-  symbol: Text = match self {
-    :resistance => without_ohms(spelled).replace("K", "k") + "Ω"
-    :capacitance if spelled is "p" | "n" | "µ" => spelled + "F"
-    :length if spelled == "in" => return 25_400_000
-    :length if spelled == "mil" => return 25_400
-    else => spelled
-  }
+  claim if result is some(size) { size == @size_of(written.bytes) }
 
-  unit = try @units().first_where(unit => unit.symbol == symbol)
-  unit.size
+  size_in_steps(self, if self == :resistance { without_ohms(written) } else { written })
+}
+
+// The Greek mu and the ohm sign look just like the micro sign and the omega that are printed.
+table size_in_steps(measure: Measure, unit: Str) -> UnitSize? {
+  :resistance  | "u" or "µ" or "\u{3bc}"    => 1
+  :resistance  | "m"                        => 1_000
+  :resistance  | ""                         => 1_000_000
+  :resistance  | "k" or "K"                 => 1_000_000_000
+  :resistance  | "M"                        => 1_000_000_000_000
+  :resistance  | "G"                        => 1_000_000_000_000_000
+  :resistance  | "T"                        => 1_000_000_000_000_000_000
+  :capacitance | "fF"                       => 1
+  :capacitance | "pF" or "p"                => 1_000
+  :capacitance | "nF" or "n"                => 1_000_000
+  :capacitance | "uF" or "µF" or "\u{3bc}F" => 1_000_000_000
+  :capacitance | "u" or "µ" or "\u{3bc}"    => 1_000_000_000
+  :capacitance | "mF"                       => 1_000_000_000_000
+  :capacitance | "F"                        => 1_000_000_000_000_000
+  :power       | "uW" or "µW" or "\u{3bc}W" => 1
+  :power       | "mW"                       => 1_000
+  :power       | "W"                        => 1_000_000
+  :power       | "kW"                       => 1_000_000_000
+  :voltage     | "uV" or "µV" or "\u{3bc}V" => 1
+  :voltage     | "mV"                       => 1_000
+  :voltage     | "V"                        => 1_000_000
+  :voltage     | "kV"                       => 1_000_000_000
+  :length      | "nm"                       => 1
+  :length      | "um" or "µm" or "\u{3bc}m" => 1_000
+  :length      | "mm"                       => 1_000_000
+  :length      | "mil"                      => 25_400
+  :length      | "in"                       => 25_400_000
+  _            | _                          => none
 }
 
 fn without_ohms(symbol: Str) -> Str {
-  for name in ["Ω", "ohms", "ohm", "Ohms", "Ohm", "R"] {
+  for name in ["Ω", "\u{2126}", "ohms", "ohm", "Ohms", "Ohm", "R"] {
     if symbol.strip_suffix(name) is some(prefix) { return prefix }
   }
 

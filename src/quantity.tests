@@ -64,6 +64,28 @@ test "each prefix is a thousand of the one before" (count: u16) {
   if count <= 1000 { expect measure.parse(in_larger) is not none }
 }
 
+// The proof says what a unit is worth if it's accepted, and this says which are.
+test "each measure takes every prefix and symbol that it should" {
+  for micro in ["u", "µ", "\u{3bc}"] {
+    for symbol in ["", "Ω", "\u{2126}", "R", "ohm", "ohms", "Ohm", "Ohms"] {
+      for prefix in [micro, "m", "", "k", "K", "M", "G", "T"] {
+        expect Measure.resistance.parse("1{prefix}{symbol}") is not none
+      }
+    }
+
+    for prefix in ["f", "p", "n", micro, "m", ""] {
+      expect Measure.capacitance.parse("1{prefix}F") is not none
+    }
+
+    for prefix in ["p", "n", micro] { expect Measure.capacitance.parse("1{prefix}") is not none }
+    for prefix in ["n", micro, "m"] { expect Measure.length.parse("1{prefix}m") is not none }
+    for prefix in [micro, "m", "", "k"] {
+      expect Measure.power.parse("1{prefix}W") is not none
+      expect Measure.voltage.parse("1{prefix}V") is not none
+    }
+  }
+}
+
 test "no text makes the reader panic" (measure: Measure, text: Text) {
   _ = measure.parse(text)
   _ = measure.parse("4{text}7")
