@@ -34,6 +34,7 @@ fn by_thousands(symbols: [Str]) -> List<Unit> {
 // since mΩ isn't MΩ.
 fn Measure.unit_size(self, written: Str) -> UnitSize? {
   claim if result is some(size) { size == @size_of(written.bytes) }
+  claim if result is some(size) { is_wordlike(written.bytes) and is_decimal_unit(size) }
 
   size_in_steps(self, if self == :resistance { without_ohms(written) } else { written })
 }
@@ -82,12 +83,40 @@ const digits = ascii_set("0123456789")
 
 // Reads text such as "4.7 kΩ", "100nF" or "0.1in". A unit may stand for the point, as in "4k7".
 pub fn Measure.parse(self, text: Str) -> Amount? {
-  (whole, fraction, rest) = try split_number(text)
-  if fraction.is_empty() and rest.find_in(digits) is some(at) {
-    return to_amount(whole, rest[at..], try @unit_size(rest[..at]))
+  // Whatever is accepted is a number and a known unit.
+  claim if result is not none {
+    any numeral: Numeral {
+      numeral.spells(text.bytes) and @unit_size(numeral.unit) is not none
+    }
   }
 
-  to_amount(whole, fraction, try @unit_size(rest.trim_prefix(" ")))
+  // Any such text gives its exact amount, and is only refused if that's too fine or too large.
+  claim every numeral: Numeral {
+    if numeral.spells(text.bytes) and @unit_size(numeral.unit) is some(size) {
+      is_reading(result, numeral.whole.bytes, numeral.fraction.bytes, size)
+    }
+  }
+
+  found = try Numeral.read(text)
+  to_amount(found.whole, found.fraction, try @unit_size(found.unit))
+}
+
+// The digits before and after the point, and the unit.
+pub data Numeral { whole: Text, fraction: Text, unit: Text }
+
+// This only divides the text up, and doesn't test the fraction or the unit.
+fn Numeral.read(text: Str) -> Numeral? {
+  claim if result is some(found) and are_digits(found.fraction.bytes) { found.spells(text.bytes) }
+  claim every numeral: Numeral {
+    if numeral.spells(text.bytes) and is_wordlike(numeral.unit.bytes) { result == numeral }
+  }
+
+  (whole, fraction, rest) = try split_number(text)
+  if fraction.is_empty() and rest.find_in(digits) is some(at) {
+    return Numeral { whole, fraction: rest[at..], unit: rest[..at] }
+  }
+
+  Numeral { whole, fraction, unit: rest.trim_prefix(" ") }
 }
 
 // Returns the digits before the point, those after it, and the text that follows.
@@ -107,12 +136,25 @@ fn split_digits(text: Str) -> (Str, Str) {
 }
 
 fn to_amount(whole: Str, fraction: Str, unit: UnitSize) -> Amount? {
+  claim if result is not none { are_digits(whole.bytes) and are_digits(fraction.bytes) }
+  claim if are_digits(whole.bytes) and are_digits(fraction.bytes) and is_decimal_unit(unit) {
+    is_reading(result, whole.bytes, fraction.bytes, unit)
+  }
+
   places = without_trailing_zeros(fraction)
+  proof zeros_change_nothing(whole.bytes, fraction.bytes, places.size, unit)
+  proof long_number_is_refused(whole.bytes, places.bytes, unit)
+  proof leading_zero_is_nothing(whole.bytes + places.bytes)
+  prove "0{whole}{places}".bytes == ['0'] + (whole.bytes + places.bytes)
   numerator = try "0{whole}{places}".parse_digits(10)
   in_steps(try Amount.of(numerator), try UnitSize.of(try 10.checked_pow(places.size)), unit)
 }
 
 fn without_trailing_zeros(fraction: Str) -> Str {
+  claim result.size <= fraction.size and result.bytes == fraction.bytes[..result.size]
+  claim every at in result.size..fraction.size { fraction[at] == '0' }
+  claim result.size == 0 or result[result.size - 1] != '0'
+
   last = fraction.bytes.find_last_where(digit => digit != '0') else return ""
   fraction[..last + 1]
 }
