@@ -123,6 +123,36 @@ spec fn Measure.numerator(self, numeral: Numeral) -> Int {
     * (@size_of(numeral.unit.bytes) else 0)
 }
 
+// ## Tolerances
+
+pub spec fn Tolerance.is_written_as(self, text: [u8]) -> Bool {
+  any below: Text {
+    any above: Text {
+      has_sides(text, below.bytes, above.bytes)
+        and is_percentage(below.bytes, @ppm_below)
+        and is_percentage(above.bytes, @ppm_above)
+    }
+  }
+}
+
+// The minus sign marks the lower side, whichever comes first.
+spec fn has_sides(text: [u8], below: [u8], above: [u8]) -> Bool {
+  is_both = text == below + "%" or text == "±" + below + "%" or text == "+/-" + below + "%"
+  (is_both and above == below)
+    or text == "-" + below + "/+" + above + "%"
+    or text == "-" + below + "%/+" + above + "%"
+    or text == "+" + above + "/-" + below + "%"
+    or text == "+" + above + "%/-" + below + "%"
+}
+
+spec fn is_percentage(text: [u8], ppm: Amount) -> Bool {
+  any numeral: Numeral {
+    numeral.spells(text)
+      and numeral.unit == ""
+      and is_reading(ppm, numeral.whole.bytes, numeral.fraction.bytes, 1_000_000 / 100)
+  }
+}
+
 // ## Lemmas
 
 spec fn is_decimal_unit(size: Int) -> Bool {

@@ -200,22 +200,34 @@ const ppm_per_percent = 10_000
 
 // Reads "5%", "±5%", "-20/+80%" or "+80%/-20%".
 pub fn Tolerance.parse(text: Str) -> Tolerance? {
-  sides = (try text.strip_suffix("%")).replace("+/-", "±").replace("%/", "/")
-  (below, above) = match sides.cut('/') {
-    (both, none) => (both.trim_prefix("±"), both.trim_prefix("±"))
-    (first, some(second)) if first.starts_with("-") => (first[1..], try second.strip_prefix("+"))
-    (first, some(second)) => (try second.strip_prefix("-"), try first.strip_prefix("+"))
-  }
+  // Each side is exactly the percentage that's written for it.
+  claim if result is some(tolerance) { tolerance.is_written_as(text.bytes) }
 
+  (below, above) = try split_sides(text)
   Tolerance {
     ppm_below: try PpmBelow.of(try parse_percent(below)),
     ppm_above: try PpmAbove.of(try parse_percent(above)),
   }
 }
 
+// Returns the numbers for the lower side and the upper side.
+fn split_sides(text: Str) -> (Text, Text)? {
+  claim if result is some((below, above)) { has_sides(text.bytes, below.bytes, above.bytes) }
+
+  sides = try text.strip_suffix("%")
+  if (sides.strip_prefix("+/-") else sides.strip_prefix("±")) is some(both) { return (both, both) }
+  (head, tail) = sides.cut('/')
+  second = tail else return (sides, sides)
+  first = head.trim_suffix("%")
+  if first.strip_prefix("-") is some(below) { return (below, try second.strip_prefix("+")) }
+  (try second.strip_prefix("-"), try first.strip_prefix("+"))
+}
+
 fn parse_percent(text: Str) -> Amount? {
-  (whole, fraction, rest) = try split_number(text)
-  if rest is "" | " " { to_amount(whole, fraction, ppm_per_percent) } else { none }
+  claim if result is some(ppm) { is_percentage(text.bytes, ppm) }
+
+  found = try Numeral.read(text)
+  if found.unit.is_empty() { to_amount(found.whole, found.fraction, ppm_per_percent) } else { none }
 }
 
 pub fn Tolerance.format(self) -> Text {

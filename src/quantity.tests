@@ -94,7 +94,7 @@ test "no text makes the reader panic" (measure: Measure, text: Text) {
 expect Tolerance.parse(each("0.5%", "±.5%", "+/-0.50 %", "-0.5/+0.5%"))
   == Tolerance { ppm_below: 5000, ppm_above: 5000 }
 
-expect Tolerance.parse(each("-20/+80%", "+80/-20%", "-20%/+80%"))
+expect Tolerance.parse(each("-20/+80%", "+80/-20%", "-20%/+80%", "+80%/-20%"))
   == Tolerance { ppm_below: 200_000, ppm_above: 800_000 }
 
 expect Tolerance.parse(each("", "%", "5", "-5%", "+5%", "20/80%", "-20/-80%", "5%%")) is none

@@ -18,6 +18,21 @@ pub fn WrittenSpec.of(part: Spec) -> WrittenSpec {
 }
 
 pub fn WrittenSpec.parse(self) -> Spec {
+  // Each field is read from its own text, and the spec is only refused if one can't be.
+  claim if succeeds {
+    result.kind == @kind
+      and @kind.value_measure.parse(@value) == result.value
+      and result.tolerance.is_written_as(@tolerance.bytes)
+      and @kind.rating_measure.parse(@rating) == result.rating
+      and Measure.length.parse(@lead_spacing) == result.lead_spacing
+  }
+
+  claim fails
+    == (@kind.value_measure.parse(@value) is none
+      or Tolerance.parse(@tolerance) is none
+      or @kind.rating_measure.parse(@rating) is none
+      or Measure.length.parse(@lead_spacing) is none)
+
   Spec {
     kind: @kind,
     value: parse_field("spec.value", @value, @kind.value_measure),
@@ -52,6 +67,23 @@ pub fn WrittenRequirements.of(needs: Requirements) -> WrittenRequirements {
 }
 
 pub fn WrittenRequirements.parse(self) -> Requirements {
+  // Each field is read from its own text, and all that can be are accepted if the range is in
+  // order.
+  claim if succeeds {
+    result.kind == @kind
+      and @kind.value_measure.parse(@min_value) == result.min_value
+      and @kind.value_measure.parse(@max_value) == result.max_value
+      and @kind.rating_measure.parse(@min_rating) == result.min_rating
+      and Measure.length.parse(@lead_spacing) == result.lead_spacing
+  }
+
+  claim succeeds
+    == (@kind.value_measure.parse(@min_value) is some(lowest)
+      and @kind.value_measure.parse(@max_value) is some(highest)
+      and lowest <= highest
+      and @kind.rating_measure.parse(@min_rating) is not none
+      and Measure.length.parse(@lead_spacing) is not none)
+
   min_value = parse_field("requirements.min_value", @min_value, @kind.value_measure)
   max_value = parse_field("requirements.max_value", @max_value, @kind.value_measure)
   if max_value < min_value {
