@@ -35,3 +35,21 @@ test "a token stops working once it's replaced or revoked" {
     expect admin().post("/accounts/99/token", "").status() == 404
   })
 }
+
+test "a token is shown once, and is never stored, logged or listed" {
+  with_server(() => {
+    since = scenarios.checkpoint()
+    boss = admin().with_header("idempotency-key", "k")
+    body = `{"name":"Annabel","role":"engineer"}`
+    first = boss.post("/accounts", body).text_at("token")
+    retry = boss.post("/accounts", body)
+    second = admin().post("/accounts/1/token", "").text_at("token")
+    expect with_token("Ann", second).post("/kits", `{"name":"Blinky"}`).status() == 201
+
+    expect not since.places_reached("Annabel").is_empty()
+    for token in [first, second] {
+      expect since.places_reached(token).is_empty()
+      expect not retry.contains(token) and not admin().get("/accounts").contains(token)
+    }
+  })
+}

@@ -319,3 +319,14 @@ test "the database refuses to change any of a position's requirements within one
     for change in changes { expect not database_accepts(change) }
   })
 }
+
+test "an approval names its engineer, and outlasts their token" {
+  with_server(() => {
+    bench = set_up_bench()
+    ed = scenes.hire("Ed", :engineer)
+    id = scenes.admin().get("/accounts").int_at("items.3.id")
+    expect post_approval(ed, bench.position, bench.spare).int_at("approved_by") == id
+    expect scenes.admin().delete("/accounts/{id}/token").status() == 204
+    expect bench.statuses() == "active"
+  })
+}

@@ -199,3 +199,18 @@ test "the slip warns of a polarized substitute" {
     expect slip.contains("This part is polarized.")
   })
 }
+
+test "a kit with no positions has an empty list, and the largest run is counted exactly" {
+  with_server(() => {
+    team = hire_team()
+    kit = team.add_kit("Blinky")
+    path = "/kits/{kit}/packing-list?boxes="
+    expect team.packer.get("{path}1").json_at("lines") == "[]"
+
+    part = team.add_part("A", resistor("1k"), 1_000_000_000_000)
+    for label in ["R1", "R2", "R3"] { _ = team.add_position(kit, label, part, ohms("900", "1k1")) }
+    expect team.packer.get("{path}1000000000").int_at("lines.0.total") == 3_000_000_000
+    expect team.packer.get("{path}1000000001").status() == 400
+    expect team.buyer.put("/parts/{part}/stock", `{"stock":1000000000001}`).status() == 400
+  })
+}

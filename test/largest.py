@@ -102,6 +102,19 @@ def run():
     short = timed_get(packer, f"/kits/{kit}/packing-list?boxes={BOXES}", 409)
     assert len(short["unfilled"]) == 1
 
+    # A list takes more passes to check if its shortage goes from each position to the next. Each
+    # may take its own spare, the one before, or one of the next few. The first spare is short.
+    for order in ["id", "id desc"]:
+        sql(f"""
+            delete from approval;
+            insert into approval (position_id, revision, part_id, approved_by)
+            select id, 1, {usual} + place + n, 1
+            from (select id, row_number() over (order by {order}) place from kit_position) placed,
+              generate_series(-1, {APPROVALS} - 2) n
+            where place + n between 1 and {POSITIONS}""")
+        short = timed_get(packer, f"/kits/{kit}/packing-list?boxes={BOXES}", 409)
+        assert len(short["unfilled"]) == 1
+
     # Now every part has enough for all the positions, so each has to be tried in all of them.
     sql(f"update part set stock = {POSITIONS} where id > {usual + POSITIONS}")
     found = timed_get(buyer, f"/parts/{usual}/substitutes?show=100")
