@@ -7,7 +7,7 @@ import ./access { Kits, Parts, Positions }
 import ./approvals { Approval }
 import ./fit
 import ./kits { Boxes }
-import ./packing { Plan, Slot }
+import ./packing { Plan, Shortage, Slot }
 import ./parts { Part }
 import ./positions { Position }
 
@@ -47,6 +47,15 @@ pub fn KitRecords.plan(self, boxes: Boxes) -> Plan {
         approval.part_id == pick.part.id and is_in_force(approval, pick.position)
       }
     }
+  }
+
+  // All that packing.plan claims holds here too, of slots that leave out no approval in force.
+  claim if succeeds {
+    packing.plan(@slots(), boxes) returns made and result == made
+  }
+
+  claim if fails Shortage(shortage) {
+    packing.plan(@slots(), boxes) fails Shortage(reported) and shortage == reported
   }
 
   packing.plan(@slots(), boxes)

@@ -1,6 +1,5 @@
 import ./approvals { Status }
 import ./fit { Requirements, Spec }
-import ./packing { Shortage }
 import ./parts { Stock }
 import ./quantity { Tolerance }
 
