@@ -117,12 +117,7 @@ fn approved_ids(approvals: [Approval]) -> Map<(Id<Positions>, Int), List<Id<Part
   }
 
   var approved = Map<(Id<Positions>, Int), List<Id<Parts>>>()
-  for at, approval in approvals {
-    invariant every position: Position {
-      (approved.get((position.id, position.revision)) else [])
-        == ids_in_force(approvals[..at], position)
-    }
-
+  for approval in approvals {
     if approval.status == :active {
       approved.get_or_insert((approval.position_id, approval.revision), []).push(approval.part_id)
     }

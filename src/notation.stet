@@ -155,6 +155,7 @@ spec fn is_percentage(text: [u8], ppm: Amount) -> Bool {
 
 // ## Lemmas
 
+// The sizes that the lemmas cover. A unit of another size needs a line here and in `digit_count`.
 spec fn is_decimal_unit(size: Int) -> Bool {
   size is 1 | 1_000 | 10_000 | 25_400 | 1_000_000 | 25_400_000 | 1_000_000_000 | 1_000_000_000_000
     | 1_000_000_000_000_000 | 1_000_000_000_000_000_000
@@ -180,10 +181,8 @@ proof fn zeros_change_nothing(whole: [u8], fraction: [u8], kept: Int, unit: Int)
   if kept < fraction.size {
     shorter = fraction[..fraction.size - 1]
     zeros_change_nothing(whole, shorter, kept, unit)
-    prove whole + fraction == (whole + shorter) + ['0']
     prove value_of_digits(whole + fraction, 10) == 10 * value_of_digits(whole + shorter, 10)
     prove 10.power(fraction.size) == 10 * 10.power(shorter.size)
-    prove shorter[..kept] == fraction[..kept]
   }
 }
 
@@ -198,6 +197,8 @@ proof fn long_number_is_refused(whole: [u8], places: [u8], unit: Int) {
 
   if are_digits(places) and is_decimal_unit(unit) {
     number = value_of_digits(whole + places, 10)
+
+    // Its last place isn't a zero, so it has few enough places, and is no larger than its amount.
     prove places.size == 0 or number % 10 != 0
     prove every count: Amount {
       if count * 10.power(places.size) == number * unit {
@@ -216,9 +217,7 @@ proof fn only_so_many_places(number: Int, places: Int, unit: Int, count: Int) {
 
   // With as many places as the unit has digits, the number would have to end in a zero.
   too_many = digit_count(unit)
-  if places < too_many {
-    power_grows_with_exponent(10, places, too_many - 1)
-  } else {
+  if places >= too_many {
     power_of_sum(10, too_many, places - too_many)
     ends_in_zero(number, unit, count * 10.power(places - too_many))
   }

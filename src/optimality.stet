@@ -144,21 +144,10 @@ proof fn settled_is_no_worse(
   require every at, slot in slots { is_settled(slot, way[at], way, prices, boxes) }
   claim is_no_worse(way, other, slots)
 
-  prove every at, taken in other {
-    if taken is some(part) and price_of(part, prices) > 0 {
-      uses_of(part.id, other) <= uses_of(part.id, way)
-    }
-  } by {
-    prove is_settled(slots[at], way[at], way, prices, boxes)
-  }
-
+  // This way uses up each priced part, so the other spends no more on prices.
   fewer_uses_cost_less(other, way, prices)
-  prove every at, slot in slots {
-    payment(slot, way[at], prices, slots.size) <= payment(slot, other[at], prices, slots.size)
-  } by {
-    prove is_settled(slot, way[at], way, prices, boxes)
-  }
 
+  // Yet the other pays at least as much in all, so its gaps and substitutes cost no less.
   payments_add_up(way, other, prices, slots, slots.size)
 }
 
@@ -173,6 +162,8 @@ proof fn payments_add_up(way: [Part?], other: [Part?], prices: Prices, slots: [S
 
   if count > 0 {
     payments_add_up(way, other, prices, slots, count - 1)
+
+    // Each total grows by that position's payment.
     one_more_payment(way, prices, slots, count - 1)
     one_more_payment(other, prices, slots, count - 1)
   }
@@ -198,7 +189,6 @@ proof fn fewer_uses_cost_less(fewer: [Part?], more: [Part?], prices: Prices) {
   if fewer.size > 0 {
     rest = fewer[..fewer.size - 1]
     if fewer[fewer.size - 1] is some(part) and price_of(part, prices) > 0 {
-      prove uses_of(part.id, more) > 0
       if more.find_where(taken => taken?.id == part.id) is some(at) {
         fewer_uses_cost_less(rest, more.without(at), prices)
       }

@@ -159,9 +159,6 @@ fn pick_parts(slots: [Slot], way: [Part?]) -> List<Pick> {
   var picks = List<Pick>(), unfilled = List<Slot>()
   for at, slot in slots {
     invariant unfilled == left_empty(way[..at], slots[..at])
-    invariant if unfilled.is_empty() {
-      picks.size == at and every done in 0..at { is_pick(picks[done], slots[done], way[done]) }
-    }
 
     match way[at] {
       some(part) => picks.push(Pick { position: slot.position, usual: slot.usual, part })
@@ -182,12 +179,6 @@ proof fn picks_count_as_way(picks: [Pick], way: [Part?], slots: [Slot]) {
   require every at, slot in slots { is_pick(picks[at], slot, way[at]) }
   claim every id: Id<Parts> { picks.count(pick => pick.part.id == id) == uses_of(id, way) }
   claim picks.count(pick => pick.part.id != pick.usual.id) == substitutes(way, slots)
-
-  prove way == picks.map(pick => some(pick.part))
-  prove every done in 0..=slots.size {
-    picks[..done].count(pick => pick.part.id != pick.usual.id)
-      == range_list(0, done).count(at => is_substitute(way, slots, at))
-  }
 }
 
 // Even the usual part may not fit, if a buyer has corrected its spec.

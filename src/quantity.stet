@@ -145,7 +145,6 @@ fn to_amount(whole: Str, fraction: Str, unit: UnitSize) -> Amount? {
   proof zeros_change_nothing(whole.bytes, fraction.bytes, places.size, unit)
   proof long_number_is_refused(whole.bytes, places.bytes, unit)
   proof leading_zero_is_nothing(whole.bytes + places.bytes)
-  prove "0{whole}{places}".bytes == ['0'] + (whole.bytes + places.bytes)
   numerator = try "0{whole}{places}".parse_digits(10)
   in_steps(try Amount.of(numerator), try UnitSize.of(try 10.checked_pow(places.size)), unit)
 }
