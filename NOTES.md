@@ -10,9 +10,11 @@
 1. No part is offered, approved or packed for a position unless its whole tolerance range lies inside the allowed range, its rating is at least the minimum, and its kind and lead spacing are right.
 2. A value is the same however it's written: 0.1 µF is 100 nF. Nothing is ever rounded.
 3. A packing list has exactly one part for every position, and never asks for more than is in stock. If that can't be done, there's no list.
-4. No substitute is packed unless an engineer approved it for that position.
-5. Changing a position's requirements cancels its approvals, and changing them back doesn't restore them.
+4. No substitute is packed unless an engineer's approval of it for that position is still active.
+5. Changing a position's requirements or a part's spec cancels its approvals, and changing them back doesn't restore them.
 6. The correction slip names every position whose part differs from the instructions, and no other.
+7. A search finds every other part that fits and has enough stock.
+8. There's a packing list whenever one is possible, and it has as few substitutes as the stock allows.
 
 ## Other rules
 - A part's SKU, a kit's name and a position's label can't be changed. Each is unique whatever its case, and a label only within its kit.

@@ -89,16 +89,25 @@ A list has up to 100 `items`. Pass its `next` as `after` to get more. An error h
 ## What's proved, and what isn't
 
 Proved, for every input:
-- A part is judged to fit exactly when its whole tolerance range is inside the allowed range, its rating is enough, and its kind and lead spacing are right.
-- Scaling a number by its unit never rounds. Reading the digits and the unit from text is only tested.
-- A search only offers parts that fit and have enough stock, and counts all such parts among those that it loaded. Loading the parts and the positions is only tested.
-- Given a kit's positions and approvals, a packing plan has exactly one part for each position. That part fits, and is the usual one or an approved one. The plan's lines have just those parts, and its corrections are just the positions whose part isn't the usual one. Loading the rows, and writing the plan as JSON or text, are only tested.
+- **Fit.** A part is judged to fit exactly when its whole tolerance range is inside the allowed range, its rating is enough, and its kind and lead spacing are right.
+- **Quantities.** Text is only accepted if it's a decimal number and a known unit. It then gives exactly that number times the unit's SI size, and is only refused if that's too fine or too large. So two values compare as the exact fractions that they spell, whatever their prefixes. Each side of an accepted tolerance is exactly the percentage that's written for it, and each field of a spec or of a position's requirements comes from its own text.
+  - Only tested: which units and tolerances are accepted, which measures a kind has, and printing a quantity.
+- **Search.** The range of values that it asks the database for leaves out no part that fits any of the positions. Of the parts that it's given, a shortlist counts just those that fit and have enough stock, and shows the first of them.
+  - Only tested: the queries, and giving each position its own shortlist.
+- **Packing.** Given a kit's rows, a plan has exactly one part for each position, and that part fits. It's the usual part, or else one of the rows is an active approval of that part, for that position, at its current revision. That holds even if a query reads approvals that it shouldn't. No such approval that was read is overlooked, and no route can make a plan in another way. The plan's lines have just its parts, and its corrections are just the positions whose part isn't the usual one.
+  - Only tested: that the queries read all of the kit's rows, as they're stored, and writing the plan as JSON or text.
 
-Checked as it runs:
-- Each packing list is checked against the stock before it's sent.
-- The database refuses any write that would leave an approval active for a changed position or for a part that doesn't fit, or would revive an approval that has ended.
+Checked on every packing list, by a check that's proved to be enough (src/optimality.stet):
+- A list never asks for more than is in stock, and no other list needs fewer substitutes. No position gets a substitute while its usual part fits and has enough left.
+- A shortage is only reported if no list is possible. It names as few positions as it can, and all the others can be filled.
+- The solver itself isn't proved. If its answer failed the check, the request would get a 500. That it always passes is only tested.
+
+Checked by the database, whichever route or program writes:
+- No approval is active for a part that doesn't fit, or for an earlier revision of its position. A position can't change without a new revision.
+- A part's spec can't change while it has an active approval, even if it would still fit.
+- An approval can't be revived, or moved to another position, revision, part or engineer.
 
 Only tested:
-- That a list is found whenever one is possible, with the fewest substitutes. Small cases are compared with trying every way.
-- Who may do what, and requests that race or are retried.
+- That the routes accept valid changes, and cancel just the approvals that they should. src/model.tests runs generated work on the server and on a plain model, and compares the searches, approvals, lists and slips after each step.
+- Who may do what, that a token is never stored or logged, and requests that race or are retried.
 - The largest kit beside a catalog of 100,000 parts, in test/largest.py, which needs Python and psql.
