@@ -94,7 +94,7 @@ Proved, for every input:
   - Only tested: which units and tolerances are accepted, which measures a kind has, and printing a quantity.
 - **Search.** The range of values that it asks the database for leaves out no part that fits any of the positions. Of the parts that it's given, a shortlist counts just those that fit and have enough stock, and shows the first of them.
   - Only tested: the queries, and giving each position its own shortlist.
-- **Packing.** Given a kit's rows, a plan has exactly one part for each position, and that part fits. It's the usual part, or else one of the rows is an active approval of that part, for that position, at its current revision. That holds even if a query reads approvals that it shouldn't. No such approval that was read is overlooked, and no route can make a plan in another way. The plan's lines have just its parts, and its corrections are just the positions whose part isn't the usual one.
+- **Packing.** Given a kit's rows, a plan has exactly one part for each position, and that part fits. It's the usual part, or else one of the rows is an active approval of that part, for that position, at its current revision. That holds even if a query reads approvals that it shouldn't. No such approval that was read is overlooked, and no route calls the planner with anything but such rows. The plan's lines have just its parts, and its corrections are just the positions whose part isn't the usual one.
   - Only tested: that the queries read all of the kit's rows, as they're stored, and writing the plan as JSON or text.
 
 Checked on every packing list, by a check that's proved to be enough (src/optimality.stet):
