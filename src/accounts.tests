@@ -1,6 +1,7 @@
 import keys { KeyChecks }
-import server/scenarios { anonymous }
-import ./scenes { admin, hire, with_server, with_token }
+import tasks
+import server/scenarios { Call, anonymous, wait }
+import ./scenes { admin, hire, hire_team, ohms, resistor, with_server, with_token }
 
 with scenarios
 with Keys, KeyChecks = scenes.server_keys()
@@ -33,6 +34,30 @@ test "a token stops working once it's replaced or revoked" {
     expect admin().delete("/accounts/{id}/token").status() == 204
     expect renewed.get("/accounts").status() == 401
     expect admin().post("/accounts/99/token", "").status() == 404
+  })
+}
+
+// Sends the second request a second after the first has begun, and returns both statuses.
+fn overlap(first: Call, second: Call) -> List<Int> {
+  tasks.map_index(2, at => {
+    if at == 0 { return first.send().status() }
+    wait(1s)
+    second.send().status()
+  })
+}
+
+test "an approval that's still arriving when its engineer's token is revoked isn't saved" {
+  with_server(() => {
+    team = hire_team()
+    usual = team.add_part("USUAL", resistor("1k"), 0)
+    spare = team.add_part("SPARE", resistor("1k"), 100)
+    position = team.add_position(team.add_kit("Blinky"), "R1", usual, ohms("900", "1k1"))
+
+    path = "/positions/{position}/approvals"
+    body = json.object().put("part_id", spare).put("revision", 1).finish()
+    approval = team.engineer.with_slow_body(2s).new_request("POST", path, body)
+    expect overlap(approval, admin().new_request("DELETE", "/accounts/1/token", "")) == [401, 204]
+    expect team.packer.get(path).int_at("items.size") == 0
   })
 }
 
