@@ -1,6 +1,7 @@
 import keys { KeyChecks }
 import tasks
-import server/scenarios { Call, anonymous, wait }
+import server/scenarios { Call, anonymous, set_peer, wait }
+import server/test_db
 import ./scenes { admin, hire, hire_team, ohms, resistor, with_server, with_token }
 
 with scenarios
@@ -58,6 +59,51 @@ test "an approval that's still arriving when its engineer's token is revoked isn
     approval = team.engineer.with_slow_body(2s).new_request("POST", path, body)
     expect overlap(approval, admin().new_request("DELETE", "/accounts/1/token", "")) == [401, 204]
     expect team.packer.get(path).int_at("items.size") == 0
+  })
+}
+
+// A new employee begins the request, and loses their token before its body has arrived.
+fn status_after_loss(role: Role, method: Str, path: Str, token_method: Str) -> Int {
+  hired = admin().post("/accounts", json.object().put("name", "Ann").put("role", role).finish())
+  ann = with_token("Ann", hired.text_at("token")).with_slow_body(2s)
+  loss = admin().new_request(token_method, "/accounts/{hired.int_at("id")}/token", "")
+  overlap(ann.new_request(method, path, `{"any":"body"}`), loss)[0]
+}
+
+// This finds the routes by itself. Those under /accounts are the admin's, whose token is a setting.
+test "no route writes for a token that was replaced or revoked after the request began" {
+  with_server(() => {
+    token_method = each("POST", "DELETE")
+    for (method, pattern) in scenarios.served_routes() {
+      if method == "GET" or pattern.starts_with("/accounts") { continue }
+      path = scenarios.fill_in_path(pattern, ["1"])[0]
+      statuses = Role.all.map(role => status_after_loss(role, method, path, token_method))
+      expect statuses.filter(status => status != 403) == [401]
+    }
+  })
+}
+
+// The database is only slow until the admin calls, so they can overtake the write at any statement.
+test "a write that has begun is never saved after the admin is told that its token is gone" {
+  with_server(() => {
+    team = hire_team()
+    (kit, part) = (team.add_kit("Blinky"), team.add_part("A", resistor("1k"), 5))
+    (token_method, head_start) = (each("POST", "DELETE"), 100ms + 200ms * each(0..10))
+    set_peer("sql", :slow(200ms))
+    seen = tasks.map_index(2, at => {
+      if at == 0 {
+        reply = scenes.post_position(team.engineer, kit, "R1", part, ohms("900", "1k1"))
+        expect reply.status() is 201 | 401
+      } else {
+        wait(head_start)
+        set_peer("sql", :ok)
+        expect admin().call(token_method, "/accounts/1/token", "").status() is 201 | 204
+      }
+
+      test_db.rows("select label from kit_position")
+    })
+
+    expect seen[1] == test_db.rows("select label from kit_position")
   })
 }
 
