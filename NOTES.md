@@ -15,6 +15,7 @@
 6. The correction slip names every position whose part differs from the instructions, and no other.
 7. A search finds every other part that fits and has enough stock.
 8. There's a packing list whenever one is possible, and it has as few substitutes as the stock allows.
+9. Once the admin is told that a token is revoked or replaced, nothing more is saved with it. A read that had already begun may still be answered.
 
 ## Other rules
 - A part's SKU, a kit's name and a position's label can't be changed. Each is unique whatever its case, and a label only within its kit.

@@ -22,43 +22,75 @@ pub Role is Row
 // The admin only manages accounts, and has none of their own.
 pub const admin_rank: Int = Role.all.size
 
+pub type User = admin | employee(Token)
+
+// The token that a request came with.
+pub type Token { account_id: Int, hash: [u8; 32] }
+
+// The library keeps a caller's idempotency keys under this id.
+fn User.id(self) -> Text {
+  match self {
+    :admin => "admin"
+    :employee(token) => "{token.account_id}"
+  }
+}
+
 data TokenOwner is Row { id: Int, role: Role }
 
 // The admin's token is a setting. Every other is stored, as its hash.
-pub fn sign_in(request: http.SignInRequest, admin_token: keys.Key) -> auth.SignIn<Text> {
+pub fn sign_in(request: http.SignInRequest, admin_token: keys.Key) -> auth.SignIn<User> {
   proof = auth.verify_key("ADMIN_TOKEN", request.bearer(), admin_token) catch e {
     return auth.key_unavailable(e)
   }
 
   if proof is not none {
-    return auth.by_proof_lookup(proof, _ => :found("admin", admin_rank))
+    return auth.by_proof_lookup_with_id(
+      proof,
+      _ => :found(User.admin, admin_rank),
+      user => user.id(),
+    )
   }
 
-  auth.by_hash(request.bearer(), hash => {
-    owner = Accounts.whole().find_by_token<TokenOwner>("token_hash", hash) else return :unknown
-    :found("{owner.id}", Int(owner.role))
-  })
+  auth.by_hash_with_id(request.bearer(), hash => find_employee(hash), user => user.id())
+}
+
+fn find_employee(hash: [u8; 32]) -> auth.LookupResult<User> {
+  owner = Accounts.whole().find_by_token<TokenOwner>("token_hash", hash) else return :unknown
+  :found(:employee(Token { account_id: owner.id, hash }), Int(owner.role))
+}
+
+// A token can be revoked while its request is still running. So a write looks it up again, and
+// locks its account until the commit. The lock isn't shared, or a stream of overlapping writes
+// could keep the admin waiting. Returns the account's id.
+fn hold_token(edit tx: Tx, user: User) -> Int {
+  :employee(token) = user else panic("the admin has no role that writes")
+  tx.one<Int>("""
+    select id from {Accounts.rows()}
+    where id = {token.account_id} and token_hash = {token.hash} for no key update
+    """)
+    else fail error.new(401, code: "token_revoked")
 }
 
 pub check Buyer {}
 
-pub Buyer is verbs.Caller<Text> {
+pub Buyer is verbs.Caller<User> {
   checks = ["buyer"]
 
-  fn admit(take by: SignedIn<Text>, _given: (), edit _tx: verbs.NoDatabase) -> Buyer {
+  fn admit(take by: SignedIn<User>, _given: (), edit tx: Tx) -> Buyer {
     if by.role != Int(Role.buyer) { fail error.forbidden("only a buyer may do that") }
+    _ = hold_token(edit tx, by.id)
     Buyer {}
   }
 }
 
 pub check Engineer { pub readonly account_id: Int }
 
-pub Engineer is verbs.Caller<Text> {
+pub Engineer is verbs.Caller<User> {
   checks = ["engineer"]
 
-  fn admit(take by: SignedIn<Text>, _given: (), edit _tx: verbs.NoDatabase) -> Engineer {
+  fn admit(take by: SignedIn<User>, _given: (), edit tx: Tx) -> Engineer {
     if by.role != Int(Role.engineer) { fail error.forbidden("only an engineer may do that") }
-    Engineer { account_id: by.id.to_int() else panic("only the admin has no account") }
+    Engineer { account_id: hold_token(edit tx, by.id) }
   }
 }
 
@@ -72,7 +104,7 @@ Accounts is tables.Shared {
   fixed = ["role"]
 }
 
-pub fn accounts(_: Staff<Text>) -> sql.Writable<Accounts, sql.Everyone> { Accounts.rows() }
+pub fn accounts(_: Staff<User>) -> sql.Writable<Accounts, sql.Everyone> { Accounts.rows() }
 
 pub type Parts {}
 

@@ -8,11 +8,11 @@ import server/owned
 import server/row
 import server/row_ids { Id }
 import server/verbs { Verbs }
-import ./access { Engineer, Parts, Positions }
+import ./access { Engineer, Parts, Positions, User }
 import ./parts
 import ./positions
 
-pub fn add_routes(edit router: http.Router<Text>) {
+pub fn add_routes(edit router: http.Router<User>) {
   router.change("POST /positions/:position_id/approvals", approve)
   router.query("GET /positions/:position_id/approvals", list_approvals)
   router.change("DELETE /approvals/:id", withdraw)
@@ -78,7 +78,7 @@ fn approve(
 }
 
 fn list_approvals(
-  _: SignedIn<Text>,
+  _: SignedIn<User>,
   edit tx: Tx,
   position_id: Id<Positions>,
   paging: owned.Wanted<100>,

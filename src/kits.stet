@@ -8,10 +8,10 @@ import server/http { Created, SignedIn }
 import server/owned
 import server/row_ids { Id }
 import server/verbs { Verbs }
-import ./access { Engineer, Kits }
+import ./access { Engineer, Kits, User }
 import ./names { Name }
 
-pub fn add_routes(edit router: http.Router<Text>) {
+pub fn add_routes(edit router: http.Router<User>) {
   router.change("POST /kits", add_kit)
   router.read("GET /kits", list_kits)
   router.query("GET /kits/:id", show_kit)
@@ -39,8 +39,8 @@ fn add_kit(engineer: Engineer, edit tx: Tx, new: NewKit) -> Created<Kit> {
   Created(kit)
 }
 
-fn list_kits(_: SignedIn<Text>, paging: owned.Wanted<100>) -> Page<Kit> {
+fn list_kits(_: SignedIn<User>, paging: owned.Wanted<100>) -> Page<Kit> {
   db.page<Kit>(access.kits(), "id", paging.page())
 }
 
-fn show_kit(_: SignedIn<Text>, edit tx: Tx, id: Id<Kits>) -> Kit { find(edit tx, id) }
+fn show_kit(_: SignedIn<User>, edit tx: Tx, id: Id<Kits>) -> Kit { find(edit tx, id) }

@@ -24,7 +24,7 @@ import ./search
 // Every plan is made from a kit's rows, so what's proved of those covers any route that packs.
 claim never uses packing.plan except [kit_records.KitRecords.plan]
 
-fn add_routes(edit router: http.Router<Text>) {
+fn add_routes(edit router: http.Router<access.User>) {
   accounts.add_routes(edit router)
   parts.add_routes(edit router)
   kits.add_routes(edit router)

@@ -6,7 +6,7 @@ import server/db { Tx }
 import server/http { SignedIn }
 import server/row_ids { Id }
 import server/verbs { Verbs }
-import ./access { Kits }
+import ./access { Kits, User }
 import ./fit
 import ./kit_records
 import ./kits { Boxes, Kit }
@@ -15,7 +15,7 @@ import ./parts { PartView }
 import ./positions { PositionView }
 import ./printout
 
-pub fn add_routes(edit router: http.Router<Text>) {
+pub fn add_routes(edit router: http.Router<User>) {
   router.with(http.Options { cpu: 5s }, group => {
     group.query("GET /kits/:id/packing-list", show_list)
     group.query("GET /kits/:id/packing-list.txt", print_list)
@@ -35,7 +35,7 @@ data ListView is Json {
   correction_slip: Text?,
 }
 
-fn show_list(_: SignedIn<Text>, edit tx: Tx, id: Id<Kits>, run: Run) -> http.Response {
+fn show_list(_: SignedIn<User>, edit tx: Tx, id: Id<Kits>, run: Run) -> http.Response {
   kit = kits.find(edit tx, id)
   records = kit_records.load(edit tx, id)
   plan = records.plan(run.boxes) catch shortage { return refusal(shortage) }
@@ -43,7 +43,7 @@ fn show_list(_: SignedIn<Text>, edit tx: Tx, id: Id<Kits>, run: Run) -> http.Res
 }
 
 // A form feed puts the slip on a page of its own.
-fn print_list(_: SignedIn<Text>, edit tx: Tx, id: Id<Kits>, run: Run) -> http.Response {
+fn print_list(_: SignedIn<User>, edit tx: Tx, id: Id<Kits>, run: Run) -> http.Response {
   kit = kits.find(edit tx, id)
   records = kit_records.load(edit tx, id)
   plan = records.plan(run.boxes) catch shortage { return refusal(shortage) }

@@ -7,12 +7,12 @@ import server/http { Created, SignedIn }
 import server/owned
 import server/row_ids { Id }
 import server/verbs { Verbs }
-import ./access { Buyer, Parts }
+import ./access { Buyer, Parts, User }
 import ./fit { Requirements, Spec }
 import ./names { Code, Description }
 import ./written { WrittenSpec }
 
-pub fn add_routes(edit router: http.Router<Text>) {
+pub fn add_routes(edit router: http.Router<User>) {
   router.change("POST /parts", add_part)
   router.read("GET /parts", list_parts)
   router.query("GET /parts/:id", show_part)
@@ -68,7 +68,7 @@ fn add_part(buyer: Buyer, edit tx: Tx, new: NewPart) -> Created<PartView> {
 
 data Filter is http.Query { sku: Code? = none, max_stock: Stock? = none }
 
-fn list_parts(_: SignedIn<Text>, filter: Filter, paging: owned.Wanted<100>) -> Page<PartView> {
+fn list_parts(_: SignedIn<User>, filter: Filter, paging: owned.Wanted<100>) -> Page<PartView> {
   var rows = access.parts()
   if filter.sku is some(sku) { rows = rows.where("lower(sku) = {sku.lower_ascii()}") }
   if filter.max_stock is some(most) { rows = rows.where("stock <= {most}") }
@@ -76,7 +76,7 @@ fn list_parts(_: SignedIn<Text>, filter: Filter, paging: owned.Wanted<100>) -> P
   Page { items: page.items.map(part => part.view()), next: page.next }
 }
 
-fn show_part(_: SignedIn<Text>, edit tx: Tx, id: Id<Parts>) -> PartView { find(edit tx, id).view() }
+fn show_part(_: SignedIn<User>, edit tx: Tx, id: Id<Parts>) -> PartView { find(edit tx, id).view() }
 
 data Correction is Json { description: Description, spec: WrittenSpec }
 

@@ -8,14 +8,14 @@ import server/owned
 import server/row
 import server/row_ids { Id }
 import server/verbs { Verbs }
-import ./access { Engineer, Kits, Parts, Positions }
+import ./access { Engineer, Kits, Parts, Positions, User }
 import ./fit { Requirements }
 import ./kits
 import ./names { Code }
 import ./parts
 import ./written { WrittenRequirements }
 
-pub fn add_routes(edit router: http.Router<Text>) {
+pub fn add_routes(edit router: http.Router<User>) {
   router.change("POST /kits/:kit_id/positions", add_position)
   router.query("GET /kits/:kit_id/positions", list_positions)
   router.query("GET /positions/:id", show_position)
@@ -105,7 +105,7 @@ fn add_position(
 }
 
 fn list_positions(
-  _: SignedIn<Text>,
+  _: SignedIn<User>,
   edit tx: Tx,
   kit_id: Id<Kits>,
   paging: owned.Wanted<100>,
@@ -115,7 +115,7 @@ fn list_positions(
   Page { items: page.items.map(position => position.view()), next: page.next }
 }
 
-fn show_position(_: SignedIn<Text>, edit tx: Tx, id: Id<Positions>) -> PositionView {
+fn show_position(_: SignedIn<User>, edit tx: Tx, id: Id<Positions>) -> PositionView {
   find(edit tx, id).view()
 }
 

@@ -5,14 +5,14 @@ import server/http { SignedIn }
 import server/owned
 import server/row_ids { Id }
 import server/verbs { Verbs }
-import ./access { Kits, Parts }
+import ./access { Kits, Parts, User }
 import ./fit { Requirements, Spec }
 import ./kits { Boxes }
 import ./parts { Part, PartView }
 import ./positions { Position, PositionView }
 import ./quantity { Amount }
 
-pub fn add_routes(edit router: http.Router<Text>) {
+pub fn add_routes(edit router: http.Router<User>) {
   // A wide range can match most of the catalog, and each match is tried in each position.
   router.with(http.Options { cpu: 5s }, group => group.query("GET /parts/:id/substitutes", search))
 }
@@ -28,7 +28,7 @@ data ForPosition is Json { position: PositionView, substitutes: Substitutes }
 data Findings is Json { missing: PartView, everywhere: Substitutes, positions: Page<ForPosition> }
 
 fn search(
-  _: SignedIn<Text>,
+  _: SignedIn<User>,
   edit tx: Tx,
   request: http.Request,
   id: Id<Parts>,
