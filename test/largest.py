@@ -9,7 +9,7 @@ import urllib.request
 from concurrent.futures import ThreadPoolExecutor
 
 ADMIN = "the-admin-token-for-this-script"
-POSITIONS, APPROVALS, CATALOG, BOXES = 1000, 20, 100_000, 100
+POSITIONS, APPROVALS, CATALOG, BOXES, KITS = 1000, 20, 100_000, 100, 50
 SPEC = dict(kind="resistor", value="1k", tolerance="5%", rating="0.25W", lead_spacing="0.4in")
 NEEDS = dict(
     kind="resistor", min_value="900", max_value="1k1", min_rating="250mW", lead_spacing="10.16mm"
@@ -117,6 +117,19 @@ def run():
 
     # Now every part has enough for all the positions, so each has to be tried in all of them.
     sql(f"update part set stock = {POSITIONS} where id > {usual + POSITIONS}")
+    found = timed_get(buyer, f"/parts/{usual}/substitutes?show=100")
+    assert found["everywhere"]["found"] == CATALOG - POSITIONS
+
+    # A common part is used in every kit, and no two of its positions are quite alike.
+    sql(f"""
+        update part set stock = {KITS * POSITIONS} where id > {usual + POSITIONS};
+        insert into kit (name, name_key) select n, n from generate_series(2, {KITS}) n;
+        insert into kit_position
+          (kit_id, label, usual_part_id, kind, min_value, max_value, min_rating, lead_spacing)
+        select kit.id, label, usual_part_id, kind, min_value - kit.id, max_value + original.id,
+          min_rating, lead_spacing
+        from kit, kit_position original where kit.id <> {kit};
+        analyze kit, kit_position""")
     found = timed_get(buyer, f"/parts/{usual}/substitutes?show=100")
     assert found["everywhere"]["found"] == CATALOG - POSITIONS
 
