@@ -39,6 +39,15 @@ def timed_get(token, path, status=200):
     return reply
 
 
+def best_time(token, path, status):
+    times = []
+    for _ in range(3):
+        start = time.monotonic()
+        call(token, "GET", path, status=status)
+        times.append(time.monotonic() - start)
+    return min(times)
+
+
 def sql(statements):
     command = ["psql", "-qX", "-v", "ON_ERROR_STOP=1", "-c", statements, os.environ["DATABASE_URL"]]
     subprocess.run(command, check=True)
@@ -120,6 +129,18 @@ def run():
     found = timed_get(buyer, f"/parts/{usual}/substitutes?show=100")
     assert found["everywhere"]["found"] == CATALOG - POSITIONS
 
+    # Nothing limits the number of kits, so no read may slow down in proportion to it.
+    reads = [
+        (f"/parts/{usual}/substitutes", 200),
+        (f"/parts/{usual}/substitutes?kit_id={kit}", 200),
+        (f"/kits/{kit}/packing-list?boxes={BOXES}", 409),
+        (f"/kits/{kit}/positions", 200),
+        (f"/positions/{positions[0]['id']}/approvals", 200),
+        ("/parts?max_stock=0", 200),
+        ("/kits", 200),
+    ]
+    with_one_kit = [best_time(buyer, *read) for read in reads]
+
     # A common part is used in every kit, and no two of its positions are quite alike.
     sql(f"""
         update part set stock = {KITS * POSITIONS} where id > {usual + POSITIONS};
@@ -130,6 +151,10 @@ def run():
           min_rating, lead_spacing
         from kit, kit_position original where kit.id <> {kit};
         analyze kit, kit_position""")
+    for read, before in zip(reads, with_one_kit):
+        after = best_time(buyer, *read)
+        assert after < 5 * before + 1, (read, before, after)
+
     found = timed_get(buyer, f"/parts/{usual}/substitutes?show=100")
     assert found["everywhere"]["found"] == CATALOG - POSITIONS
 
