@@ -63,6 +63,42 @@ pub fn fits(part: Spec, needs: Requirements) -> Bool {
   misfit(part, needs) is none
 }
 
+// Returns requirements that a part meets just if it fits all of these positions. That's none if
+// there are no positions, or if no one kind and lead spacing suits them all.
+pub fn strictest(all_needs: [Requirements]) -> Requirements? {
+  claim every part: Spec {
+    (result is some(joint) and is_safe(part, joint)) == is_safe_in_all(part, all_needs)
+  }
+
+  var joint = try all_needs.first()
+  for done, needs in all_needs {
+    invariant every part: Spec {
+      is_safe(part, joint)
+        == (is_safe(part, all_needs[0]) and every at in 0..done { is_safe(part, all_needs[at]) })
+    }
+
+    joint = try both(joint, needs)
+  }
+
+  joint
+}
+
+fn both(a: Requirements, b: Requirements) -> Requirements? {
+  claim every part: Spec {
+    (result is some(joint) and is_safe(part, joint)) == (is_safe(part, a) and is_safe(part, b))
+  }
+
+  kind = if accepts(a.kind, b.kind) { b.kind } else { a.kind }
+  if not accepts(b.kind, kind) or a.lead_spacing != b.lead_spacing { return none }
+  Requirements {
+    kind,
+    min_value: max(a.min_value, b.min_value),
+    max_value: min(a.max_value, b.max_value),
+    min_rating: max(a.min_rating, b.min_rating),
+    lead_spacing: a.lead_spacing,
+  }
+}
+
 table accepts(position: Kind, part: Kind) -> Bool {
   :resistor                          | :resistor            => true
   :capacitor or :polarized_capacitor | :capacitor           => true
@@ -78,6 +114,11 @@ pub spec fn is_safe(part: Spec, needs: Requirements) -> Bool {
     and (needs.max_value - part.value) * 1_000_000 >= part.value * part.tolerance.ppm_above
     and part.rating >= needs.min_rating
     and part.lead_spacing == needs.lead_spacing
+}
+
+// A part that's used nowhere has no substitutes.
+pub spec fn is_safe_in_all(part: Spec, all_needs: [Requirements]) -> Bool {
+  all_needs.size > 0 and every needs in all_needs { is_safe(part, needs) }
 }
 
 // Whichever piece comes out of the bag, and however far it is from its nominal value, the circuit

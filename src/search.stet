@@ -13,7 +13,7 @@ import ./positions { Position, PositionView }
 import ./quantity { Amount }
 
 pub fn add_routes(edit router: http.Router<User>) {
-  // A wide range can match most of the catalog, and each match is tried in each position.
+  // A wide range can match most of the catalog, and each match is tried in a page of positions.
   router.with(http.Options { cpu: 5s }, group => group.query("GET /parts/:id/substitutes", search))
 }
 
@@ -60,7 +60,7 @@ fn search(
 }
 
 // Returns the other parts that might fit one of these positions, those with the most stock first.
-// This only saves reading the whole catalog, and `covers` decides.
+// This only saves reading the whole catalog, and `shortlist` decides.
 fn likely_parts(edit tx: Tx, missing: Id<Parts>, all_needs: [Requirements]) -> List<Part> {
   (lowest, highest) = values_to_load(all_needs) else return []
   tx.all<Part>("""
@@ -87,12 +87,8 @@ fn values_to_load(all_needs: [Requirements]) -> (Amount, Amount)? {
 }
 
 // Whether the part fits all of these positions, and there's enough to fill them in every box.
-fn covers(part: Part, all_needs: [Requirements], boxes: Boxes) -> Bool {
-  claim result
-    == (part.stock >= boxes * all_needs.size
-      and every needs in all_needs { fit.is_safe(part.spec, needs) })
-
-  part.stock >= i128(boxes) * all_needs.size and all_needs.all(needs => fit.fits(part.spec, needs))
+spec fn covers(part: Part, all_needs: [Requirements], boxes: Boxes) -> Bool {
+  part.stock >= boxes * all_needs.size and fit.is_safe_in_all(part.spec, all_needs)
 }
 
 fn shortlist(
@@ -108,9 +104,16 @@ fn shortlist(
   // Those shown are the first that were loaded, so none is repeated or passed over.
   claim result.parts.is_prefix_of(stocked.filter(part => covers(part, all_needs, boxes)))
 
+  // Any number of kits can use a part, so their positions are combined before any part is tried.
+  needs = fit.strictest(all_needs) else return Shortlist { found: 0, parts: [] }
+  pieces = i128(boxes) * all_needs.size
   var found = 0, best = List<Part>()
-  for part in stocked {
-    if not covers(part, all_needs, boxes) { continue }
+  for done, part in stocked {
+    invariant found == stocked[..done].count(other => covers(other, all_needs, boxes))
+    invariant best.size == min(found, show)
+    invariant best.is_prefix_of(stocked[..done].filter(other => covers(other, all_needs, boxes)))
+
+    if part.stock < pieces or not fit.fits(part.spec, needs) { continue }
     found += 1
     if best.size < show { best.push(part) }
   }

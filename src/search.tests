@@ -123,3 +123,31 @@ test "a missing polarized capacitor can be replaced by either kind" {
     expect skus(team.buyer.get("/parts/{missing}/substitutes"), "everywhere") == "FILM ELEC"
   })
 }
+
+test "no part covers positions that have come to differ in kind or lead spacing" {
+  with_server(() => {
+    team = hire_team()
+    (kit, missing) = (team.add_kit("Radio"), team.add_part("MISSING", resistor("1k"), 0))
+    _ = team.add_position(kit, "R1", missing, ohms("900", "1k1"))
+    _ = team.add_part("BEFORE", resistor("1k"), 5)
+
+    (corrected, needs) = each(
+      (
+        written.WrittenSpec { ..resistor("1k"), lead_spacing: "0.5in" },
+        written.WrittenRequirements { ..ohms("900", "1k1"), lead_spacing: "0.5in" },
+      ),
+      (
+        written.WrittenSpec { ..capacitor(:capacitor, "1uF"), lead_spacing: "0.4in" },
+        written.WrittenRequirements { ..farads(:capacitor, "900n", "1u1"), lead_spacing: "0.4in" },
+      ),
+    )
+    expect scenes.put_part(team.buyer, missing, corrected).status() == 200
+    _ = team.add_position(kit, "X1", missing, needs)
+    _ = team.add_part("AFTER", corrected, 5)
+
+    reply = team.buyer.get("/parts/{missing}/substitutes")
+    expect skus(reply, "positions.items.0.substitutes") == "BEFORE"
+    expect skus(reply, "positions.items.1.substitutes") == "AFTER"
+    expect skus(reply, "everywhere") == ""
+  })
+}
