@@ -16,7 +16,7 @@ NEEDS = dict(
 )
 
 
-def call(token, method, path, body=None, status=200):
+def send(token, method, path, body=None):
     request = urllib.request.Request(
         os.environ["URL"] + path,
         data=None if body is None else json.dumps(body).encode(),
@@ -28,8 +28,26 @@ def call(token, method, path, body=None, status=200):
     except urllib.error.HTTPError as refusal:
         reply = refusal
     text = reply.read().decode()
-    assert reply.status == status, (method, path, reply.status, text[:300])
-    return json.loads(text) if "json" in reply.headers.get("content-type", "") else text
+    is_json = "json" in reply.headers.get("content-type", "")
+    return reply.status, json.loads(text) if is_json else text
+
+
+def call(token, method, path, body=None, status=200):
+    got, reply = send(token, method, path, body)
+    assert got == status, (method, path, got, str(reply)[:300])
+    return reply
+
+
+def hire(role):
+    return call(ADMIN, "POST", "/accounts", dict(name=role, role=role), 201)["token"]
+
+
+def race(tokens, path, body, code):
+    """Everyone adds the same thing at once. One succeeds, and the others are told why they didn't."""
+    with ThreadPoolExecutor(len(tokens)) as pool:
+        replies = list(pool.map(lambda token: send(token, "POST", path, body), tokens))
+    refusals = [(status, reply.get("code")) for status, reply in replies if status != 201]
+    assert refusals == [(409, code)] * (len(tokens) - 1), (path, replies)
 
 
 def timed_get(token, path, status=200):
@@ -63,16 +81,14 @@ def wait_until_up():
 
 
 def run():
-    engineer, buyer, packer = (
-        call(ADMIN, "POST", "/accounts", dict(name=role, role=role), 201)["token"]
-        for role in ["engineer", "buyer", "packer"]
-    )
+    engineers = [hire("engineer") for _ in range(4)]
+    engineer, buyer, packer = engineers[0], hire("buyer"), hire("packer")
     usual = call(buyer, "POST", "/parts", dict(sku="USUAL", spec=SPEC, stock=0), 201)["id"]
     kit = call(engineer, "POST", "/kits", dict(name="Synthesizer"), 201)["id"]
 
     def add_position(number, status=201):
         body = dict(label=f"R{number}", usual_part_id=usual, requirements=NEEDS)
-        return call(engineer, "POST", f"/kits/{kit}/positions", body, status)
+        return call(engineers[number % 4], "POST", f"/kits/{kit}/positions", body, status)
 
     # Several engineers work on the kit at once.
     with ThreadPoolExecutor(4) as pool:
@@ -94,6 +110,13 @@ def run():
     one_more = dict(part_id=usual + CATALOG, revision=1)
     refusal = call(engineer, "POST", f"/positions/{positions[0]['id']}/approvals", one_more, 409)
     assert refusal["code"] == "too_many_approvals"
+
+    # How Postgres notices a race depends on the indexes that it picks, and so on the tables' sizes.
+    for position in positions[:30]:
+        path = f"/positions/{position['id']}/approvals"
+        approval = call(engineer, "GET", path)["items"][0]
+        call(engineer, "DELETE", f"/approvals/{approval['id']}", status=204)
+        race(engineers, path, dict(part_id=approval["part_id"], revision=1), "already_approved")
 
     found = timed_get(buyer, f"/parts/{usual}/substitutes?show=100")
     assert found["everywhere"]["found"] == 0
