@@ -48,6 +48,7 @@ def race(tokens, path, body, code):
         replies = list(pool.map(lambda token: send(token, "POST", path, body), tokens))
     refusals = [(status, reply.get("code")) for status, reply in replies if status != 201]
     assert refusals == [(409, code)] * (len(tokens) - 1), (path, replies)
+    return next(reply for status, reply in replies if status == 201)
 
 
 def timed_get(token, path, status=200):
@@ -78,6 +79,14 @@ def wait_until_up():
         except OSError:
             time.sleep(0.1)
     raise SystemExit("the server didn't start")
+
+
+def race_to_add_the_rest(engineers, buyers, usual):
+    for number in range(30):
+        race(buyers, "/parts", dict(sku=f"RACE-{number}", spec=SPEC, stock=0), "sku_taken")
+        kit = race(engineers, "/kits", dict(name=f"Race {number}"), "name_taken")["id"]
+        position = dict(label="R1", usual_part_id=usual, requirements=NEEDS)
+        race(engineers, f"/kits/{kit}/positions", position, "label_taken")
 
 
 def run():
@@ -180,6 +189,8 @@ def run():
 
     found = timed_get(buyer, f"/parts/{usual}/substitutes?show=100")
     assert found["everywhere"]["found"] == CATALOG - POSITIONS
+
+    race_to_add_the_rest(engineers, [hire("buyer") for _ in range(4)], usual)
 
 
 server = subprocess.Popen([os.environ["PROGRAM"]], env={**os.environ, "ADMIN_TOKEN": ADMIN})
