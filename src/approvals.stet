@@ -5,7 +5,6 @@ import sql { Row }
 import server/db { Page, Tx }
 import server/http { Created, SignedIn }
 import server/owned
-import server/row
 import server/row_ids { Id }
 import server/verbs { Verbs }
 import ./access { Engineer, Parts, Positions, User }
@@ -60,21 +59,20 @@ fn approve(
   active = tx.all<Id<Parts>>(
     "select part_id from {access.approvals()} where position_id = {position.id} and status = 'active'"
   )
-  if active.has(part.id) {
-    fail error.conflict("it's already approved", code: "already_approved")
-  }
-
-  if active.size >= max_active_per_position {
+  if active.size >= max_active_per_position and not active.has(part.id) {
     fail error.conflict(
       "a position can have {max_active_per_position} active approvals",
       code: "too_many_approvals",
     )
   }
 
-  Created(row.required(tx.execute_one<Approval>("""
+  approval = tx.execute_one<Approval>("""
     insert into {engineer.approvals()} (position_id, revision, part_id, approved_by)
-    values ({position.id}, {position.revision}, {part.id}, {engineer.account_id}) returning *
-    """)))
+    values ({position.id}, {position.revision}, {part.id}, {engineer.account_id})
+    on conflict do nothing returning *
+    """)
+    else fail error.conflict("it's already approved", code: "already_approved")
+  Created(approval)
 }
 
 fn list_approvals(

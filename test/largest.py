@@ -125,7 +125,9 @@ def run():
         path = f"/positions/{position['id']}/approvals"
         approval = call(engineer, "GET", path)["items"][0]
         call(engineer, "DELETE", f"/approvals/{approval['id']}", status=204)
-        race(engineers, path, dict(part_id=approval["part_id"], revision=1), "already_approved")
+        again = dict(part_id=approval["part_id"], revision=1)
+        race(engineers, path, again, "already_approved")
+        assert call(engineer, "POST", path, again, 409)["code"] == "already_approved"
 
     found = timed_get(buyer, f"/parts/{usual}/substitutes?show=100")
     assert found["everywhere"]["found"] == 0
