@@ -27,6 +27,14 @@ test "parts are found by SKU, or by running out" {
   })
 }
 
+test "a part is found by its SKU in a Turkish database" {
+  scenes.with_turkish_server(() => {
+    team = hire_team()
+    id = team.add_part("PIN", resistor("1k"), 5)
+    expect team.packer.get("/parts?sku=PIN").int_at("items.0.id") == id
+  })
+}
+
 test "a part is refused if its SKU is taken or a quantity is wrong" {
   with_server(() => {
     team = hire_team()

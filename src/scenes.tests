@@ -1,6 +1,7 @@
 // Helpers for the tests that run the real server beside an empty database.
 import json
 import keys { FakeKeys }
+import sql
 import server/db { Schema }
 import server/scenarios { Reply, TestClient, as_user }
 import server/test_db
@@ -18,6 +19,18 @@ pub fn server_keys() -> FakeKeys {
 }
 
 pub fn with_server(scene: fn()) { test_db.run(main.main, database.Migrations.steps, scene) }
+
+// These columns act as they would in a database that was created with a Turkish locale, where the
+// lower case of I is ı.
+const in_turkish: Sql = """
+  alter table part alter sku type text collate "tr-x-icu";
+  alter table kit alter name type text collate "tr-x-icu", alter name_key type text collate "tr-x-icu";
+  alter table kit_position alter label type text collate "tr-x-icu"
+  """
+
+pub fn with_turkish_server(scene: fn()) {
+  test_db.run(main.main, database.Migrations.steps, inserts: [in_turkish], scene)
+}
 
 pub fn with_token(name: Str, token: Str) -> TestClient {
   as_user(name).with_header("authorization", "Bearer {token}")
