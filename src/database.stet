@@ -144,5 +144,18 @@ pub Migrations is db.Schema {
           and new.part_id = old.part_id and new.approved_by = old.approved_by
         """,
     ),
+
+    // A plain `lower` goes by the database's locale, and in Turkish it doesn't turn I into i.
+    db.step(
+      "compare_skus_as_ascii",
+      `drop index part_by_sku; create unique index part_by_sku on part (lower(sku collate "C"))`,
+    ),
+    db.step(
+      "compare_labels_as_ascii",
+      """
+        drop index position_by_label;
+        create unique index position_by_label on kit_position (kit_id, lower(label collate "C"))
+        """,
+    ),
   ]
 }

@@ -70,7 +70,10 @@ data Filter is http.Query { sku: Code? = none, max_stock: Stock? = none }
 
 fn list_parts(_: SignedIn<User>, filter: Filter, paging: owned.Wanted<100>) -> Page<PartView> {
   var rows = access.parts()
-  if filter.sku is some(sku) { rows = rows.where("lower(sku) = {sku.lower_ascii()}") }
+  if filter.sku is some(sku) {
+    rows = rows.where("lower(sku collate \"C\") = {sku.lower_ascii()}")
+  }
+
   if filter.max_stock is some(most) { rows = rows.where("stock <= {most}") }
   page = db.page<Part>(rows, "id", paging.page())
   Page { items: page.items.map(part => part.view()), next: page.next }
