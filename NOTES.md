@@ -5,6 +5,11 @@
 - **Which rating?** A resistor's is its power, and a capacitor's is its voltage. Anything else, such as a resistor's voltage or a capacitor's dielectric, is for the approving engineer to judge.
 - **Does polarity count?** The spec doesn't mention it, but a polarized capacitor can burst where the voltage reverses. So it's a kind of its own, and only goes in a position that asks for that kind.
 - **Does packing use up stock?** Not here. Buyers set the counts, and a packing list reserves nothing, so two kits' lists can count on the same parts.
+- **Should a new description cancel a part's approvals?** It doesn't here, so that a typo can be mended. But a dielectric or a resistor's voltage can only be recorded there, so a buyer can change X7R to Y5V and the part is still packed.
+- **Should an approval say which spec its engineer saw?** It only names the position's revision. If a buyer corrects the part while the engineer is looking, the corrected part is approved, as long as it fits.
+- **Should correcting a usual part put it on the slip?** Here the instructions are taken to name a SKU. So if its value is corrected and it still fits, there's no slip, and if it's substituted, "In place of" shows the corrected value. The alternative is to keep what the instructions print with each position.
+- **Is a part "used" where it's an approved substitute?** A search only lists the positions whose usual part it is. When a substitute runs out, the packing list's 409 names the usual part, and that's the one to search for.
+- **May the boxes of one run differ?** Not here. With 50 of the usual part and 50 of a substitute, a list for 100 boxes is refused. Packers can ask for 50, and for the rest once the stock is updated.
 
 ## Rules that must always hold
 1. No part is offered, approved or packed for a position unless its whole tolerance range lies inside the allowed range, its rating is at least the minimum, and its kind and lead spacing are right.
@@ -28,4 +33,5 @@
 - If several choices of substitutes are equally good, any of them may be on the list. So may any of the positions that compete for a part be the one that's reported as unfilled.
 - A kit with no positions has an empty list.
 - A quantity is refused unless it's a whole number of µΩ, fF, µW, µV or nm, up to 10^18 of them. A tolerance has up to four decimal places, and goes from -100% to +1000%.
+- A search shows up to 100 parts for a position, and the rest are only counted. It gets 507 if about half a million stocked parts, of any kind, have values in its range.
 - A kit can have 1,000 positions, and a position 20 active approvals. A part's stock goes up to 10^12, and a list is for up to 10^9 boxes.

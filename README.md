@@ -54,7 +54,7 @@ The last call prints the list, and then the slip on a page of its own:
 
 ## Routes
 
-Each needs a bearer token, apart from `GET /healthz`. "All" is anyone who has one.
+Each needs a bearer token, apart from `GET /healthz`, which doesn't ask the database. "All" is anyone who has one.
 
 | Route | Who | What it does |
 |-|-|-|
@@ -103,11 +103,13 @@ Checked on every packing list, by a check that's proved to be enough (src/optima
 - The solver itself isn't proved. If its answer failed the check, the request would get a 500. That it always passes is only tested.
 
 Checked by the database, whichever route or program writes:
-- No approval is active for a part that doesn't fit, or for an earlier revision of its position. A position can't change without a new revision.
+- No approval is active for a part that doesn't fit, or for an earlier revision of its position. A position's requirements and usual part can't change without a new revision.
 - A part's spec can't change while it has an active approval, even if it would still fit.
 - An approval can't be revived, or moved to another position, revision, part or engineer.
+- The database doesn't stop another program from changing a position's kit or label, or a part's SKU, and their approvals would stay active. No route can do that.
 
 Only tested:
 - That the routes accept valid changes, and cancel just the approvals that they should. src/model.tests runs generated work on the server and on a plain model, and compares the searches, approvals, lists and slips after each step.
-- Who may do what, that a token is never stored or logged, and requests that race or are retried.
-- The largest kit beside a catalog of 100,000 parts, in test/largest.py, which needs Python and psql.
+- Who may do what, that a token is never stored or logged, that nothing is saved with one that's been revoked, and requests that race or are retried.
+- That SKUs, labels and kits' names are unique whatever their case. Those tests need a Postgres that's built with ICU.
+- The largest kit, and fifty like it, beside a catalog of 100,000 parts, in test/largest.py, which needs Python and psql.
