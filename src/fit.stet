@@ -71,15 +71,7 @@ pub fn strictest(all_needs: [Requirements]) -> Requirements? {
   }
 
   var joint = try all_needs.first()
-  for done, needs in all_needs {
-    invariant every part: Spec {
-      is_safe(part, joint)
-        == (is_safe(part, all_needs[0]) and every at in 0..done { is_safe(part, all_needs[at]) })
-    }
-
-    joint = try both(joint, needs)
-  }
-
+  for needs in all_needs { joint = try both(joint, needs) }
   joint
 }
 

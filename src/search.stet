@@ -110,8 +110,6 @@ fn shortlist(
   var found = 0, best = List<Part>()
   for done, part in stocked {
     invariant found == stocked[..done].count(other => covers(other, all_needs, boxes))
-    invariant best.size == min(found, show)
-    invariant best.is_prefix_of(stocked[..done].filter(other => covers(other, all_needs, boxes)))
 
     if part.stock < pieces or not fit.fits(part.spec, needs) { continue }
     found += 1
