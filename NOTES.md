@@ -1,15 +1,9 @@
 # Notes
 
 ## Open questions about the spec
-- **Is lead spacing a minimum, or an exact size?** "A minimum rating and lead spacing" can be read both ways. It has to match exactly here, since leads that are too far apart don't go in the holes. So 2.5 mm isn't 2.54 mm.
-- **Which rating?** A resistor's is its power, and a capacitor's is its voltage. Anything else, such as a resistor's voltage or a capacitor's dielectric, is for the approving engineer to judge.
-- **Does polarity count?** The spec doesn't mention it, but a polarized capacitor can burst where the voltage reverses. So it's a kind of its own, and only goes in a position that asks for that kind.
-- **Does packing use up stock?** Not here. Buyers set the counts, and a packing list reserves nothing, so two kits' lists can count on the same parts.
 - **Should a new description cancel a part's approvals?** It doesn't here, so that a typo can be mended. But a dielectric or a resistor's voltage can only be recorded there, so a buyer can change X7R to Y5V and the part is still packed.
 - **Should an approval say which spec its engineer saw?** It only names the position's revision. If a buyer corrects the part while the engineer is looking, the corrected part is approved, as long as it fits.
-- **Should correcting a usual part put it on the slip?** Here the instructions are taken to name a SKU. So if its value is corrected and it still fits, there's no slip, and if it's substituted, "In place of" shows the corrected value. The alternative is to keep what the instructions print with each position.
 - **Is a part "used" where it's an approved substitute?** A search only lists the positions whose usual part it is. When a substitute runs out, the packing list's 409 names the usual part, and that's the one to search for.
-- **May the boxes of one run differ?** Not here. With 50 of the usual part and 50 of a substitute, a list for 100 boxes is refused. Packers can ask for 50, and for the rest once the stock is updated.
 
 ## Rules that must always hold
 1. No part is offered, approved or packed for a position unless its whole tolerance range lies inside the allowed range, its rating is at least the minimum, and its kind and lead spacing are right.
@@ -23,6 +17,12 @@
 9. Once the admin is told that a token is revoked or replaced, nothing more is saved with it. A read that had already begun may still be answered.
 
 ## Other rules
+- Lead spacing has to match exactly, so 2.5 mm isn't 2.54 mm.
+- A resistor's rating is its watts alone, and a capacitor's is its volts. Anything else, such as a dielectric, goes in the description, for the approving engineer to judge.
+- A polarized capacitor is a kind of its own, and only goes in a position that asks for that kind.
+- The instructions name a SKU, so correcting a usual part puts nothing on the slip. If it's substituted, "In place of" shows it as corrected.
+- All the boxes of one list are the same. With 50 of the usual part and 50 of a substitute, a list for 100 boxes is refused.
+- Asking for a list reserves nothing. Buyers set the counts, so two kits' lists can count on the same parts.
 - A part's SKU, a kit's name and a position's label can't be changed. Each is unique whatever its case, and a label only within its kit.
 - Parts and kits can't be deleted. To retire a part, set its stock to 0. Deleting a position deletes its approvals, with their history.
 - A position is refused unless its usual part fits it. A buyer's later correction can make that part unfit, and it's then not packed there.
