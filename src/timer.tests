@@ -1,0 +1,83 @@
+// The owner's worked examples. Each starts afresh from one kit, Timer, which is being packed with a
+// substitute.
+import json
+import keys { KeyChecks }
+import server/scenarios { Reply }
+import ./scenes { Team, hire_team, put_part, with_server }
+import ./written { WrittenRequirements, WrittenSpec }
+
+with scenarios
+with Keys, KeyChecks = scenes.server_keys()
+
+// U is the usual part of C1 and C2, and has run out. S is approved for both, and T would fit too.
+data Timer { team: Team, kit: Int, u: Int, s: Int, t: Int, c1: Int, c2: Int }
+
+fn ceramic(value: Str = "100nF", rating: Str = "50V") -> WrittenSpec {
+  WrittenSpec { kind: :capacitor, value, tolerance: "10%", rating, lead_spacing: "5mm" }
+}
+
+fn needs(min_rating: Str = "25V") -> WrittenRequirements {
+  WrittenRequirements {
+    kind: :capacitor,
+    min_value: "80nF",
+    max_value: "120nF",
+    min_rating,
+    lead_spacing: "5mm",
+  }
+}
+
+fn add_x7r(team: Team, sku: Str, stock: Int) -> Int {
+  body = json.object().put("sku", sku).put("description", "X7R").put("spec", ceramic())
+  team.buyer.post("/parts", body.put("stock", stock).finish()).int_at("id")
+}
+
+fn set_up_timer() -> Timer {
+  team = hire_team()
+  (u, s, t) = (team.add_part("U", ceramic(), 0), add_x7r(team, "S", 500), add_x7r(team, "T", 900))
+  kit = team.add_kit("Timer")
+  (c1, c2) = (team.add_position(kit, "C1", u, needs()), team.add_position(kit, "C2", u, needs()))
+  for position in [c1, c2] { _ = team.approve(position, s) }
+  Timer { team, kit, u, s, t, c1, c2 }
+}
+
+fn joined(reply: Reply, list: Str, field: Str) -> Text {
+  List.filled_by(reply.int_at("{list}.size"), at => reply.text_at("{list}.{at}.{field}")).join(" ")
+}
+
+fn Timer.correct(self, part: Int, corrected: WrittenSpec, description: Str) {
+  expect put_part(@team.buyer, part, corrected, description).status() == 200
+}
+
+// Those of C1's approvals, and of C2's.
+fn Timer.statuses(self) -> List<Text> {
+  [@c1, @c2].map(id => joined(@team.packer.get("/positions/{id}/approvals"), "items", "status"))
+}
+
+fn Timer.list(self) -> Reply { @team.packer.get("/kits/{@kit}/packing-list?boxes=100") }
+
+fn Timer.packs_200_of_s(self) -> Bool {
+  list = @list()
+  joined(list, "lines", "part.sku") == "S" and list.int_at("lines.0.total") == 200
+}
+
+test "a new description cancels a part's approvals, and the old one doesn't restore them" {
+  with_server(() => {
+    timer = set_up_timer()
+    for description in [each("Y5V", "X7R ", "x7r", ""), "X7R"] {
+      timer.correct(timer.s, ceramic(), description)
+      expect timer.list().status() == 409
+      expect joined(timer.list(), "unfilled", "position.label") == "C1 C2"
+      expect timer.statuses() == ["canceled", "canceled"]
+    }
+  })
+}
+
+test "approvals outlast the same part in other units, its stock, and the usual part's description" {
+  with_server(() => {
+    timer = set_up_timer()
+    timer.correct(timer.s, ceramic("0.1uF"), "X7R")
+    timer.team.set_stock(timer.s, 400)
+    timer.correct(timer.u, ceramic(), "disc")
+    expect timer.statuses() == ["active", "active"] and timer.packs_200_of_s()
+  })
+}
