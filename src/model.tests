@@ -36,12 +36,24 @@ fn Variety.suits(self, need: Need) -> Bool {
     and @volts >= need.volts
 }
 
+// Descriptions, some of which differ as little as they can.
+table Wording | text: Str {
+  blank       | ""
+  x7r         | "X7R"
+  spaced      | "X7R "
+  lower_case  | "x7r"
+  y5v         | "Y5V"
+}
+
 // There are four parts and four positions. The last position is in the second kit.
 type Index = Int where 0 <= it <= 3
 type Pieces = Int where 0 <= it <= 5
 
-data Bin { id: Int, variety: Variety, stock: Int }
-data Consent { id: Int, part: Index, status: Text }
+data Bin { id: Int, variety: Variety, wording: Wording = :blank, stock: Int }
+
+// A part as the server showed it to someone.
+data Reading { spec: Text, description: Text }
+data Consent { id: Int, part: Index, seen: Reading, status: Text }
 
 data Place {
   id: Int,
@@ -87,6 +99,7 @@ type Step =
   | withdraw(Index)
   | restock(Index, Pieces)
   | correct(Index, Variety)
+  | describe(Index, Wording)
   | revise(Index, Index, Need)
   | remove_and_add(Index)
 
@@ -120,9 +133,15 @@ fn open_shop(stock: [Pieces; 4], places: [(Index, Need); 4]) -> Shop {
   shop
 }
 
+fn Shop.read_part(self, part: Index) -> Reading {
+  reply = @team.engineer.get("/parts/{@bins[part].id}")
+  Reading { spec: reply.json_at("spec"), description: reply.text_at("description") }
+}
+
 fn Shop.take(edit self, step: Step) {
   match step {
     :approve(at, part) => {
+      seen = @read_part(part)
       edit place = @places[at]
       reply = post_approval(@team.engineer, place.id, @bins[part].id, place.revision)
       is_valid = @bins[part].variety.suits(place.need)
@@ -130,7 +149,7 @@ fn Shop.take(edit self, step: Step) {
         and not place.has_approved(part)
       expect reply.status() == if is_valid { 201 } else { 409 }
       if is_valid {
-        place.history.push(Consent { id: reply.int_at("id"), part, status: "active" })
+        place.history.push(Consent { id: reply.int_at("id"), part, seen, status: "active" })
       }
     }
     :withdraw(at) => if edit @places[at].history.first_where(consent => consent.status == "active")
@@ -142,12 +161,8 @@ fn Shop.take(edit self, step: Step) {
       @team.set_stock(@bins[part].id, pieces)
       @bins[part].stock = pieces
     }
-    :correct(part, variety) => {
-      expect put_part(@team.buyer, @bins[part].id, variety.spec()).status() == 200
-      if variety == @bins[part].variety { return }
-      @bins[part].variety = variety
-      for edit place in @places { place.cancel(approved => approved == part) }
-    }
+    :correct(part, variety) => @correct(part, variety, @bins[part].wording)
+    :describe(part, wording) => @correct(part, @bins[part].variety, wording)
     :revise(at, usual, need) => {
       edit place = @places[at]
       reply =
@@ -167,6 +182,14 @@ fn Shop.take(edit self, step: Step) {
       (place.revision, place.history) = (1, [])
     }
   }
+}
+
+fn Shop.correct(edit self, part: Index, variety: Variety, wording: Wording) {
+  edit bin = @bins[part]
+  expect put_part(@team.buyer, bin.id, variety.spec(), wording.text).status() == 200
+  if (variety, wording) == (bin.variety, bin.wording) { return }
+  (bin.variety, bin.wording) = (variety, wording)
+  for edit place in @places { place.cancel(approved => approved == part) }
 }
 
 fn Place.cancel(edit self, is_affected: fn(Int) -> Bool) {
@@ -239,7 +262,9 @@ fn Shop.compare_list(self, kit: Int, boxes: Int) {
     expect reply.int_at("lines.{at}.per_box") == labels.size
       and reply.int_at("lines.{at}.total") == total
     expect row.starts_with("{labels.size} {total} P{part} {@bins[part].variety.nf} nF ")
-    expect row.ends_with("capacitor {labels.join(" ")}")
+    wording = @bins[part].wording
+    described = if wording == :blank { "" } else { ", {wording.text.trim()}" }
+    expect row.ends_with("capacitor{described} {labels.join(" ")}")
     for label in labels { expect packed.put(label, part) is none }
   }
 
@@ -259,9 +284,16 @@ fn Shop.compare_list(self, kit: Int, boxes: Int) {
 }
 
 fn Shop.compare(self, boxes: Int) {
+  shown = List.filled_by(4, part => @read_part(part))
   for place in @places {
-    reply = @team.packer.get("/positions/{place.id}/approvals")
-    expect texts(reply, "items", ".status") == place.history.map(consent => consent.status)
+    statuses = texts(@team.packer.get("/positions/{place.id}/approvals"), "items", ".status")
+
+    // Whatever the model thinks is canceled, an active approval is for the part as it was read.
+    for at, consent in place.history {
+      if statuses[at] == "active" { expect shown[consent.part] == consent.seen }
+    }
+
+    expect statuses == place.history.map(consent => consent.status)
   }
 
   for part in 0..4 { @compare_search(part, boxes) }
@@ -293,12 +325,13 @@ test "the server agrees with the model through a long, busy day" {
     var shop = open_shop([0, 2, 3, 5], [(0, :loose), (0, :below), (1, :above), (0, :loose)])
     for _ in 0..80 {
       (at, part) = (rng.below(4), rng.below(4))
-      shop.take(match rng.below(16) {
+      shop.take(match rng.below(18) {
         0 => :withdraw(at)
         1 => :remove_and_add(at)
         2 | 3 => :revise(at, part, Need.all[rng.below(Need.all.size)])
         4 | 5 => :correct(part, Variety.all[rng.below(Variety.all.size)])
         6 | 7 => :restock(part, rng.below(6))
+        8 | 9 => :describe(part, Wording.all[rng.below(Wording.all.size)])
         else => :approve(at, part)
       })
 
