@@ -1,7 +1,6 @@
 # Notes
 
 ## Open questions about the spec
-- **Should a new description cancel a part's approvals?** It doesn't here, so that a typo can be mended. But a dielectric or a resistor's voltage can only be recorded there, so a buyer can change X7R to Y5V and the part is still packed.
 - **Should an approval say which spec its engineer saw?** It only names the position's revision. If a buyer corrects the part while the engineer is looking, the corrected part is approved, as long as it fits.
 - **Is a part "used" where it's an approved substitute?** A search only lists the positions whose usual part it is. When a substitute runs out, the packing list's 409 names the usual part, and that's the one to search for.
 
@@ -10,7 +9,7 @@
 2. A value is the same however it's written: 0.1 µF is 100 nF. Nothing is ever rounded.
 3. A packing list has exactly one part for every position, and never asks for more than is in stock. If that can't be done, there's no list.
 4. No substitute is packed unless an engineer's approval of it for that position is still active.
-5. Changing a position's requirements or a part's spec cancels its approvals, and changing them back doesn't restore them.
+5. Changing a position's requirements, or a part's spec or description, cancels its approvals, and changing them back doesn't restore them.
 6. The correction slip names every position whose part differs from the instructions, and no other.
 7. A search finds every other part that fits and has enough stock.
 8. There's a packing list whenever one is possible, and it has as few substitutes as the stock allows.
@@ -27,6 +26,7 @@
 - Parts and kits can't be deleted. To retire a part, set its stock to 0. Deleting a position deletes its approvals, with their history.
 - A position is refused unless its usual part fits it. A buyer's later correction can make that part unfit, and it's then not packed there.
 - Giving a position another usual part cancels its approvals, as does loosening its requirements. Sending the same requirements in other units doesn't.
+- Any change to a description cancels that part's approvals, even a typo or a space. Sending the same description and spec, in any units, cancels nothing. Correcting a usual part leaves its substitutes' approvals alone.
 - A part can be approved while it's out of stock. A position's usual part can't be approved as its substitute.
 - An approval stays active after its engineer's token is revoked.
 - A search counts only the missing part's positions against a substitute's stock. A packing list also counts the kit's other uses of it.

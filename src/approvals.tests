@@ -210,7 +210,7 @@ test "the database refuses a change to a position that leaves an approval active
   })
 }
 
-test "correcting a part's spec cancels its approvals, but its description or stock doesn't" {
+test "correcting a part's spec cancels its approvals, but its stock or other units don't" {
   with_server(() => {
     bench = set_up_bench()
     team = bench.team
@@ -219,7 +219,7 @@ test "correcting a part's spec cancels its approvals, but its description or sto
     }
 
     team.set_stock(bench.spare, 0)
-    expect put_part(team.buyer, bench.spare, resistor("1000", "1%"), "blue").status() == 200
+    expect put_part(team.buyer, bench.spare, resistor("1000", "1%")).status() == 200
     expect bench.statuses() == "active active"
 
     expect put_part(team.buyer, bench.spare, resistor("1k", each("2%", "20%"))).status() == 200

@@ -89,7 +89,7 @@ fn correct_part(buyer: Buyer, edit tx: Tx, id: Id<Parts>, new: Correction) -> Pa
   current = find(edit tx, id)
   corrected = Part { ..copy current, description: new.description, spec: new.spec.parse() }
   tx.save(buyer.parts(), current, corrected)
-  if corrected.spec != current.spec { buyer.cancel_approvals_of(edit tx, id) }
+  if corrected != current { buyer.cancel_approvals_of(edit tx, id) }
   corrected.view()
 }
 
