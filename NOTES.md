@@ -26,6 +26,7 @@
 - Parts and kits can't be deleted. To retire a part, set its stock to 0. Deleting a position deletes its approvals, with their history.
 - A position is refused unless its usual part fits it. A buyer's later correction can make that part unfit, and it's then not packed there.
 - Giving a position another usual part cancels its approvals, as does loosening its requirements. Sending the same requirements in other units doesn't.
+- A part's revision starts at 1, and goes up by one with each correction that changes its spec, its description or both. Setting its stock doesn't change it.
 - Any change to a description cancels that part's approvals, even a typo or a space. Sending the same description and spec, in any units, cancels nothing. Correcting a usual part leaves its substitutes' approvals alone.
 - A part can be approved while it's out of stock. A position's usual part can't be approved as its substitute.
 - An approval stays active after its engineer's token is revoked.

@@ -63,7 +63,7 @@ Each needs a bearer token, apart from `GET /healthz`, which doesn't ask the data
 | `POST`, `DELETE /accounts/:id/token` | admin | Replaces or revokes a token |
 | `POST /parts` | buyer | Takes `sku`, `spec`, `stock` and an optional `description` |
 | `PUT /parts/:id/stock` | buyer | Sets `stock` |
-| `PUT /parts/:id` | buyer | Corrects `description` and `spec`. A change to either cancels the part's approvals |
+| `PUT /parts/:id` | buyer | Corrects `description` and `spec`. A change to either adds one to the part's `revision`, and cancels its approvals |
 | `GET /parts`, `/parts/:id` | all | The list can be narrowed by `sku` or `max_stock` |
 | `GET /parts/:id/substitutes` | all | Searches, as described below |
 | `POST /kits` | engineer | Takes `name` |

@@ -98,15 +98,15 @@ test "the database refuses to approve a part that doesn't fit" {
   with_server(() => {
     Bench { position, spare, .. } = set_up_bench()
     tries: List<(sql.Statement, Bool)> = [
-      ("update part set ppm_below = 100001, ppm_above = 100000", false),
-      ("update part set ppm_below = 100000, ppm_above = 100001", false),
-      ("update part set ppm_above = 100000, rating = rating - 1", false),
-      ("update part set rating = rating + 1, lead_spacing = lead_spacing + 1", false),
-      ("update part set lead_spacing = lead_spacing - 1, kind = 'capacitor'", false),
+      ("update part set ppm_below = 100001, ppm_above = 100000, revision = 2", false),
+      ("update part set ppm_below = 100000, ppm_above = 100001, revision = 3", false),
+      ("update part set ppm_above = 100000, rating = rating - 1, revision = 4", false),
+      ("update part set rating = rating + 1, lead_spacing = lead_spacing + 1, revision = 5", false),
+      ("update part set lead_spacing = lead_spacing - 1, kind = 'capacitor', revision = 6", false),
       ("update kit_position set kind = 'polarized_capacitor', revision = 2", true),
-      ("update part set kind = 'polarized_capacitor'", true),
+      ("update part set kind = 'polarized_capacitor', revision = 7", true),
       ("update kit_position set kind = 'capacitor', revision = 3", false),
-      ("update part set kind = 'capacitor'", true),
+      ("update part set kind = 'capacitor', revision = 8", true),
     ]
     for (change, fits) in tries {
       expect database_accepts("delete from approval") and database_accepts(change)
@@ -254,18 +254,35 @@ test "the database refuses any change to an approved part's spec, even if it wou
     bench = set_up_capacitor_bench()
     id = bench.team.approve(bench.position, bench.spare)
     changes: List<sql.Statement> = [
+      "update part set kind = 'polarized_capacitor', revision = 2",
+      "update part set value = value + 1, revision = 3",
+      "update part set ppm_below = 0, revision = 4",
+      "update part set ppm_above = 0, revision = 5",
+      "update part set rating = rating + 1, revision = 6",
+      "update part set lead_spacing = lead_spacing + 1, revision = 7",
+    ]
+    for change in changes { expect not database_accepts(change) }
+    expect database_accepts("update part set stock = 7")
+
+    expect bench.team.engineer.delete("/approvals/{id}").status() == 204
+    for change in changes { expect database_accepts(change) }
+  })
+}
+
+test "the database refuses to change a part's description or spec within one revision" {
+  with_server(() => {
+    _ = set_up_capacitor_bench()
+    changes: List<sql.Statement> = [
+      "update part set description = ' '",
       "update part set kind = 'polarized_capacitor'",
       "update part set value = value + 1",
       "update part set ppm_below = 0",
       "update part set ppm_above = 0",
       "update part set rating = rating + 1",
       "update part set lead_spacing = lead_spacing + 1",
+      "update part set revision = 0",
     ]
     for change in changes { expect not database_accepts(change) }
-    expect database_accepts("update part set stock = 7, description = 'blue'")
-
-    expect bench.team.engineer.delete("/approvals/{id}").status() == 204
-    for change in changes { expect database_accepts(change) }
   })
 }
 

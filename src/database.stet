@@ -157,5 +157,20 @@ pub Migrations is db.Schema {
         create unique index position_by_label on kit_position (kit_id, lower(label collate "C"))
         """,
     ),
+
+    // An older build would correct a part without giving it a new revision.
+    db.step("add_part_revision", "alter table part add column revision bigint not null default 1")
+      .block_rollback(),
+    db_rules.on_update(
+      "changed_part_has_new_revision",
+      "part",
+      """
+        new.revision > old.revision
+          or (new.revision = old.revision and new.description = old.description
+            and new.kind = old.kind and new.value = old.value
+            and new.ppm_below = old.ppm_below and new.ppm_above = old.ppm_above
+            and new.rating = old.rating and new.lead_spacing = old.lead_spacing)
+        """,
+    ),
   ]
 }

@@ -49,10 +49,10 @@ table Wording | text: Str {
 type Index = Int where 0 <= it <= 3
 type Pieces = Int where 0 <= it <= 5
 
-data Bin { id: Int, variety: Variety, wording: Wording = :blank, stock: Int }
+data Bin { id: Int, variety: Variety, wording: Wording = :blank, revision: Int = 1, stock: Int }
 
 // A part as the server showed it to someone.
-data Reading { spec: Text, description: Text }
+data Reading { spec: Text, description: Text, revision: Int }
 data Consent { id: Int, part: Index, seen: Reading, status: Text }
 
 data Place {
@@ -135,7 +135,11 @@ fn open_shop(stock: [Pieces; 4], places: [(Index, Need); 4]) -> Shop {
 
 fn Shop.read_part(self, part: Index) -> Reading {
   reply = @team.engineer.get("/parts/{@bins[part].id}")
-  Reading { spec: reply.json_at("spec"), description: reply.text_at("description") }
+  Reading {
+    spec: reply.json_at("spec"),
+    description: reply.text_at("description"),
+    revision: reply.int_at("revision"),
+  }
 }
 
 fn Shop.take(edit self, step: Step) {
@@ -188,7 +192,7 @@ fn Shop.correct(edit self, part: Index, variety: Variety, wording: Wording) {
   edit bin = @bins[part]
   expect put_part(@team.buyer, bin.id, variety.spec(), wording.text).status() == 200
   if (variety, wording) == (bin.variety, bin.wording) { return }
-  (bin.variety, bin.wording) = (variety, wording)
+  (bin.variety, bin.wording, bin.revision) = (variety, wording, bin.revision + 1)
   for edit place in @places { place.cancel(approved => approved == part) }
 }
 
@@ -285,6 +289,7 @@ fn Shop.compare_list(self, kit: Int, boxes: Int) {
 
 fn Shop.compare(self, boxes: Int) {
   shown = List.filled_by(4, part => @read_part(part))
+  expect shown.map(reading => reading.revision) == @bins.map(bin => bin.revision)
   for place in @places {
     statuses = texts(@team.packer.get("/positions/{place.id}/approvals"), "items", ".status")
 

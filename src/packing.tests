@@ -11,6 +11,7 @@ fn part(id: Int, stock: Stock, value: Amount = 100) -> Part {
     description: "",
     spec: Spec { kind: :resistor, value, tolerance, rating: 1, lead_spacing: 1 },
     stock,
+    revision: 1,
   }
 }
 

@@ -22,10 +22,26 @@ pub fn add_routes(edit router: http.Router<User>) {
 
 pub type Stock = Int where 0 <= it <= 1_000_000_000_000
 
-pub data Part { id: Id<Parts>, sku: Text, description: Text, spec: Spec, stock: Stock }
+pub data Part {
+  id: Id<Parts>,
+  sku: Text,
+  description: Text,
+  spec: Spec,
+  stock: Stock,
+  revision: Int,  // Of its description and spec, and not of its stock.
+}
+
 pub Part is Row
 
-pub data PartView { id: Id<Parts>, sku: Text, description: Text, spec: WrittenSpec, stock: Int }
+pub data PartView {
+  id: Id<Parts>,
+  sku: Text,
+  description: Text,
+  spec: WrittenSpec,
+  stock: Int,
+  revision: Int,
+}
+
 pub PartView is Json
 pub PartView is row_ids.Searchable { skip spec }
 
@@ -36,6 +52,7 @@ pub fn Part.view(self) -> PartView {
     description: @description,
     spec: WrittenSpec.of(@spec),
     stock: @stock,
+    revision: @revision,
   }
 }
 
@@ -87,9 +104,14 @@ data Correction is Json { description: Description, spec: WrittenSpec }
 // on the shelf. Engineers approved the part as it was described, so they have to look again.
 fn correct_part(buyer: Buyer, edit tx: Tx, id: Id<Parts>, new: Correction) -> PartView {
   current = find(edit tx, id)
-  corrected = Part { ..copy current, description: new.description, spec: new.spec.parse() }
+  var corrected = Part { ..copy current, description: new.description, spec: new.spec.parse() }
+
+  // Writing the same values in other units isn't a change.
+  if corrected == current { return current.view() }
+
+  corrected.revision += 1
   tx.save(buyer.parts(), current, corrected)
-  if corrected != current { buyer.cancel_approvals_of(edit tx, id) }
+  buyer.cancel_approvals_of(edit tx, id)
   corrected.view()
 }
 

@@ -48,6 +48,9 @@ fn Timer.correct(self, part: Int, corrected: WrittenSpec, description: Str) {
   expect put_part(@team.buyer, part, corrected, description).status() == 200
 }
 
+// Those of U, S and T.
+fn Timer.revisions(self) -> Text { joined(@team.packer.get("/parts"), "items", "revision") }
+
 // Those of C1's approvals, and of C2's.
 fn Timer.statuses(self) -> List<Text> {
   [@c1, @c2].map(id => joined(@team.packer.get("/positions/{id}/approvals"), "items", "status"))
@@ -63,8 +66,9 @@ fn Timer.packs_200_of_s(self) -> Bool {
 test "a new description cancels a part's approvals, and the old one doesn't restore them" {
   with_server(() => {
     timer = set_up_timer()
-    for description in [each("Y5V", "X7R ", "x7r", ""), "X7R"] {
+    for (description, revision) in [(each("Y5V", "X7R ", "x7r", ""), 2), ("X7R", 3)] {
       timer.correct(timer.s, ceramic(), description)
+      expect timer.revisions() == "1 {revision} 1"
       expect timer.list().status() == 409
       expect joined(timer.list(), "unfilled", "position.label") == "C1 C2"
       expect timer.statuses() == ["canceled", "canceled"]
@@ -78,6 +82,7 @@ test "approvals outlast the same part in other units, its stock, and the usual p
     timer.correct(timer.s, ceramic("0.1uF"), "X7R")
     timer.team.set_stock(timer.s, 400)
     timer.correct(timer.u, ceramic(), "disc")
+    expect timer.revisions() == "2 1 1"
     expect timer.statuses() == ["active", "active"] and timer.packs_200_of_s()
   })
 }
