@@ -86,3 +86,15 @@ test "approvals outlast the same part in other units, its stock, and the usual p
     expect timer.statuses() == ["active", "active"] and timer.packs_200_of_s()
   })
 }
+
+test "a part that was corrected after its engineer read it isn't approved" {
+  with_server(() => {
+    timer = set_up_timer()
+    timer.correct(timer.t, ceramic(rating: "25V"), "X5R")
+    expect timer.revisions() == "1 1 2"
+
+    unsaid = json.object().put("part_id", timer.t).put("revision", 1).finish()
+    expect timer.team.engineer.post("/positions/{timer.c1}/approvals", unsaid).status() == 400
+    expect timer.statuses() == ["active", "active"]
+  })
+}
