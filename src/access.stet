@@ -152,7 +152,7 @@ pub type Approvals {}
 
 Approvals is tables.Shared {
   name = "approval"
-  fixed = ["position_id", "revision", "part_id", "approved_by", "approved_at"]
+  fixed = ["position_id", "revision", "part_id", "part_revision", "approved_by", "approved_at"]
 }
 
 pub fn approvals() -> sql.Rows<Approvals> { Approvals.rows().read_only() }

@@ -111,11 +111,36 @@ test "the database refuses to approve a part that doesn't fit" {
     for (change, fits) in tries {
       expect database_accepts("delete from approval") and database_accepts(change)
       expect database_accepts("""
-          insert into approval (position_id, revision, part_id, approved_by)
-          select id, revision, {spare}, 1 from kit_position where id = {position}
+          insert into approval (position_id, revision, part_id, part_revision, approved_by)
+          select needs.id, needs.revision, part.id, part.revision, 1 from kit_position needs, part
+          where needs.id = {position} and part.id = {spare}
           """)
         == fits
     }
+  })
+}
+
+test "the database only takes an approval that names its part's current revision" {
+  with_server(() => {
+    Bench { position, spare, .. } = set_up_bench()
+    expect not database_accepts("""
+      insert into approval (position_id, revision, part_id, approved_by)
+      values ({position}, 1, {spare}, 1)
+      """)
+
+    expect database_accepts("update part set description = 'blue', revision = 2")
+    for seen in [1, 3, 2] {
+      expect database_accepts("""
+          insert into approval (position_id, revision, part_id, part_revision, approved_by)
+          values ({position}, 1, {spare}, {seen}, 1)
+          """)
+        == (seen == 2)
+    }
+
+    expect not database_accepts("""
+      with corrected as (update part set description = 'red', revision = 3)
+      update approval set part_revision = 3
+      """)
   })
 }
 
@@ -249,7 +274,7 @@ test "correcting any one field of a spec cancels the approval, even if the part 
   })
 }
 
-test "the database refuses any change to an approved part's spec, even if it would still fit" {
+test "the database refuses any correction of an approved part, even if it would still fit" {
   with_server(() => {
     bench = set_up_capacitor_bench()
     id = bench.team.approve(bench.position, bench.spare)
@@ -260,6 +285,7 @@ test "the database refuses any change to an approved part's spec, even if it wou
       "update part set ppm_above = 0, revision = 5",
       "update part set rating = rating + 1, revision = 6",
       "update part set lead_spacing = lead_spacing + 1, revision = 7",
+      "update part set description = 'blue', revision = 8",
     ]
     for change in changes { expect not database_accepts(change) }
     expect database_accepts("update part set stock = 7")

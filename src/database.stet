@@ -172,5 +172,28 @@ pub Migrations is db.Schema {
             and new.rating = old.rating and new.lead_spacing = old.lead_spacing)
         """,
     ),
+
+    // The default is only for those that are stored. A new one has to say what its engineer read.
+    db.step(
+      "add_approval_part_revision",
+      """
+        alter table approval add column part_revision bigint not null default 1;
+        alter table approval alter column part_revision drop default
+        """,
+    ),
+    db_rules.always(
+      "approval_is_for_current_part_revision",
+      "approval",
+      """
+        status <> 'active' or exists (
+          select 1 from part
+          where part.id = approval.part_id and part.revision = approval.part_revision)
+        """,
+    ),
+    db_rules.on_update(
+      "approval_keeps_its_part_revision",
+      "approval",
+      "new.part_revision = old.part_revision",
+    ),
   ]
 }

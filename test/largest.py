@@ -112,8 +112,8 @@ def run():
         select 'SPARE-' || n, repeat('x', 200), kind, value + n, 0, 0, rating, lead_spacing, {BOXES}
         from part, generate_series(1, {CATALOG}) n order by n;
         analyze part, kit_position;
-        insert into approval (position_id, revision, part_id, approved_by)
-        select kit_position.id, 1, {usual} + 1 + (substr(label, 2)::int + n * 37) % {POSITIONS}, 1
+        insert into approval (position_id, revision, part_id, part_revision, approved_by)
+        select kit_position.id, 1, {usual} + 1 + (substr(label, 2)::int + n * 37) % {POSITIONS}, 1, 1
         from kit_position, generate_series(1, {APPROVALS}) n;
         analyze approval""")
     one_more = dict(part_id=usual + CATALOG, revision=1)
@@ -150,8 +150,8 @@ def run():
     for order in ["id", "id desc"]:
         sql(f"""
             delete from approval;
-            insert into approval (position_id, revision, part_id, approved_by)
-            select id, 1, {usual} + place + n, 1
+            insert into approval (position_id, revision, part_id, part_revision, approved_by)
+            select id, 1, {usual} + place + n, 1, 1
             from (select id, row_number() over (order by {order}) place from kit_position) placed,
               generate_series(-1, {APPROVALS} - 2) n
             where place + n between 1 and {POSITIONS}""")
