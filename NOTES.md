@@ -1,7 +1,6 @@
 # Notes
 
 ## Open questions about the spec
-- **Should an approval say which spec its engineer saw?** It only names the position's revision. If a buyer corrects the part while the engineer is looking, the corrected part is approved, as long as it fits.
 - **Is a part "used" where it's an approved substitute?** A search only lists the positions whose usual part it is. When a substitute runs out, the packing list's 409 names the usual part, and that's the one to search for.
 
 ## Rules that must always hold
@@ -14,6 +13,7 @@
 7. A search finds every other part that fits and has enough stock.
 8. There's a packing list whenever one is possible, and it has as few substitutes as the stock allows.
 9. Once the admin is told that a token is revoked or replaced, nothing more is saved with it. A read that had already begun may still be answered.
+10. An active approval is for a part exactly as its engineer read it, in both spec and description, even when a correction and an approval arrive together.
 
 ## Other rules
 - Lead spacing has to match exactly, so 2.5 mm isn't 2.54 mm.
@@ -28,6 +28,8 @@
 - Giving a position another usual part cancels its approvals, as does loosening its requirements. Sending the same requirements in other units doesn't.
 - A part's revision starts at 1, and goes up by one with each correction that changes its spec, its description or both. Setting its stock doesn't change it.
 - Any change to a description cancels that part's approvals, even a typo or a space. Sending the same description and spec, in any units, cancels nothing. Correcting a usual part leaves its substitutes' approvals alone.
+- An approval is refused for a stale position first, then for a stale part, and then for any other conflict.
+- Parts that were stored before there were revisions are at revision 1, and keep their active approvals.
 - A part can be approved while it's out of stock. A position's usual part can't be approved as its substitute.
 - An approval stays active after its engineer's token is revoked.
 - A search counts only the missing part's positions against a substitute's stock. A packing list also counts the kit's other uses of it.

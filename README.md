@@ -31,7 +31,7 @@ call "$engineer" /kits/1/positions '{"label": "R1", "usual_part_id": 1, "require
   "min_value": "4.3k", "max_value": "5.1k", "min_rating": "125mW", "lead_spacing": "400mil"}}'
 
 call "$buyer" '/parts/1/substitutes?boxes=500'
-call "$engineer" /positions/1/approvals '{"part_id": 2, "revision": 1}'
+call "$engineer" /positions/1/approvals '{"part_id": 2, "part_revision": 1, "revision": 1}'
 call "$packer" '/kits/1/packing-list.txt?boxes=500'
 ```
 
@@ -72,7 +72,7 @@ Each needs a bearer token, apart from `GET /healthz`, which doesn't ask the data
 | `PUT /positions/:id` | engineer | Takes `requirements`, `usual_part_id` and the current `revision`. A change cancels its approvals |
 | `DELETE /positions/:id` | engineer | Removes a position |
 | `GET /kits/:id/positions`, `/positions/:id` | all | Shows positions |
-| `POST /positions/:id/approvals` | engineer | Takes `part_id`, and the position's current `revision` |
+| `POST /positions/:id/approvals` | engineer | Takes `part_id`, the `part_revision` that was read, and the position's `revision`. If either isn't current, it's a 409 with `stale_revision` or `stale_part_revision` |
 | `DELETE /approvals/:id` | engineer | Withdraws an approval |
 | `GET /positions/:id/approvals` | all | Lists them, as `active`, `withdrawn` or `canceled` |
 | `GET /kits/:id/packing-list?boxes=N` | all | Returns `lines`, `corrections`, and a `correction_slip` if one is needed |
@@ -103,9 +103,9 @@ Checked on every packing list, by a check that's proved to be enough (src/optima
 - The solver itself isn't proved. If its answer failed the check, the request would get a 500. That it always passes is only tested.
 
 Checked by the database, whichever route or program writes:
-- No approval is active for a part that doesn't fit, or for an earlier revision of its position. A position's requirements and usual part can't change without a new revision.
-- A part's spec can't change while it has an active approval, even if it would still fit.
-- An approval can't be revived, or moved to another position, revision, part or engineer.
+- No approval is active for a part that doesn't fit, or for any but the current revisions of its position and its part.
+- A position's requirements and usual part can't change without a new revision, and nor can a part's spec or description. So neither changes under an active approval, even if the part would still fit.
+- An approval can't be revived, or moved to another position, part or engineer, or to another revision of the position or the part.
 - The database doesn't stop another program from changing a position's kit or label, or a part's SKU, and their approvals would stay active. No route can do that.
 
 Only tested:

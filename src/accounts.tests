@@ -55,7 +55,7 @@ test "an approval that's still arriving when its engineer's token is revoked isn
     position = team.add_position(team.add_kit("Blinky"), "R1", usual, ohms("900", "1k1"))
 
     path = "/positions/{position}/approvals"
-    body = json.object().put("part_id", spare).put("revision", 1).finish()
+    body = json.object().put("part_id", spare).put("part_revision", 1).put("revision", 1).finish()
     approval = team.engineer.with_slow_body(2s).new_request("POST", path, body)
     expect overlap(approval, admin().new_request("DELETE", "/accounts/1/token", "")) == [401, 204]
     expect team.packer.get(path).int_at("items.size") == 0

@@ -1,4 +1,4 @@
-// Engineers approve substitutes, each for one revision of one position.
+// Engineers approve substitutes, each for one revision of a position and one of a part.
 import error
 import json { Json }
 import sql { Row }
@@ -39,7 +39,8 @@ pub data Approval {
 Approval is Json
 pub Approval is Row
 
-data NewApproval is Json { part_id: Id<Parts>, revision: Int }
+// `revision` is the position's.
+data NewApproval is Json { part_id: Id<Parts>, part_revision: Int, revision: Int }
 
 fn approve(
   engineer: Engineer,
@@ -50,6 +51,7 @@ fn approve(
   position = positions.find(edit tx, position_id)
   position.check_revision(new.revision)
   part = parts.find(edit tx, new.part_id)
+  part.check_revision(new.part_revision)
   if part.id == position.usual_part_id {
     fail error.conflict("that's the position's usual part", code: "usual_part")
   }
@@ -67,8 +69,8 @@ fn approve(
   }
 
   approval = tx.execute_one<Approval>("""
-    insert into {engineer.approvals()} (position_id, revision, part_id, approved_by)
-    values ({position.id}, {position.revision}, {part.id}, {engineer.account_id})
+    insert into {engineer.approvals()} (position_id, revision, part_id, part_revision, approved_by)
+    values ({position.id}, {position.revision}, {part.id}, {new.part_revision}, {engineer.account_id})
     on conflict do nothing returning *
     """)
     else fail error.conflict("it's already approved", code: "already_approved")

@@ -1,6 +1,6 @@
 import keys { KeyChecks }
 import tasks
-import server/scenarios { Reply }
+import server/scenarios { Reply, set_peer, wait }
 import server/test_db
 import ./scenes {
   Team, capacitor, farads, hire_team, ohms, post_approval, put_part, put_position, resistor,
@@ -70,6 +70,17 @@ test "a part that doesn't fit can't be approved, and nor can the usual one" {
       == "the part doesn't fit: its tolerance range goes above the allowed range"
     expect post_approval(team.engineer, position, usual).text_at("code") == "usual_part"
     expect post_approval(team.engineer, position, spare, 2).text_at("code") == "stale_revision"
+  })
+}
+
+test "a stale part is reported before any other conflict of that part's" {
+  with_server(() => {
+    Bench { team, position, usual, spare } = set_up_bench()
+    _ = team.approve(position, spare)
+    for part in [usual, spare, team.add_part("SLOPPY", resistor("1050", "5%"), 100)] {
+      expect post_approval(team.engineer, position, part, part_revision: 2).text_at("code")
+        == "stale_part_revision"
+    }
   })
 }
 
@@ -326,6 +337,33 @@ test "an approval that races a correction never stays active" {
 
     expect statuses[1 - approver] == 200
     expect (statuses[approver], bench.statuses()) is (201, "canceled") | (409, "")
+  })
+}
+
+// The database is only slow until the second call begins, so that can overtake the first at any
+// statement. The corrected part still fits.
+test "whichever of an approval and a correction overtakes the other, it never stays active" {
+  with_server(() => {
+    bench = set_up_bench()
+    (approver, head_start) = (each(0, 1), 100ms + 200ms * each(0..12))
+    set_peer("sql", :slow(200ms))
+    replies = tasks.map_index(2, at => {
+      if at == 1 {
+        wait(head_start)
+        set_peer("sql", :ok)
+      }
+
+      if at == approver {
+        post_approval(bench.team.engineer, bench.position, bench.spare)
+      } else {
+        put_part(bench.team.buyer, bench.spare, resistor("1k", "1%"), "wirewound")
+      }
+    })
+
+    expect replies[1 - approver].int_at("revision") == 2
+    expect (replies[approver].status(), bench.statuses()) is (201, "canceled") | (409, "")
+    expect replies[approver].status() == 201
+      or replies[approver].text_at("code") == "stale_part_revision"
   })
 }
 

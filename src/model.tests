@@ -65,7 +65,14 @@ data Place {
   history: List<Consent> = [],
 }
 
-data Shop { team: Team, kits: List<Int>, bins: List<Bin>, places: List<Place> }
+// The engineer reads each part at the start, and then only when they're told to look again.
+data Shop {
+  team: Team,
+  kits: List<Int>,
+  bins: List<Bin>,
+  places: List<Place>,
+  last_read: List<Reading> = [],
+}
 
 fn Place.has_approved(self, part: Int) -> Bool {
   @history.any(consent => consent.part == part and consent.status == "active")
@@ -122,6 +129,7 @@ fn open_shop(stock: [Pieces; 4], places: [(Index, Need); 4]) -> Shop {
   for at, pieces in stock {
     id = team.add_part("P{at}", Variety.plain.spec(), pieces)
     shop.bins.push(Bin { id, variety: :plain, stock: pieces })
+    shop.last_read.push(shop.read_part(at))
   }
 
   for at, (usual, need) in places {
@@ -145,9 +153,15 @@ fn Shop.read_part(self, part: Index) -> Reading {
 fn Shop.take(edit self, step: Step) {
   match step {
     :approve(at, part) => {
-      seen = @read_part(part)
+      seen = @last_read[part]
       edit place = @places[at]
-      reply = post_approval(@team.engineer, place.id, @bins[part].id, place.revision)
+      reply = post_approval(@team.engineer, place.id, @bins[part].id, place.revision, seen.revision)
+      if seen.revision != @bins[part].revision {
+        expect reply.status() == 409 and reply.text_at("code") == "stale_part_revision"
+        @last_read[part] = @read_part(part)
+        return @take(step)
+      }
+
       is_valid = @bins[part].variety.suits(place.need)
         and part != place.usual
         and not place.has_approved(part)

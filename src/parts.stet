@@ -56,6 +56,14 @@ pub fn Part.view(self) -> PartView {
   }
 }
 
+// An engineer says which revision they read, so that they can't approve a part that a buyer has
+// corrected since.
+pub fn Part.check_revision(self, seen: Int) {
+  if seen != @revision {
+    fail error.conflict("the part is at revision {@revision}", code: "stale_part_revision")
+  }
+}
+
 pub fn Part.check_fit(self, needs: Requirements) {
   claim succeeds == fit.is_safe(@spec, needs)
 

@@ -105,13 +105,21 @@ pub fn Team.add_position(self, kit: Int, label: Str, part: Int, needs: WrittenRe
   post_position(@engineer, kit, label, part, needs).int_at("id")
 }
 
-pub fn post_approval(client: TestClient, position: Int, part: Int, revision: Int = 1) -> Reply {
-  body = json.object().put("part_id", part).put("revision", revision).finish()
-  client.post("/positions/{position}/approvals", body)
+pub fn post_approval(
+  client: TestClient,
+  position: Int,
+  part: Int,
+  revision: Int = 1,
+  part_revision: Int = 1,
+) -> Reply {
+  body = json.object().put("part_id", part).put("part_revision", part_revision)
+  client.post("/positions/{position}/approvals", body.put("revision", revision).finish())
 }
 
+// The engineer reads the part, and approves it as it is.
 pub fn Team.approve(self, position: Int, part: Int, revision: Int = 1) -> Int {
-  post_approval(@engineer, position, part, revision).int_at("id")
+  part_revision = @engineer.get("/parts/{part}").int_at("revision")
+  post_approval(@engineer, position, part, revision, part_revision).int_at("id")
 }
 
 pub fn put_position(

@@ -3,7 +3,7 @@
 import json
 import keys { KeyChecks }
 import server/scenarios { Reply }
-import ./scenes { Team, hire_team, put_part, with_server }
+import ./scenes { Team, hire_team, post_approval, put_part, with_server }
 import ./written { WrittenRequirements, WrittenSpec }
 
 with scenarios
@@ -93,8 +93,19 @@ test "a part that was corrected after its engineer read it isn't approved" {
     timer.correct(timer.t, ceramic(rating: "25V"), "X5R")
     expect timer.revisions() == "1 1 2"
 
+    eve = timer.team.engineer
     unsaid = json.object().put("part_id", timer.t).put("revision", 1).finish()
-    expect timer.team.engineer.post("/positions/{timer.c1}/approvals", unsaid).status() == 400
+    expect eve.post("/positions/{timer.c1}/approvals", unsaid).status() == 400
+    for (revision, part_revision, code) in [
+      (1, 1, "stale_part_revision"),
+      (1, 3, "stale_part_revision"),
+      (7, 1, "stale_revision"),
+    ] {
+      reply = post_approval(eve, timer.c1, timer.t, revision, part_revision)
+      expect reply.status() == 409 and reply.text_at("code") == code
+    }
+
     expect timer.statuses() == ["active", "active"]
+    expect post_approval(eve, timer.c1, timer.t, 1, 2).status() == 201
   })
 }

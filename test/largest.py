@@ -89,6 +89,24 @@ def race_to_add_the_rest(engineers, buyers, usual):
         race(engineers, f"/kits/{kit}/positions", position, "label_taken")
 
 
+def race_to_approve_and_correct(engineer, buyer, usual):
+    kit = call(engineer, "POST", "/kits", dict(name="Moving target"), 201)["id"]
+    position = dict(label="R1", usual_part_id=usual, requirements=NEEDS)
+    position = call(engineer, "POST", f"/kits/{kit}/positions", position, 201)["id"]
+    part = call(buyer, "POST", "/parts", dict(sku="MOVING", spec=SPEC, stock=0), 201)["id"]
+    path = f"/positions/{position}/approvals"
+    for seen in range(1, 101):
+        approval = dict(part_id=part, part_revision=seen, revision=1)
+        correction = dict(description=f"batch {seen}", spec=SPEC)
+        with ThreadPoolExecutor(2) as pool:
+            approving = pool.submit(send, engineer, "POST", path, approval)
+            correcting = pool.submit(call, buyer, "PUT", f"/parts/{part}", correction)
+        status, reply = approving.result()
+        assert (status, reply.get("code")) in [(201, None), (409, "stale_part_revision")], reply
+        assert correcting.result()["revision"] == seen + 1
+        assert all(item["status"] == "canceled" for item in call(engineer, "GET", path)["items"])
+
+
 def run():
     engineers = [hire("engineer") for _ in range(4)]
     engineer, buyer, packer = engineers[0], hire("buyer"), hire("packer")
@@ -116,7 +134,7 @@ def run():
         select kit_position.id, 1, {usual} + 1 + (substr(label, 2)::int + n * 37) % {POSITIONS}, 1, 1
         from kit_position, generate_series(1, {APPROVALS}) n;
         analyze approval""")
-    one_more = dict(part_id=usual + CATALOG, revision=1)
+    one_more = dict(part_id=usual + CATALOG, part_revision=1, revision=1)
     refusal = call(engineer, "POST", f"/positions/{positions[0]['id']}/approvals", one_more, 409)
     assert refusal["code"] == "too_many_approvals"
 
@@ -125,7 +143,7 @@ def run():
         path = f"/positions/{position['id']}/approvals"
         approval = call(engineer, "GET", path)["items"][0]
         call(engineer, "DELETE", f"/approvals/{approval['id']}", status=204)
-        again = dict(part_id=approval["part_id"], revision=1)
+        again = dict(part_id=approval["part_id"], part_revision=1, revision=1)
         race(engineers, path, again, "already_approved")
         assert call(engineer, "POST", path, again, 409)["code"] == "already_approved"
 
@@ -193,6 +211,7 @@ def run():
     assert found["everywhere"]["found"] == CATALOG - POSITIONS
 
     race_to_add_the_rest(engineers, [hire("buyer") for _ in range(4)], usual)
+    race_to_approve_and_correct(engineer, buyer, usual)
 
 
 server = subprocess.Popen([os.environ["PROGRAM"]], env={**os.environ, "ADMIN_TOKEN": ADMIN})
