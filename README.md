@@ -12,6 +12,8 @@ An HTTP service on Postgres for a hobby kit maker whose resistors or capacitors 
 
 It listens on 127.0.0.1:8080, unless you set HOST or PORT. If it's called by a domain name, list that in HOSTS.
 
+When you upgrade from a build whose parts have no `revision`, stop that one first. Once the new one has started, the old one can't approve or correct a part, and won't start again.
+
 ## An example
 
 This starts from an empty database, so the ids count from 1.

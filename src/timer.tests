@@ -2,7 +2,12 @@
 // substitute.
 import json
 import keys { KeyChecks }
+import sql
+import server/db { Schema }
 import server/scenarios { Reply }
+import server/test_db
+import ./database
+import ./main
 import ./scenes { Team, hire_team, post_approval, put_part, with_server }
 import ./written { WrittenRequirements, WrittenSpec }
 
@@ -107,5 +112,35 @@ test "a part that was corrected after its engineer read it isn't approved" {
 
     expect timer.statuses() == ["active", "active"]
     expect post_approval(eve, timer.c1, timer.t, 1, 2).status() == 201
+  })
+}
+
+// The same kit, as it was stored when there were only this many migrations.
+const steps_before_part_revisions = 16
+
+const timer_without_part_revisions: Sql = """
+  insert into account (name, role) values ('Ed', 'engineer');
+  insert into part (sku, description, kind, value, ppm_below, ppm_above, rating, lead_spacing, stock)
+  select sku, description, 'capacitor', 100000000, 100000, 100000, 50000000, 5000000, stock
+  from (values ('U', '', 0), ('S', 'X7R', 500), ('T', 'X7R', 900)) given (sku, description, stock);
+  insert into kit (name, name_key) values ('Timer', 'timer');
+  insert into kit_position
+    (kit_id, label, usual_part_id, kind, min_value, max_value, min_rating, lead_spacing)
+  select 1, label, 1, 'capacitor', 80000000, 120000000, 25000000, 5000000
+  from (values ('C1'), ('C2')) given (label);
+  insert into approval (position_id, revision, part_id, approved_by) values (1, 1, 2, 1), (2, 1, 2, 1)
+  """
+
+test "parts that were stored without a revision start at 1, and keep their approvals" {
+  steps = database.Migrations.steps[..steps_before_part_revisions]
+  test_db.run(main.main, steps, inserts: [timer_without_part_revisions], () => {
+    timer = Timer { team: hire_team(), kit: 1, u: 1, s: 2, t: 3, c1: 1, c2: 2 }
+    expect timer.revisions() == "1 1 1"
+    expect timer.statuses() == ["active", "active"] and timer.packs_200_of_s()
+
+    timer.correct(timer.s, ceramic(), "X7R")
+    expect timer.statuses() == ["active", "active"]
+    timer.correct(timer.s, ceramic(), "Y5V")
+    expect timer.revisions() == "1 2 1" and timer.statuses() == ["canceled", "canceled"]
   })
 }
