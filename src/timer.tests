@@ -115,6 +115,38 @@ test "a part that was corrected after its engineer read it isn't approved" {
   })
 }
 
+fn Timer.search_for_s(self, query: Str = "") -> Reply {
+  @team.buyer.get("/parts/{@s}/substitutes?{query}")
+}
+
+fn labels(search: Reply) -> Text { joined(search, "positions.items", "position.label") }
+fn uses_of(search: Reply) -> Text { joined(search, "positions.items", "used_as") }
+
+// Those for each position, and then those for everywhere.
+fn offers(search: Reply) -> List<Text> {
+  by_position = List.filled_by(search.int_at("positions.items.size"), at => {
+    joined(search, "positions.items.{at}.substitutes.parts", "sku")
+  })
+
+  by_position + [joined(search, "everywhere.parts", "sku")]
+}
+
+test "a search finds cover for a substitute that has run out" {
+  with_server(() => {
+    timer = set_up_timer()
+    timer.team.set_stock(timer.s, 0)
+    search = timer.search_for_s("boxes=100")
+    expect labels(search) == "C1 C2" and uses_of(search) == "substitute substitute"
+    expect offers(search) == ["T", "T", "T"]
+
+    larger = timer.search_for_s("boxes=500")
+    expect offers(larger) == ["T", "T", ""] and larger.int_at("everywhere.found") == 0
+
+    timer.team.set_stock(timer.u, 1000)
+    expect offers(timer.search_for_s("boxes=100")) == ["U T", "U T", "U T"]
+  })
+}
+
 // The same kit, as it was stored when there were only this many migrations.
 const steps_before_part_revisions = 16
 
