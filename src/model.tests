@@ -78,6 +78,10 @@ fn Place.has_approved(self, part: Int) -> Bool {
   @history.any(consent => consent.part == part and consent.status == "active")
 }
 
+fn Place.use_of(self, part: Int) -> Text? {
+  if part == @usual { "usual" } else if @has_approved(part) { "substitute" } else { none }
+}
+
 fn Shop.may_pack(self, place: Place, part: Int) -> Bool {
   @bins[part].variety.suits(place.need) and (part == place.usual or place.has_approved(part))
 }
@@ -226,22 +230,25 @@ fn Shop.places_where(self, is_wanted: fn(Place) -> Bool) -> List<Place> {
   @places.filter(place => is_wanted(place)).sorted_by(place => place.id)
 }
 
+// A search lists every position where the part is usual or actively approved, once each, and no
+// other.
 fn Shop.compare_search(self, missing: Int, boxes: Int) {
   reply = @team.buyer.get("/parts/{@bins[missing].id}/substitutes?boxes={boxes}")
-  places = @places_where(place => place.usual == missing)
+  places = @places_where(place => place.use_of(missing) is not none)
   expect texts(reply, "positions.items", ".position.id") == places.map(place => "{place.id}")
-  for at in 0..places.size {
-    @compare_offers(reply, "positions.items.{at}.substitutes", places[at..at + 1], boxes)
+  for at, place in places {
+    @compare_offers(reply, "positions.items.{at}.substitutes", missing, [place], boxes)
   }
 
-  @compare_offers(reply, "everywhere", places, boxes)
+  @compare_offers(reply, "everywhere", missing, places, boxes)
 }
 
-fn Shop.compare_offers(self, reply: Reply, path: Str, places: [Place], boxes: Int) {
+fn Shop.compare_offers(self, reply: Reply, path: Str, missing: Int, places: [Place], boxes: Int) {
   offers = @bins.filter(bin => {
     not places.is_empty()
+      and bin.id != @bins[missing].id
       and bin.stock >= boxes * places.size
-      and places.all(place => bin.id != @bins[place.usual].id and bin.variety.suits(place.need))
+      and places.all(place => bin.variety.suits(place.need))
   })
 
   expect texts(reply, "{path}.parts", ".id")
