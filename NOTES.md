@@ -1,7 +1,7 @@
 # Notes
 
 ## Open questions about the spec
-- **Is a part "used" where it's an approved substitute?** A search only lists the positions whose usual part it is. When a substitute runs out, the packing list's 409 names the usual part, and that's the one to search for.
+None.
 
 ## Rules that must always hold
 1. No part is offered, approved or packed for a position unless its whole tolerance range lies inside the allowed range, its rating is at least the minimum, and its kind and lead spacing are right.
@@ -14,6 +14,7 @@
 8. There's a packing list whenever one is possible, and it has as few substitutes as the stock allows.
 9. Once the admin is told that a token is revoked or replaced, nothing more is saved with it. A read that had already begun may still be answered.
 10. An active approval is for a part exactly as its engineer read it, in both spec and description, even when a correction and an approval arrive together.
+11. A search lists every position where the part is usual or actively approved, once each, and no other.
 
 ## Other rules
 - Lead spacing has to match exactly, so 2.5 mm isn't 2.54 mm.
@@ -32,7 +33,7 @@
 - Parts that were stored before there were revisions are at revision 1, and keep their active approvals.
 - A part can be approved while it's out of stock. A position's usual part can't be approved as its substitute.
 - An approval stays active after its engineer's token is revoked.
-- A search counts only the missing part's positions against a substitute's stock. A packing list also counts the kit's other uses of it.
+- A search counts only the positions that it lists, on all of its pages, against an offered part's stock. A packing list also counts the kit's other uses of it.
 - If several choices of substitutes are equally good, any of them may be on the list. So may any of the positions that compete for a part be the one that's reported as unfilled.
 - A kit with no positions has an empty list.
 - A quantity is refused unless it's a whole number of µΩ, fF, µW, µV or nm, up to 10^18 of them. A tolerance has up to four decimal places, and goes from -100% to +1000%.

@@ -237,6 +237,7 @@ fn Shop.compare_search(self, missing: Int, boxes: Int) {
   places = @places_where(place => place.use_of(missing) is not none)
   expect texts(reply, "positions.items", ".position.id") == places.map(place => "{place.id}")
   for at, place in places {
+    expect place.use_of(missing) == reply.text_at("positions.items.{at}.used_as")
     @compare_offers(reply, "positions.items.{at}.substitutes", missing, [place], boxes)
   }
 

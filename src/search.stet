@@ -1,11 +1,12 @@
 // Finds the stocked parts that could stand in for a missing one, position by position.
 import json { Json }
+import sql
 import server/db { Page, Tx }
 import server/http { SignedIn }
 import server/owned
 import server/row_ids { Id }
 import server/verbs { Verbs }
-import ./access { Kits, Parts, User }
+import ./access { Kits, Parts, Positions, User }
 import ./fit { Requirements, Spec }
 import ./kits { Boxes }
 import ./parts { Part, PartView }
@@ -17,6 +18,9 @@ pub fn add_routes(edit router: http.Router<User>) {
   router.with(http.Options { cpu: 5s }, group => group.query("GET /parts/:id/substitutes", search))
 }
 
+// A position uses the part that its instructions name, and each one that has an active approval.
+type UsedAs = usual | substitute
+
 type ShortlistSize = Int where 1 <= it <= 100
 
 data Wanted is http.Query { kit_id: Id<Kits>? = none, boxes: Boxes = 1, show: ShortlistSize = 10 }
@@ -24,7 +28,7 @@ data Wanted is http.Query { kit_id: Id<Kits>? = none, boxes: Boxes = 1, show: Sh
 // `found` counts them all, including those that aren't shown.
 data Shortlist { found: Int, parts: List<Part> }
 data Substitutes is Json { found: Int, parts: List<PartView> }
-data ForPosition is Json { position: PositionView, substitutes: Substitutes }
+data ForPosition is Json { position: PositionView, used_as: UsedAs, substitutes: Substitutes }
 data Findings is Json { missing: PartView, everywhere: Substitutes, positions: Page<ForPosition> }
 
 fn search(
@@ -36,7 +40,7 @@ fn search(
   paging: owned.Wanted<100>,
 ) -> Findings {
   missing = parts.find(edit tx, id)
-  var used_in = access.positions().where("usual_part_id = {id}")
+  var used_in = positions_using(id)
   if wanted.kit_id is some(kit_id) {
     used_in = used_in.where("kit_id = {kits.find(edit tx, kit_id).id}")
   }
@@ -48,6 +52,7 @@ fn search(
   request.compute(() => {
     items = page.items.map(position => ForPosition {
       position: position.view(),
+      used_as: if position.usual_part_id == id { :usual } else { :substitute },
       substitutes: shortlist(stocked, [position.requirements], wanted.boxes, wanted.show).view(),
     })
 
@@ -57,6 +62,17 @@ fn search(
       positions: Page { items, next: page.next },
     }
   })
+}
+
+fn positions_using(part: Id<Parts>) -> sql.Rows<Positions> {
+  // With an `or` in place of the union, Postgres would read every kit's positions.
+  access.positions().where("""
+    id in (
+      select usual.id from {access.positions()} usual where usual.usual_part_id = {part}
+      union all
+      select approval.position_id from {access.approvals()}
+      where approval.part_id = {part} and approval.status = 'active')
+    """)
 }
 
 // Returns the other parts that might fit one of these positions, those with the most stock first.

@@ -8,7 +8,7 @@ import server/scenarios { Reply }
 import server/test_db
 import ./database
 import ./main
-import ./scenes { Team, hire_team, post_approval, put_part, with_server }
+import ./scenes { Team, hire_team, post_approval, put_part, put_position, with_server }
 import ./written { WrittenRequirements, WrittenSpec }
 
 with scenarios
@@ -144,6 +144,22 @@ test "a search finds cover for a substitute that has run out" {
 
     timer.team.set_stock(timer.u, 1000)
     expect offers(timer.search_for_s("boxes=100")) == ["U T", "U T", "U T"]
+  })
+}
+
+test "a search doesn't count an approval that's withdrawn or canceled" {
+  with_server(() => {
+    timer = set_up_timer()
+    eve = timer.team.engineer
+    approval = eve.get("/positions/{timer.c2}/approvals").int_at("items.0.id")
+    expect eve.delete("/approvals/{approval}").status() == 204
+    expect labels(timer.search_for_s()) == "C1"
+
+    expect put_position(eve, timer.c1, 1, timer.u, needs("16V")).status() == 200
+    expect labels(timer.search_for_s()) == ""
+
+    _ = timer.team.approve(timer.c1, timer.s, 2)
+    expect labels(timer.search_for_s()) == "C1"
   })
 }
 
