@@ -33,6 +33,7 @@ None.
 - Parts that were stored before there were revisions are at revision 1, and keep their active approvals.
 - A part can be approved while it's out of stock. A position's usual part can't be approved as its substitute.
 - An approval stays active after its engineer's token is revoked.
+- A search gets 400 for any `used_as` but `usual` or `substitute`, even an empty one.
 - A search counts only the positions that it lists, on all of its pages, against an offered part's stock. A packing list also counts the kit's other uses of it.
 - If several choices of substitutes are equally good, any of them may be on the list. So may any of the positions that compete for a part be the one that's reported as unfilled.
 - A kit with no positions has an empty list.

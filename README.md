@@ -84,7 +84,7 @@ A list has up to 100 `items`. Pass its `next` as `after` to get more. An error h
 
 **Quantities** are text, such as `4.7 kΩ`, `4k7`, `470`, `100nF`, `0.1uF`, `0.25W`, `50V`, `2.54mm`, `0.1in` or `100mil`. A tolerance is like `5%` or `-20/+80%`. A `kind` is `resistor`, `capacitor` or `polarized_capacitor`, and a position of the last kind takes either kind of capacitor.
 
-**A search** lists each position where this part is the usual one or has an active approval, and its `used_as` is `usual` or `substitute`. Each comes with the other parts that fit there and have stock for `boxes` (1 by default), which may include its usual part. `everywhere` has those that fit all the positions, with stock for them all. Each `found` is a full count, and `parts` has the 10 with the most stock, or up to 100 if you pass `show`. Pass `kit_id` to look at just one kit.
+**A search** lists each position where this part is the usual one or has an active approval, and its `used_as` is `usual` or `substitute`. Each comes with the other parts that fit there and have stock for `boxes` (1 by default), which may include its usual part. `everywhere` has those that fit all the positions, with stock for them all. Each `found` is a full count, and `parts` has the 10 with the most stock, or up to 100 if you pass `show`. Pass `kit_id`, `used_as` or both to narrow the positions, and so `everywhere`.
 
 **A packing list** is the same for every box, and uses as few substitutes as the stock allows. So the usual part returns by itself once it's back in stock. If some position can't be filled, the reply is a 409 that lists those in `unfilled`.
 

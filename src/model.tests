@@ -1,6 +1,7 @@
 // Runs generated work on the server and on a plain model, and compares every search, approval and
 // packing list after each step. The model is written from SPEC.md and NOTES.md, and has its own
 // arithmetic. It covers what the proofs can't see: the SQL, and the writing of replies.
+import json
 import keys { KeyChecks }
 import random
 import server/scenarios { Reply }
@@ -233,15 +234,52 @@ fn Shop.places_where(self, is_wanted: fn(Place) -> Bool) -> List<Place> {
 // A search lists every position where the part is usual or actively approved, once each, and no
 // other.
 fn Shop.compare_search(self, missing: Int, boxes: Int) {
-  reply = @team.buyer.get("/parts/{@bins[missing].id}/substitutes?boxes={boxes}")
   places = @places_where(place => place.use_of(missing) is not none)
-  expect texts(reply, "positions.items", ".position.id") == places.map(place => "{place.id}")
-  for at, place in places {
-    expect place.use_of(missing) == reply.text_at("positions.items.{at}.used_as")
-    @compare_offers(reply, "positions.items.{at}.substitutes", missing, [place], boxes)
+  @compare_pages(missing, boxes, "", places, page_size: 100)
+}
+
+fn Shop.compare_narrowed_searches(self, missing: Int) {
+  places = @places_where(place => place.use_of(missing) is not none)
+  @compare_pages(missing, 1, "", places, page_size: 1)
+  for used_as in ["usual", "substitute"] {
+    used_so = places.filter(place => place.use_of(missing) == used_as)
+    @compare_pages(missing, 1, "&used_as={used_as}", used_so, page_size: 2)
+    for kit in @kits {
+      in_kit = used_so.filter(place => place.kit == kit)
+      @compare_pages(missing, 1, "&used_as={used_as}&kit_id={kit}", in_kit, page_size: 2)
+    }
   }
 
-  @compare_offers(reply, "everywhere", missing, places, boxes)
+  for kit in @kits {
+    in_kit = places.filter(place => place.kit == kit)
+    @compare_pages(missing, 1, "&kit_id={kit}", in_kit, page_size: 2)
+  }
+}
+
+fn Shop.compare_pages(
+  self,
+  missing: Int,
+  boxes: Int,
+  filters: Str,
+  places: [Place],
+  page_size: Int,
+) {
+  path = "/parts/{@bins[missing].id}/substitutes?boxes={boxes}&limit={page_size}{filters}"
+  var reply = @team.buyer.get(path), done = 0
+  loop {
+    page = places[done..].first_items(page_size)
+    expect texts(reply, "positions.items", ".position.id") == page.map(place => "{place.id}")
+    for at, place in page {
+      expect place.use_of(missing) == reply.text_at("positions.items.{at}.used_as")
+      @compare_offers(reply, "positions.items.{at}.substitutes", missing, [place], boxes)
+    }
+
+    @compare_offers(reply, "everywhere", missing, places, boxes)
+    done += page.size
+    next = json.parse(reply.body).at("positions").at("next").opt_text()
+    expect (next is none) == (done == places.size)
+    reply = @team.buyer.get("{path}&after={next else return}")
+  }
 }
 
 fn Shop.compare_offers(self, reply: Reply, path: Str, missing: Int, places: [Place], boxes: Int) {
@@ -341,6 +379,8 @@ test "the server agrees with a plain model" (
       shop.take(step)
       shop.compare(1 + at % 2)
     }
+
+    for part in 0..4 { shop.compare_narrowed_searches(part) }
   })
 }
 
@@ -350,7 +390,7 @@ test "the server agrees with the model through a long, busy day" {
   with_server(() => {
     var rng = random.new(each(1, 2, 3))
     var shop = open_shop([0, 2, 3, 5], [(0, :loose), (0, :below), (1, :above), (0, :loose)])
-    for _ in 0..80 {
+    for round in 0..80 {
       (at, part) = (rng.below(4), rng.below(4))
       shop.take(match rng.below(18) {
         0 => :withdraw(at)
@@ -363,6 +403,7 @@ test "the server agrees with the model through a long, busy day" {
       })
 
       shop.compare(1 + rng.below(2))
+      if round % 4 == 3 { shop.compare_narrowed_searches(part) }
     }
   })
 }

@@ -25,6 +25,10 @@ type ShortlistSize = Int where 1 <= it <= 100
 
 data Wanted is http.Query { kit_id: Id<Kits>? = none, boxes: Boxes = 1, show: ShortlistSize = 10 }
 
+// This is a record of its own because it refuses an empty value, which Wanted's fields ignore.
+data WantedUse { used_as: UsedAs? = none }
+WantedUse is http.Query { null_is_none = false }
+
 // `found` counts them all, including those that aren't shown.
 data Shortlist { found: Int, parts: List<Part> }
 data Substitutes is Json { found: Int, parts: List<PartView> }
@@ -37,10 +41,11 @@ fn search(
   request: http.Request,
   id: Id<Parts>,
   wanted: Wanted,
+  only: WantedUse,
   paging: owned.Wanted<100>,
 ) -> Findings {
   missing = parts.find(edit tx, id)
-  var used_in = positions_using(id)
+  var used_in = positions_using(id, only.used_as)
   if wanted.kit_id is some(kit_id) {
     used_in = used_in.where("kit_id = {kits.find(edit tx, kit_id).id}")
   }
@@ -64,15 +69,21 @@ fn search(
   })
 }
 
-fn positions_using(part: Id<Parts>) -> sql.Rows<Positions> {
+fn positions_using(part: Id<Parts>, used_as: UsedAs?) -> sql.Rows<Positions> {
   // With an `or` in place of the union, Postgres would read every kit's positions.
-  access.positions().where("""
+  either_way = access.positions().where("""
     id in (
       select usual.id from {access.positions()} usual where usual.usual_part_id = {part}
       union all
       select approval.position_id from {access.approvals()}
       where approval.part_id = {part} and approval.status = 'active')
     """)
+
+  match used_as {
+    none => either_way
+    some(:usual) => access.positions().where("usual_part_id = {part}")
+    some(:substitute) => either_way.where("usual_part_id <> {part}")
+  }
 }
 
 // Returns the other parts that might fit one of these positions, those with the most stock first.

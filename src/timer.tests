@@ -163,6 +163,26 @@ test "a search doesn't count an approval that's withdrawn or canceled" {
   })
 }
 
+test "a search can be narrowed to one use of the part, and to one kit as well" {
+  with_server(() => {
+    timer = set_up_timer()
+    _ = timer.team.add_position(timer.team.add_kit("Siren"), "C9", timer.s, needs())
+    whole = timer.search_for_s("boxes=400")
+    expect labels(whole) == "C1 C2 C9" and uses_of(whole) == "substitute substitute usual"
+    expect whole.int_at("everywhere.found") == 0
+
+    usual = timer.search_for_s("boxes=400&used_as=usual")
+    expect labels(usual) == "C9" and offers(usual) == ["T", "T"]
+    substitute = timer.search_for_s("boxes=400&used_as=substitute")
+    expect labels(substitute) == "C1 C2" and offers(substitute) == ["T", "T", "T"]
+    expect labels(timer.search_for_s("used_as=usual&kit_id={timer.kit}")) == ""
+
+    for other in ["spare", "Usual", "usual,substitute", ""] {
+      expect timer.search_for_s("used_as={other}").status() == 400
+    }
+  })
+}
+
 // The same kit, as it was stored when there were only this many migrations.
 const steps_before_part_revisions = 16
 
