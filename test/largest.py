@@ -51,11 +51,15 @@ def race(tokens, path, body, code):
     return next(reply for status, reply in replies if status == 201)
 
 
-def timed_get(token, path, status=200):
+def timed(token, method, path, body=None, status=200):
     start = time.monotonic()
-    reply = call(token, "GET", path, status=status)
-    print(f"{time.monotonic() - start:.2f} s  GET {path}")
+    reply = call(token, method, path, body, status)
+    print(f"{time.monotonic() - start:.2f} s  {method} {path}")
     return reply
+
+
+def timed_get(token, path, status=200):
+    return timed(token, "GET", path, status=status)
 
 
 def best_time(token, path, status):
@@ -105,6 +109,27 @@ def race_to_approve_and_correct(engineer, buyer, usual):
         assert (status, reply.get("code")) in [(201, None), (409, "stale_part_revision")], reply
         assert correcting.result()["revision"] == seen + 1
         assert all(item["status"] == "canceled" for item in call(engineer, "GET", path)["items"])
+
+
+def lose_a_common_substitute(buyer, kit):
+    """One part is approved for every position of five kits. It runs out, and is then corrected."""
+    part = call(buyer, "POST", "/parts", dict(sku="COMMON", spec=SPEC, stock=1), 201)["id"]
+    sql(f"""
+        delete from approval where id in (select max(id) from approval group by position_id);
+        insert into approval (position_id, revision, part_id, part_revision, approved_by)
+        select id, 1, {part}, 1, 1 from kit_position order by kit_id limit {5 * POSITIONS};
+        analyze approval""")
+    timed(buyer, "PUT", f"/parts/{part}/stock", dict(stock=0))
+
+    search = f"/parts/{part}/substitutes?show=100"
+    for narrowed in ["", "&used_as=substitute", f"&used_as=substitute&kit_id={kit}"]:
+        found = timed_get(buyer, search + narrowed)
+        assert [item["used_as"] for item in found["positions"]["items"]] == ["substitute"] * 100
+        assert found["everywhere"]["found"] == CATALOG - POSITIONS
+    assert timed_get(buyer, search + "&used_as=usual")["positions"]["items"] == []
+
+    timed(buyer, "PUT", f"/parts/{part}", dict(description="wirewound", spec=SPEC))
+    assert timed_get(buyer, search)["positions"]["items"] == []
 
 
 def run():
@@ -210,6 +235,7 @@ def run():
     found = timed_get(buyer, f"/parts/{usual}/substitutes?show=100")
     assert found["everywhere"]["found"] == CATALOG - POSITIONS
 
+    lose_a_common_substitute(buyer, kit)
     race_to_add_the_rest(engineers, [hire("buyer") for _ in range(4)], usual)
     race_to_approve_and_correct(engineer, buyer, usual)
 
