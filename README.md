@@ -1,6 +1,6 @@
 # Substitute Parts for Kits
 
-An HTTP service on Postgres for a hobby kit maker whose resistors or capacitors have run out. Engineers record what each position on a board requires, buyers enter parts, and the service finds substitutes position by position. Once an engineer approves, packers get a revised packing list and a correction slip. NOTES.md has its rules, and the questions that SPEC.md leaves open.
+An HTTP service on Postgres for a hobby kit maker whose resistors or capacitors have run out. Engineers record what each position on a board requires, buyers enter parts, and the service finds substitutes position by position. Once an engineer approves, packers get a revised packing list and a correction slip. NOTES.md has its rules.
 
 ## Running it
 
@@ -95,7 +95,7 @@ Proved, for every input:
 - **Quantities.** Text is only accepted if it's a decimal number and a known unit. It then gives exactly that number times the unit's SI size, and is only refused if that's too fine or too large. So two values compare as the exact fractions that they spell, whatever their prefixes. Each side of an accepted tolerance is exactly the percentage that's written for it, and each field of a spec or of a position's requirements comes from its own text.
   - Only tested: which units and tolerances are accepted, which measures a kind has, and printing a quantity.
 - **Search.** The range of values that it asks the database for leaves out no part that fits any of the positions. Of the parts that it's given, a shortlist counts just those that fit and have enough stock, and shows the first of them.
-  - Only tested: the queries, and giving each position its own shortlist.
+  - Only tested: which positions are listed and their `used_as`, the queries, and giving each position its own shortlist.
 - **Packing.** Given a kit's rows, a plan has exactly one part for each position, and that part fits. It's the usual part, or else one of the rows is an active approval of that part, for that position, at its current revision. That holds even if a query reads approvals that it shouldn't. No such approval that was read is overlooked, and no route calls the planner with anything but such rows. The plan's lines have just its parts, and its corrections are just the positions whose part isn't the usual one.
   - Only tested: that the queries read all of the kit's rows, as they're stored, and writing the plan as JSON or text.
 
@@ -113,5 +113,6 @@ Checked by the database, whichever route or program writes:
 Only tested:
 - That the routes accept valid changes, and cancel just the approvals that they should. src/model.tests runs generated work on the server and on a plain model, and compares the searches, approvals, lists and slips after each step.
 - Who may do what, that a token is never stored or logged, that nothing is saved with one that's been revoked, and requests that race or are retried.
+- That parts and approvals which were stored before parts had revisions still work.
 - That SKUs, labels and kits' names are unique whatever their case. Those tests need a Postgres that's built with ICU.
 - The largest kit, and fifty like it, beside a catalog of 100,000 parts, in test/largest.py, which needs Python and psql.
