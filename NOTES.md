@@ -6,15 +6,18 @@ None.
 ## Rules that must always hold
 1. No part is offered, approved or packed for a position unless its whole tolerance range lies inside the allowed range, its rating is at least the minimum, and its kind and lead spacing are right.
 2. A value is the same however it's written: 0.1 µF is 100 nF. Nothing is ever rounded.
-3. A packing list has exactly one part for every position, and never asks for more than is in stock. If that can't be done, there's no list.
+3. A packing list has exactly one part for every position, and never asks for more than is available. If that can't be done, there's no list.
 4. No substitute is packed unless an engineer's approval of it for that position is still active.
 5. Changing a position's requirements, or a part's spec or description, cancels its approvals, and changing them back doesn't restore them.
 6. The correction slip names every position whose part differs from the instructions, and no other.
-7. A search finds every other part that fits and has enough stock.
-8. There's a packing list whenever one is possible, and it has as few substitutes as the stock allows.
+7. A search finds every other part that fits and has enough available.
+8. There's a packing list whenever one is possible, and it has as few substitutes as the available stock allows.
 9. Once the admin is told that a token is revoked or replaced, nothing more is saved with it. A read that had already begun may still be answered.
 10. An active approval is for a part exactly as its engineer read it, in both spec and description, even when a correction and an approval arrive together.
 11. A search lists every position where the part is usual or actively approved, once each, and no other.
+12. A part's `reserved` is exactly what its open runs still need, and never more than its stock, even when requests arrive together or are retried.
+13. No box is recorded as packed unless its list has, at that moment, one fitting part for each of the kit's positions, with every substitute actively approved.
+14. A run's list and slip never change.
 
 ## Other rules
 - Lead spacing has to match exactly, so 2.5 mm isn't 2.54 mm.
@@ -22,7 +25,7 @@ None.
 - A polarized capacitor is a kind of its own, and only goes in a position that asks for that kind.
 - The instructions name a SKU, so correcting a usual part puts nothing on the slip. If it's substituted, "In place of" shows it as corrected.
 - All the boxes of one list are the same. With 50 of the usual part and 50 of a substitute, a list for 100 boxes is refused.
-- Asking for a list reserves nothing. Buyers set the counts, so two kits' lists can count on the same parts.
+- Asking for a list reserves nothing. Two kits' lists can count on the same parts until a run is started.
 - A part's SKU, a kit's name and a position's label can't be changed. Each is unique whatever its case, and a label only within its kit.
 - Parts and kits can't be deleted. To retire a part, set its stock to 0. Deleting a position deletes its approvals, with their history.
 - A position is refused unless its usual part fits it. A buyer's later correction can make that part unfit, and it's then not packed there.
@@ -34,9 +37,18 @@ None.
 - A part can be approved while it's out of stock. A position's usual part can't be approved as its substitute.
 - An approval stays active after its engineer's token is revoked.
 - A search gets 400 for any `used_as` but `usual` or `substitute`, even an empty one.
-- A search counts only the positions that it lists, on all of its pages, against an offered part's stock. A packing list also counts the kit's other uses of it.
+- A search counts only the positions that it lists, on all of its pages, against what's available of an offered part. A packing list also counts the kit's other uses of it.
 - If several choices of substitutes are equally good, any of them may be on the list. So may any of the positions that compete for a part be the one that's reported as unfilled.
-- A kit with no positions has an empty list.
+- A kit with no positions has an empty list, but can't have a run.
+- Only packers start, report or cancel runs. Any packer may report or cancel any run, and a run stays open after its packer's token is revoked.
+- A run never blocks an engineer or a buyer. Their change stops just the open runs that it spoils, and a run that has ended never changes again.
+- Correcting a usual part doesn't stop a run that takes none of it.
+- When stock is set below `reserved`, runs are stopped strictly newest first, even if stopping an older one alone would be enough. Newest means the highest id.
+- A stopped or canceled run keeps its `packed_boxes`, and those parts don't go back on the shelf.
+- A report for a run that has ended gets `run_ended`, even if it repeats the total that finished the run. A negative total gets `bad_count`.
+- A run shows `stopped_because`, `ended_at` and `correction_slip` as null when it has none. The first line of its text says "boxes" even for one.
+- A run counts as taking a part in any status, even if no box was packed. A usual part that was substituted everywhere isn't taken.
+- A list of runs gets 404 for a `kit_id` or `part_id` that doesn't exist, so that a mistyped id isn't taken for a part that was never packed.
 - A quantity is refused unless it's a whole number of µΩ, fF, µW, µV or nm, up to 10^18 of them. A tolerance has up to four decimal places, and goes from -100% to +1000%.
 - A search shows up to 100 parts for a position, and the rest are only counted. It gets 507 if about half a million stocked parts, of any kind, have values in its range.
-- A kit can have 1,000 positions, and a position 20 active approvals. A part's stock goes up to 10^12, and a list is for up to 10^9 boxes.
+- A kit can have 1,000 positions, and a position 20 active approvals. A part's stock goes up to 10^12, and a list or a run is for up to 10^9 boxes.
