@@ -94,6 +94,17 @@ pub Engineer is verbs.Caller<User> {
   }
 }
 
+pub check Packer { pub readonly account_id: Int }
+
+pub Packer is verbs.Caller<User> {
+  checks = ["packer"]
+
+  fn admit(take by: SignedIn<User>, _given: (), edit tx: Tx) -> Packer {
+    if by.role != Int(Role.packer) { fail error.forbidden("only a packer may do that") }
+    Packer { account_id: hold_token(edit tx, by.id) }
+  }
+}
+
 // ## Tables
 // Everyone works for the one kit maker, so whoever is signed in may read all but the accounts.
 
@@ -164,4 +175,56 @@ pub fn Buyer.cancel_approvals_of(self, edit tx: Tx, part_id: Id<Parts>) {
     update {Approvals.rows()} set status = 'canceled', ended_at = now()
     where part_id = {part_id} and status = 'active'
     """)
+}
+
+pub type Runs {}
+
+Runs is tables.Shared {
+  name = "run"
+  fixed = ["kit_id", "boxes", "started_by", "started_at"]
+}
+
+pub Runs is row_ids.Table {
+  Key = Int
+  fn column() -> row_ids.Column { Runs.whole().ids_in("id") }
+}
+
+pub fn runs() -> sql.Rows<Runs> { Runs.rows().read_only() }
+pub fn Packer.runs(self) -> sql.Writable<Runs, sql.Everyone> { Runs.rows() }
+
+pub type RunPicks {}
+
+RunPicks is tables.Shared { name = "run_pick" }
+
+pub fn run_picks() -> sql.Rows<RunPicks> { RunPicks.rows().read_only() }
+pub fn Packer.run_picks(self) -> sql.Writable<RunPicks, sql.Everyone> { RunPicks.rows() }
+
+pub type RunLists {}
+
+RunLists is tables.Shared { name = "run_list" }
+
+pub fn run_lists() -> sql.Rows<RunLists> { RunLists.rows().read_only() }
+pub fn Packer.run_lists(self) -> sql.Writable<RunLists, sql.Everyone> { RunLists.rows() }
+
+// ## Reservations
+// Only these functions change a part's `reserved`. They all go through the parts in order of id, so
+// that two runs can't deadlock.
+
+data Need is Row { part_id: Id<Parts>, pieces: Int }
+
+// What these runs need for their unpacked boxes.
+fn unpacked_needs(edit tx: Tx, run_ids: [Id<Runs>]) -> List<Need> {
+  tx.all<Need>("""
+    select run_pick.part_id, sum(run.boxes - run.packed_boxes)::bigint as pieces
+    from {run_picks()} join {runs()} on run.id = run_pick.run_id
+    where run.id = any({run_ids}) group by run_pick.part_id order by run_pick.part_id
+    """)
+}
+
+pub fn Packer.reserve_parts(self, edit tx: Tx, run_id: Id<Runs>) {
+  for need in unpacked_needs(edit tx, [run_id]) {
+    tx.execute(
+      "update {Parts.rows()} set reserved = reserved + {need.pieces} where id = {need.part_id}"
+    )
+  }
 }

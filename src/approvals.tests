@@ -1,10 +1,9 @@
 import keys { KeyChecks }
 import tasks
 import server/scenarios { Reply, set_peer, wait }
-import server/test_db
 import ./scenes {
-  Team, capacitor, farads, hire_team, ohms, post_approval, put_part, put_position, resistor,
-  with_server,
+  Team, capacitor, database_accepts, farads, hire_team, ohms, post_approval, put_part, put_position,
+  resistor, with_server,
 }
 import ./written { WrittenRequirements, WrittenSpec }
 
@@ -36,14 +35,6 @@ fn either_capacitor() -> WrittenRequirements { farads(:polarized_capacitor, "800
 fn Bench.statuses(self) -> Text {
   reply = @team.packer.get("/positions/{@position}/approvals")
   List.filled_by(reply.int_at("items.size"), at => reply.text_at("items.{at}.status")).join(" ")
-}
-
-fn database_accepts(statement: sql.Statement) -> Bool {
-  with db.Pool = db.new_pool(), db.Db = test_db.of_scene() {
-    _ = db.execute(statement) catch _ { return false }
-  }
-
-  true
 }
 
 test "only an engineer approves a substitute, or withdraws the approval" {

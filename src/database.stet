@@ -195,5 +195,61 @@ pub Migrations is db.Schema {
       "approval",
       "new.part_revision = old.part_revision",
     ),
+
+    // An older build would offer reserved parts, and wouldn't stop the runs that its changes spoil.
+    db.step(
+      "add_part_reserved",
+      """
+        alter table part add column reserved bigint not null default 0,
+          add constraint reserved_is_in_stock check (reserved between 0 and stock)
+        """,
+    ).block_rollback(),
+
+    // A pick has no foreign key to its position, since an engineer can still remove that.
+    db.step(
+      "create_run",
+      """
+        create table run (
+          id bigserial primary key,
+          kit_id bigint not null references kit,
+          boxes bigint not null check (boxes > 0),
+          packed_boxes bigint not null default 0 check (packed_boxes between 0 and boxes),
+          status text not null default 'open'
+            check (status in ('open', 'packed', 'canceled', 'stopped')),
+          stopped_because text check (stopped_because in
+            ('approval_withdrawn', 'part_corrected', 'position_changed', 'stock_short')),
+          started_by bigint not null references account,
+          started_at timestamptz not null default now(),
+          ended_at timestamptz,
+          check ((status = 'open') = (ended_at is null)),
+          check ((status = 'packed') = (packed_boxes = boxes)),
+          check ((status = 'stopped') = (stopped_because is not null)));
+        create index run_by_kit on run (kit_id, id);
+        create index run_by_status on run (status, id);
+        create table run_pick (
+          run_id bigint not null references run,
+          position_id bigint not null,
+          revision bigint not null,
+          part_id bigint not null references part,
+          part_revision bigint not null,
+          primary key (run_id, position_id));
+        create index pick_by_part on run_pick (part_id, run_id);
+        create table run_list (
+          run_id bigint primary key references run,
+          lines text not null,
+          corrections text not null,
+          correction_slip text,
+          printout text not null)
+        """,
+    ),
+    db_rules.always(
+      "reserved_is_what_open_runs_need",
+      "part",
+      """
+        reserved = (
+          select coalesce(sum(run.boxes - run.packed_boxes), 0) from run_pick, run
+          where run_pick.part_id = part.id and run.id = run_pick.run_id and run.status = 'open')
+        """,
+    ),
   ]
 }

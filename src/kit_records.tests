@@ -6,7 +6,15 @@ import ./quantity { Tolerance }
 fn part(id: Int, stock: Stock) -> Part {
   tolerance = Tolerance { ppm_below: 0, ppm_above: 0 }
   exact = Spec { kind: :resistor, value: 1, tolerance, rating: 1, lead_spacing: 1 }
-  Part { id: Id<Parts>(id), sku: "P{id}", description: "", spec: exact, stock, revision: 1 }
+  Part {
+    id: Id<Parts>(id),
+    sku: "P{id}",
+    description: "",
+    spec: exact,
+    stock,
+    reserved: 0,
+    revision: 1,
+  }
 }
 
 // Position 7 is at revision 2. Its usual part has run out, and part 2 fits it.

@@ -19,6 +19,7 @@ import ./packing
 import ./packing_list
 import ./parts
 import ./positions
+import ./runs
 import ./search
 
 // Every plan is made from a kit's rows, so what's proved of those covers any route that packs.
@@ -32,6 +33,7 @@ fn add_routes(edit router: http.Router<access.User>) {
   search.add_routes(edit router)
   approvals.add_routes(edit router)
   packing_list.add_routes(edit router)
+  runs.add_routes(edit router)
   router.health("/healthz", () => true)
 }
 

@@ -26,7 +26,7 @@ spec fn is_no_worse(way: [Part?], other: [Part?], slots: [Slot]) -> Bool {
 }
 
 spec fn is_used_up(part: Part, way: [Part?], boxes: Int) -> Bool {
-  (uses_of(part.id, way) + 1) * boxes > part.stock
+  (uses_of(part.id, way) + 1) * boxes > part.available()
 }
 
 // One empty position costs more than a substitute in every position.
@@ -79,13 +79,17 @@ fn Slot.is_settled(
   usable = @usable()
   var paid = gap_cost(way.size)
   if taken is some(part) {
-    if not usable.has(part) or (used.get(part.id) else 0) > part.stock / boxes { return false }
+    if not usable.has(part) or (used.get(part.id) else 0) > part.available() / boxes {
+      return false
+    }
+
     paid = @charge(part, prices)
   }
 
   paid <= gap_cost(way.size) and usable.all(part => {
     @charge(part, prices) >= paid
-      and ((prices.get(part.id) else 0) == 0 or (used.get(part.id) else 0) >= part.stock / boxes)
+      and ((prices.get(part.id) else 0) == 0
+        or (used.get(part.id) else 0) >= part.available() / boxes)
   })
 }
 
@@ -99,7 +103,7 @@ fn Slot.charge(self, part: Part, prices: Prices) -> Int {
 spec fn is_settled(slot: Slot, taken: Part?, way: [Part?], prices: Prices, boxes: Int) -> Bool {
   paid = payment(slot, taken, prices, way.size)
   (if taken is some(part) {
-    may_take(slot, part) and uses_of(part.id, way) * boxes <= part.stock
+    may_take(slot, part) and uses_of(part.id, way) * boxes <= part.available()
   })
     and paid <= payment(slot, none, prices, way.size)
     and every part: Part {

@@ -42,7 +42,7 @@ pub fn plan(slots: [Slot], boxes: Boxes) -> Plan {
 
   // The solver isn't proved, so the rest of these hold because `best_way` checks its answer.
   claim if succeeds {
-    every line in result.lines { line.labels.size * boxes <= line.part.stock }
+    every line in result.lines { line.labels.size * boxes <= line.part.available() }
   }
 
   // There's only a shortage if no way fills every position, and none leaves fewer empty.
@@ -68,12 +68,12 @@ pub fn plan(slots: [Slot], boxes: Boxes) -> Plan {
     }
   }
 
-  // A builder never gets a substitute while there's enough of a safe usual part left on the shelf.
+  // A builder never gets a substitute while there's enough of a safe usual part available.
   claim if succeeds {
     every pick in result.corrections {
       not fit.is_safe(pick.usual.spec, pick.position.requirements)
         or (result.picks.count(other => other.part.id == pick.usual.id) + 1) * boxes
-          > pick.usual.stock
+          > pick.usual.available()
     }
   }
 
@@ -82,7 +82,7 @@ pub fn plan(slots: [Slot], boxes: Boxes) -> Plan {
   proof picks_count_as_way(picks, best, slots)
   lines = group_by_part(picks)
   prove every line in lines { line.labels.size == uses_of(line.part.id, best) }
-  prove every pick in picks { uses_of(pick.part.id, best) * boxes <= pick.part.stock }
+  prove every pick in picks { uses_of(pick.part.id, best) * boxes <= pick.part.available() }
   corrections = picks.filter(pick => pick.part.id != pick.usual.id)
   prove gaps(best) == 0 and corrections.size == substitutes(best, slots)
   prove every pick in picks {
@@ -122,7 +122,7 @@ type Way = List<Part?>
 spec fn is_possible(way: [Part?], slots: [Slot], boxes: Int) -> Bool {
   way.size == slots.size and every at, slot in slots {
     if way[at] is some(part) {
-      may_take(slot, part) and uses_of(part.id, way) * boxes <= part.stock
+      may_take(slot, part) and uses_of(part.id, way) * boxes <= part.available()
     }
   }
 }
@@ -201,14 +201,15 @@ fn best_way(slots: [Slot], boxes: Boxes) -> Way {
   way
 }
 
-// All the boxes are packed alike, so a part can fill one position for each `boxes` pieces in stock.
+// All the boxes are packed alike, so a part can fill one position for each `boxes` that are
+// available.
 fn choose(slots: [Slot], boxes: Boxes) -> (Way, Prices) {
   var numbers = Map<Id<Parts>, Size>(), room = List<Size>(), choices = List<List<Choice>>()
   for slot in slots {
     var own_choices = List<Choice>()
     for part in slot.usable() {
       number = numbers.get_or_insert(part.id, room.size)
-      if number == room.size { room.push(part.stock / boxes) }
+      if number == room.size { room.push(part.available() / boxes) }
       own_choices.push(Choice { part: number, is_substitute: part.id != slot.usual.id })
     }
 

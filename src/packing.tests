@@ -11,6 +11,7 @@ fn part(id: Int, stock: Stock, value: Amount = 100) -> Part {
     description: "",
     spec: Spec { kind: :resistor, value, tolerance, rating: 1, lead_spacing: 1 },
     stock,
+    reserved: 0,
     revision: 1,
   }
 }
@@ -55,6 +56,14 @@ test "a substitute's stock also has to cover the positions where it's the usual 
   slots = [slot(1, missing, [spare]), slot(2, spare)]
   expect summary(slots, 10) == "P2:R1,R2"
   expect summary(slots, 11) == "short of R1"
+}
+
+test "pieces that are reserved aren't packed" {
+  (usual, spare) = (Part { ..part(1, 30), reserved: 20 }, Part { ..part(2, 30), reserved: 19 })
+  slots = [slot(1, usual, [spare])]
+  expect summary(slots, 10) == "P1:R1"
+  expect summary(slots, 11) == "P2:R1"
+  expect summary(slots, 12) == "short of R1"
 }
 
 test "a part that doesn't fit isn't packed, even if it's the usual one or is approved" {

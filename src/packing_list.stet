@@ -11,7 +11,7 @@ import ./fit
 import ./kit_records
 import ./kits { Boxes, Kit }
 import ./packing { Plan, Shortage }
-import ./parts { PartView }
+import ./parts { Part, PartView }
 import ./positions { PositionView }
 import ./printout
 
@@ -22,57 +22,68 @@ pub fn add_routes(edit router: http.Router<User>) {
   })
 }
 
-data Run is http.Query { boxes: Boxes }
+data Wanted is http.Query { boxes: Boxes }
 
-data LineView is Json { part: PartView, positions: List<Text>, per_box: Int, total: Int }
-data CorrectionView is Json { position: Text, use: PartView, in_place_of: PartView }
+// P is how a part is shown, since a run's list has no stock figures.
+pub data LineView<P> { part: P, positions: List<Text>, per_box: Int, total: Int }
+pub LineView<P: Json> is Json
+
+pub data CorrectionView<P> { position: Text, use: P, in_place_of: P }
+pub CorrectionView<P: Json> is Json
 
 data ListView is Json {
   kit: Kit,
   boxes: Int,
-  lines: List<LineView>,
-  corrections: List<CorrectionView>,
+  lines: List<LineView<PartView>>,
+  corrections: List<CorrectionView<PartView>>,
   correction_slip: Text?,
 }
 
-fn show_list(_: SignedIn<User>, edit tx: Tx, id: Id<Kits>, run: Run) -> http.Response {
+fn show_list(_: SignedIn<User>, edit tx: Tx, id: Id<Kits>, wanted: Wanted) -> http.Response {
   kit = kits.find(edit tx, id)
   records = kit_records.load(edit tx, id)
-  plan = records.plan(run.boxes) catch shortage { return refusal(shortage) }
-  http.json(200, json.encode(list_view(kit, run.boxes, plan)))
+  plan = records.plan(wanted.boxes) catch shortage { return refusal(shortage) }
+  http.json(200, json.encode(list_view(kit, wanted.boxes, plan)))
 }
 
-// A form feed puts the slip on a page of its own.
-fn print_list(_: SignedIn<User>, edit tx: Tx, id: Id<Kits>, run: Run) -> http.Response {
+fn print_list(_: SignedIn<User>, edit tx: Tx, id: Id<Kits>, wanted: Wanted) -> http.Response {
   kit = kits.find(edit tx, id)
   records = kit_records.load(edit tx, id)
-  plan = records.plan(run.boxes) catch shortage { return refusal(shortage) }
-  var pages = printout.list(kit.name, run.boxes, plan)
-  if printout.slip(kit.name, plan) is some(slip) { pages.add("\u{c}\n{slip}") }
-  http.text(200, pages)
+  plan = records.plan(wanted.boxes) catch shortage { return refusal(shortage) }
+  http.text(200, printout.pages(kit.name, wanted.boxes, plan))
 }
 
 fn list_view(kit: Kit, boxes: Boxes, plan: Plan) -> ListView {
-  lines = plan.lines.map(line => LineView {
-    part: line.part.view(),
+  ListView {
+    kit,
+    boxes,
+    lines: line_views(plan, boxes, part => part.view()),
+    corrections: correction_views(plan, part => part.view()),
+    correction_slip: printout.slip(kit.name, plan),
+  }
+}
+
+pub fn line_views<P: Owned>(plan: Plan, boxes: Boxes, show: fn(Part) -> P) -> List<LineView<P>> {
+  plan.lines.map(line => LineView {
+    part: show(line.part),
     positions: line.labels,
     per_box: line.labels.size,
     total: line.labels.size * boxes,
   })
+}
 
-  corrections = plan.corrections.map(pick => CorrectionView {
+pub fn correction_views<P: Owned>(plan: Plan, show: fn(Part) -> P) -> List<CorrectionView<P>> {
+  plan.corrections.map(pick => CorrectionView {
     position: pick.position.label,
-    use: pick.part.view(),
-    in_place_of: pick.usual.view(),
+    use: show(pick.part),
+    in_place_of: show(pick.usual),
   })
-
-  ListView { kit, boxes, lines, corrections, correction_slip: printout.slip(kit.name, plan) }
 }
 
 data Unfilled is Json { position: PositionView, usual_part: PartView, usual_part_fits: Bool }
 data Refusal is Json { error: Text, code: Text, unfilled: List<Unfilled> }
 
-fn refusal(shortage: Shortage) -> http.Response {
+pub fn refusal(shortage: Shortage) -> http.Response {
   unfilled = shortage.unfilled.map(slot => Unfilled {
     position: slot.position.view(),
     usual_part: slot.usual.view(),

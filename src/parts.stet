@@ -27,11 +27,18 @@ pub data Part {
   sku: Text,
   description: Text,
   spec: Spec,
-  stock: Stock,
-  revision: Int,  // Of its description and spec, and not of its stock.
-}
+  stock: Stock,     // The count on the shelf.
+  reserved: Stock,  // What open runs need for their unpacked boxes.
+  revision: Int,    // Of its description and spec, and not of its stock.
+} where reserved <= stock
 
 pub Part is Row
+
+pub fn Part.available(self) -> Stock {
+  claim result + @reserved == @stock
+
+  @stock - @reserved
+}
 
 pub data PartView {
   id: Id<Parts>,
@@ -39,6 +46,8 @@ pub data PartView {
   description: Text,
   spec: WrittenSpec,
   stock: Int,
+  reserved: Int,
+  available: Int,
   revision: Int,
 }
 
@@ -52,6 +61,23 @@ pub fn Part.view(self) -> PartView {
     description: @description,
     spec: WrittenSpec.of(@spec),
     stock: @stock,
+    reserved: @reserved,
+    available: @available(),
+    revision: @revision,
+  }
+}
+
+// A part as a run remembers it, with no stock figures.
+pub data PartFacts { id: Id<Parts>, sku: Text, description: Text, spec: WrittenSpec, revision: Int }
+
+pub PartFacts is Json
+
+pub fn Part.facts(self) -> PartFacts {
+  PartFacts {
+    id: @id,
+    sku: @sku,
+    description: @description,
+    spec: WrittenSpec.of(@spec),
     revision: @revision,
   }
 }

@@ -12,6 +12,8 @@ test "a buyer enters a part, and everyone sees it in standard units" {
     id = team.add_part("RES-4K7", resistor("4k7", "1%", "0.5W"), 200)
     expect team.packer.get("/parts/{id}").json_at("spec")
       == `{"kind":"resistor","value":"4.7 kΩ","tolerance":"±1%","rating":"500 mW","lead_spacing":"10.16 mm"}`
+    part = team.packer.get("/parts/{id}")
+    expect ["stock", "reserved", "available"].map(figure => part.int_at(figure)) == [200, 0, 200]
     expect team.packer.get("/parts/99").status() == 404
     expect anonymous().get("/parts/{id}").status() == 401
   })

@@ -5,7 +5,14 @@ import ./packing { Line, Pick, Plan }
 import ./parts { Part }
 import ./written { WrittenSpec }
 
-pub fn list(kit_name: Str, boxes: Boxes, plan: Plan) -> Text {
+// A form feed puts the slip on a page of its own.
+pub fn pages(kit_name: Str, boxes: Boxes, plan: Plan) -> Text {
+  var text = list(kit_name, boxes, plan)
+  if slip(kit_name, plan) is some(page) { text.add("\u{c}\n{page}") }
+  text
+}
+
+fn list(kit_name: Str, boxes: Boxes, plan: Plan) -> Text {
   var rows: List<List<Text>> = [["Per box", "Total", "SKU", "Part", "Positions"]]
   for line in plan.lines { rows.push(cells(line, boxes)) }
 

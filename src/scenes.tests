@@ -32,6 +32,14 @@ pub fn with_turkish_server(scene: fn()) {
   test_db.run(main.main, database.Migrations.steps, inserts: [in_turkish], scene)
 }
 
+pub fn database_accepts(statement: sql.Statement) -> Bool {
+  with db.Pool = db.new_pool(), db.Db = test_db.of_scene() {
+    _ = db.execute(statement) catch _ { return false }
+  }
+
+  true
+}
+
 pub fn with_token(name: Str, token: Str) -> TestClient {
   as_user(name).with_header("authorization", "Bearer {token}")
 }
@@ -138,4 +146,14 @@ pub fn put_part(client: TestClient, id: Int, part: WrittenSpec, description: Str
     "/parts/{id}",
     json.object().put("description", description).put("spec", part).finish(),
   )
+}
+
+pub fn post_run(client: TestClient, kit: Int, boxes: Int) -> Reply {
+  client.post("/kits/{kit}/runs", json.object().put("boxes", boxes).finish())
+}
+
+pub fn Team.start_run(self, kit: Int, boxes: Int) -> Int {
+  reply = post_run(@packer, kit, boxes)
+  expect reply.status() == 201
+  reply.int_at("id")
 }

@@ -86,14 +86,14 @@ fn positions_using(part: Id<Parts>, used_as: UsedAs?) -> sql.Rows<Positions> {
   }
 }
 
-// Returns the other parts that might fit one of these positions, those with the most stock first.
-// This only saves reading the whole catalog, and `shortlist` decides.
+// Returns the other parts that might fit one of these positions, those with the most available
+// first. This only saves reading the whole catalog, and `shortlist` decides.
 fn likely_parts(edit tx: Tx, missing: Id<Parts>, all_needs: [Requirements]) -> List<Part> {
   (lowest, highest) = values_to_load(all_needs) else return []
   tx.all<Part>("""
     select * from {access.parts()}
-    where value between {lowest} and {highest} and stock > 0 and id <> {missing}
-    order by stock desc, id
+    where value between {lowest} and {highest} and stock > reserved and id <> {missing}
+    order by stock - reserved desc, id
     """)
 }
 
@@ -115,7 +115,7 @@ fn values_to_load(all_needs: [Requirements]) -> (Amount, Amount)? {
 
 // Whether the part fits all of these positions, and there's enough to fill them in every box.
 spec fn covers(part: Part, all_needs: [Requirements], boxes: Boxes) -> Bool {
-  part.stock >= boxes * all_needs.size and fit.is_safe_in_all(part.spec, all_needs)
+  part.available() >= boxes * all_needs.size and fit.is_safe_in_all(part.spec, all_needs)
 }
 
 fn shortlist(
@@ -138,7 +138,7 @@ fn shortlist(
   for done, part in stocked {
     invariant found == stocked[..done].count(other => covers(other, all_needs, boxes))
 
-    if part.stock < pieces or not fit.fits(part.spec, needs) { continue }
+    if part.available() < pieces or not fit.fits(part.spec, needs) { continue }
     found += 1
     if best.size < show { best.push(part) }
   }

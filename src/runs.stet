@@ -1,0 +1,201 @@
+// Packers start runs, which set parts aside, and report the boxes that they've packed. A run keeps
+// its list as it was at the start, whatever happens to its kit and its parts.
+import error
+import format
+import json { AsText, Json }
+import sql { Row }
+import server/db { Tx }
+import server/http { SignedIn }
+import server/repeats
+import server/row
+import server/row_ids { Id }
+import server/verbs { Verbs }
+import ./access { Kits, Packer, Parts, Positions, Runs, User }
+import ./kit_records
+import ./kits { Boxes, Kit }
+import ./packing { Plan, Shortage }
+import ./packing_list { CorrectionView, LineView }
+import ./parts { PartFacts }
+import ./printout
+
+pub fn add_routes(edit router: http.Router<User>) {
+  router.with(http.Options { cpu: 5s }, group => {
+    // These handle an idempotency key themselves, in `once`.
+    group.change("POST /kits/:id/runs", start_run, key: :ignored)
+
+    group.query("GET /runs/:id", show_run)
+  })
+}
+
+pub type Status = open | packed | canceled | stopped
+Status is Json
+Status is Row
+
+pub type StopReason = approval_withdrawn | part_corrected | position_changed | stock_short
+StopReason is Json
+pub StopReason is Row
+
+data Run is Json, Row {
+  id: Id<Runs>,
+  kit_id: Id<Kits>,
+  boxes: Boxes,
+  packed_boxes: Int,
+  status: Status,
+  stopped_because: StopReason?,
+  started_by: Int,
+  started_at: Moment,
+  ended_at: Moment?,
+}
+
+// The part that a run puts in a position, with the revisions that were judged to fit.
+data RunPick is Row {
+  run_id: Id<Runs>,
+  position_id: Id<Positions>,
+  revision: Int,
+  part_id: Id<Parts>,
+  part_revision: Int,
+}
+
+data RunList is Row {
+  lines: AsText<List<LineView<PartFacts>>>,
+  corrections: AsText<List<CorrectionView<PartFacts>>>,
+  correction_slip: Text?,
+}
+
+data RunSummary {
+  id: Id<Runs>,
+  kit: Kit,
+  boxes: Int,
+  packed_boxes: Int,
+  status: Status,
+  stopped_because: StopReason?,
+  started_by: Int,
+  started_at: Moment,
+  ended_at: Moment?,
+}
+
+RunSummary is Json { writes_null = true }
+
+fn Run.summary(self, kit: Kit) -> RunSummary {
+  RunSummary {
+    id: @id,
+    kit,
+    boxes: @boxes,
+    packed_boxes: @packed_boxes,
+    status: @status,
+    stopped_because: @stopped_because,
+    started_by: @started_by,
+    started_at: @started_at,
+    ended_at: @ended_at,
+  }
+}
+
+data RunView {
+  summary: format.Flat<RunSummary>,
+  lines: List<LineView<PartFacts>>,
+  corrections: List<CorrectionView<PartFacts>>,
+  correction_slip: Text?,
+}
+
+RunView is Json { writes_null = true }
+
+fn with_list(edit tx: Tx, run: Run) -> RunView {
+  list = row.required(
+    tx.one<RunList>(
+      "select lines, corrections, correction_slip from {access.run_lists()} where run_id = {run.id}"
+    )
+  )
+  RunView {
+    summary: format.Flat(run.summary(kits.find(edit tx, run.kit_id))),
+    lines: list.lines.value,
+    corrections: list.corrections.value,
+    correction_slip: list.correction_slip,
+  }
+}
+
+fn find(edit tx: Tx, id: Id<Runs>) -> Run {
+  tx.find<Run>(access.runs(), id) else fail error.not_found("there's no such run")
+}
+
+// Makes a change once for each idempotency key. The library would keep the whole reply for a retry,
+// but only up to 1 MiB, and a large kit's is more. So this keeps the run without its list, which
+// can be read again because it never changes.
+fn once<B: Json, E>(
+  packer: Packer,
+  edit tx: Tx,
+  request: http.Request,
+  body: B,
+  change: fn(edit Tx) -> Run fails E | error.Error,
+) -> RunView {
+  key = request.header("idempotency-key").map(text => {
+    repeats.key(request, whose: "{packer.account_id}", text, compared: body)
+  })
+
+  match tx.once(key, change) {
+    :first(run) | :repeat(run) => with_list(edit tx, run)
+    :different => fail error.conflict("that key was for another request", code: "key_reused")
+    :running => fail repeats.still_running()
+  }
+}
+
+data NewRun is Json { boxes: Boxes }
+
+fn start_run(
+  packer: Packer,
+  edit tx: Tx,
+  request: http.Request,
+  id: Id<Kits>,
+  new: NewRun,
+) -> http.Response {
+  run = once(
+    packer,
+    edit tx,
+    request,
+    new,
+    same => start(packer, edit same, id, new.boxes),
+  ) catch Shortage(shortage) {
+    return packing_list.refusal(shortage)
+  }
+
+  http.json(201, json.encode(run))
+}
+
+fn start(packer: Packer, edit tx: Tx, kit_id: Id<Kits>, boxes: Boxes) -> Run {
+  kit = kits.find(edit tx, kit_id)
+  plan = kit_records.load(edit tx, kit_id).plan(boxes)
+  if plan.picks.is_empty() {
+    fail error.conflict("the kit has no positions", code: "no_positions")
+  }
+
+  run = row.required(tx.execute_one<Run>("""
+    insert into {packer.runs()} (kit_id, boxes, started_by)
+    values ({kit_id}, {boxes}, {packer.account_id}) returning *
+    """))
+  save_list(packer, edit tx, run, kit, plan)
+  packer.reserve_parts(edit tx, run.id)
+  run
+}
+
+fn save_list(packer: Packer, edit tx: Tx, run: Run, kit: Kit, plan: Plan) {
+  lines = packing_list.line_views(plan, run.boxes, part => part.facts())
+  corrections = packing_list.correction_views(plan, part => part.facts())
+  tx.execute("""
+    insert into {packer.run_lists()} (run_id, lines, corrections, correction_slip, printout)
+    values ({run.id}, {AsText(lines)}, {AsText(corrections)}, {printout.slip(kit.name, plan)},
+      {printout.pages(kit.name, run.boxes, plan)})
+    """)
+
+  picks = plan.picks.map(pick => RunPick {
+    run_id: run.id,
+    position_id: pick.position.id,
+    revision: pick.position.revision,
+    part_id: pick.part.id,
+    part_revision: pick.part.revision,
+  })
+
+  _ = tx.insert_all(packer.run_picks(), picks)
+}
+
+fn show_run(_: SignedIn<User>, edit tx: Tx, id: Id<Runs>) -> RunView {
+  with_list(edit tx, find(edit tx, id))
+}

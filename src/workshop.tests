@@ -1,0 +1,54 @@
+// The starting point of the owner's examples of packing runs.
+import server/scenarios { Reply }
+import ./scenes { Team, hire_team }
+import ./written { WrittenRequirements, WrittenSpec }
+
+// U is the usual part of Timer's C1 and C2, and has run out. S is approved for both, and is the
+// usual part of Siren's C9. T would fit too.
+pub data Workshop {
+  team: Team,
+  u: Int,
+  s: Int,
+  t: Int,
+  timer: Int,
+  siren: Int,
+  c1: Int,
+  c2: Int,
+  c9: Int,
+}
+
+pub fn ceramic(value: Str = "100nF") -> WrittenSpec {
+  WrittenSpec { kind: :capacitor, value, tolerance: "10%", rating: "50V", lead_spacing: "5mm" }
+}
+
+pub fn needs(min_value: Str = "80nF") -> WrittenRequirements {
+  WrittenRequirements {
+    kind: :capacitor,
+    min_value,
+    max_value: "120nF",
+    min_rating: "25V",
+    lead_spacing: "5mm",
+  }
+}
+
+pub fn set_up_workshop() -> Workshop {
+  team = hire_team()
+  u = team.add_part("U", ceramic(), 0)
+  (s, t) = (team.add_part("S", ceramic(), 500), team.add_part("T", ceramic(), 300))
+  (timer, siren) = (team.add_kit("Timer"), team.add_kit("Siren"))
+  c1 = team.add_position(timer, "C1", u, needs())
+  c2 = team.add_position(timer, "C2", u, needs())
+  c9 = team.add_position(siren, "C9", s, needs())
+  for position in [c1, c2] { _ = team.approve(position, s) }
+  Workshop { team, u, s, t, timer, siren, c1, c2, c9 }
+}
+
+// The part's stock, what's reserved and what's available.
+pub fn Workshop.figures(self, part: Int) -> List<Int> {
+  reply = @team.buyer.get("/parts/{part}")
+  ["stock", "reserved", "available"].map(figure => reply.int_at(figure))
+}
+
+pub fn joined(reply: Reply, list: Str, field: Str) -> Text {
+  List.filled_by(reply.int_at("{list}.size"), at => reply.text_at("{list}.{at}.{field}")).join(" ")
+}
