@@ -11,6 +11,7 @@ import server/http { SignedIn, Staff }
 import server/row_ids { Id }
 import server/tables
 import server/verbs
+import ./runs { StopReason }
 
 // ## Callers
 
@@ -206,6 +207,21 @@ RunLists is tables.Shared { name = "run_list" }
 pub fn run_lists() -> sql.Rows<RunLists> { RunLists.rows().read_only() }
 pub fn Packer.run_lists(self) -> sql.Writable<RunLists, sql.Everyone> { RunLists.rows() }
 
+// This is all that a buyer can do to runs.
+pub fn Buyer.stop_runs(self, edit tx: Tx, run_ids: [Id<Runs>], reason: StopReason) {
+  stop(edit tx, run_ids, reason)
+}
+
+// Those that have already ended stay as they are.
+fn stop(edit tx: Tx, run_ids: [Id<Runs>], reason: StopReason) {
+  if run_ids.is_empty() { return }
+  stopped = tx.execute_all<Id<Runs>>("""
+    update {Runs.rows()} set status = 'stopped', stopped_because = {reason}, ended_at = now()
+    where id = any({run_ids}) and status = 'open' returning id
+    """)
+  free_parts(edit tx, stopped)
+}
+
 // ## Reservations
 // Only these functions change a part's `reserved`. They all go through the parts in order of id, so
 // that two runs can't deadlock.
@@ -225,6 +241,14 @@ pub fn Packer.reserve_parts(self, edit tx: Tx, run_id: Id<Runs>) {
   for need in unpacked_needs(edit tx, [run_id]) {
     tx.execute(
       "update {Parts.rows()} set reserved = reserved + {need.pieces} where id = {need.part_id}"
+    )
+  }
+}
+
+fn free_parts(edit tx: Tx, run_ids: [Id<Runs>]) {
+  for need in unpacked_needs(edit tx, run_ids) {
+    tx.execute(
+      "update {Parts.rows()} set reserved = reserved - {need.pieces} where id = {need.part_id}"
     )
   }
 }

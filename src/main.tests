@@ -20,7 +20,7 @@ fn add_capacitor(team: Team, kit: Int, name: Str, kind: Kind) {
     lead_spacing: "5mm",
   }
 
-  id = team.add_part("{name}-{kind}", part, 1)
+  id = team.add_part("{name}-{kind}", part, 5)
   position = team.add_position(kit, kind.name, id, needs)
   expect scenes.put_part(team.buyer, id, part, name).status() == 200
   expect scenes.put_position(team.engineer, position, 1, id, needs).status() == 200
@@ -30,7 +30,7 @@ fn set_up_team(name: Str) -> Customer {
   team = scenes.hire_team()
   kit = team.add_kit(name)
   usual = team.add_part("{name}-usual", resistor("1k"), 0)
-  spare = team.add_part("{name}-spare", resistor("1k", "1%"), 2)
+  spare = team.add_part("{name}-spare", resistor("1k", "1%"), 10)
   r1 = team.add_position(kit, "R1", usual, ohms("900", "1k1"))
   _ = team.add_position(kit, "R2", spare, ohms("900", "1k1"))
   expect scenes.put_position(team.engineer, r1, 1, usual, ohms("800", "1k2")).status() == 200

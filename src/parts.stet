@@ -10,6 +10,7 @@ import server/verbs { Verbs }
 import ./access { Buyer, Parts, User }
 import ./fit { Requirements, Spec }
 import ./names { Code, Description }
+import ./stopping
 import ./written { WrittenSpec }
 
 pub fn add_routes(edit router: http.Router<User>) {
@@ -143,15 +144,17 @@ fn correct_part(buyer: Buyer, edit tx: Tx, id: Id<Parts>, new: Correction) -> Pa
   // Writing the same values in other units isn't a change.
   if corrected == current { return current.view() }
 
+  stopping.for_correction(buyer, edit tx, id)
   corrected.revision += 1
   tx.save(buyer.parts(), current, corrected)
   buyer.cancel_approvals_of(edit tx, id)
-  corrected.view()
+  find(edit tx, id).view()
 }
 
 data NewStock is Json { stock: Stock }
 
 fn set_stock(buyer: Buyer, edit tx: Tx, id: Id<Parts>, new: NewStock) -> PartView {
+  stopping.for_stock(buyer, edit tx, id, new.stock)
   tx.must_change("update {buyer.parts()} set stock = {new.stock} where id = {id}")
   find(edit tx, id).view()
 }

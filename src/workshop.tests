@@ -1,4 +1,5 @@
 // The starting point of the owner's examples of packing runs.
+import json
 import server/scenarios { Reply }
 import ./scenes { Team, hire_team }
 import ./written { WrittenRequirements, WrittenSpec }
@@ -51,4 +52,13 @@ pub fn Workshop.figures(self, part: Int) -> List<Int> {
 
 pub fn joined(reply: Reply, list: Str, field: Str) -> Text {
   List.filled_by(reply.int_at("{list}.size"), at => reply.text_at("{list}.{at}.{field}")).join(" ")
+}
+
+// The run's status, and why it was stopped if it was.
+pub fn Workshop.state(self, run: Int) -> Text {
+  reply = json.parse(@team.buyer.get("/runs/{run}").body)
+  status = reply.at("status").text()
+  expect (status == "open") == (reply.at("ended_at").opt_text() is none)
+  reason = reply.at("stopped_because").opt_text() else return status
+  "{status} for {reason}"
 }
