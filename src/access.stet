@@ -207,7 +207,11 @@ RunLists is tables.Shared { name = "run_list" }
 pub fn run_lists() -> sql.Rows<RunLists> { RunLists.rows().read_only() }
 pub fn Packer.run_lists(self) -> sql.Writable<RunLists, sql.Everyone> { RunLists.rows() }
 
-// This is all that a buyer can do to runs.
+// This is all that an engineer or a buyer can do to runs.
+pub fn Engineer.stop_runs(self, edit tx: Tx, run_ids: [Id<Runs>], reason: StopReason) {
+  stop(edit tx, run_ids, reason)
+}
+
 pub fn Buyer.stop_runs(self, edit tx: Tx, run_ids: [Id<Runs>], reason: StopReason) {
   stop(edit tx, run_ids, reason)
 }

@@ -10,6 +10,7 @@ import server/verbs { Verbs }
 import ./access { Engineer, Parts, Positions, User }
 import ./parts
 import ./positions
+import ./stopping
 
 pub fn add_routes(edit router: http.Router<User>) {
   router.change("POST /positions/:position_id/approvals", approve)
@@ -88,6 +89,8 @@ fn list_approvals(
 }
 
 fn withdraw(engineer: Engineer, edit tx: Tx, id: Int) {
+  approval = error.found(tx.find<Approval>(access.approvals().where("status = 'active'"), id))
+  stopping.for_withdrawal(engineer, edit tx, approval)
   tx.must_change("""
     update {engineer.approvals()} set status = 'withdrawn', ended_at = now()
     where id = {id} and status = 'active'

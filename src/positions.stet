@@ -13,6 +13,7 @@ import ./fit { Requirements }
 import ./kits
 import ./names { Code }
 import ./parts
+import ./stopping
 import ./written { WrittenRequirements }
 
 pub fn add_routes(edit router: http.Router<User>) {
@@ -93,6 +94,7 @@ fn add_position(
     fail error.conflict("a kit can have {max_per_kit} positions", code: "too_many_positions")
   }
 
+  stopping.for_position_change(engineer, edit tx, kit.id)
   position = tx.execute_one<Position>("""
     insert into {engineer.positions()}
       (kit_id, label, usual_part_id, kind, min_value, max_value, min_rating, lead_spacing)
@@ -144,6 +146,7 @@ fn revise_position(
     revision: current.revision + 1,
   }
 
+  stopping.for_position_change(engineer, edit tx, current.kit_id)
   tx.save(engineer.positions(), current, revised)
   tx.execute("""
     update {engineer.approvals()} set status = 'canceled', ended_at = now()
@@ -153,5 +156,7 @@ fn revise_position(
 }
 
 fn remove_position(engineer: Engineer, edit tx: Tx, id: Id<Positions>) {
+  position = error.found(tx.find<Position>(access.positions(), id))
+  stopping.for_position_change(engineer, edit tx, position.kit_id)
   tx.must_change("delete from {engineer.positions()} where id = {id}")
 }

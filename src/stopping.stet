@@ -5,8 +5,24 @@
 import sql { Row }
 import server/db { Tx }
 import server/row_ids { Id }
-import ./access { Buyer, Parts, Runs }
+import ./access { Buyer, Engineer, Kits, Parts, Runs }
+import ./approvals { Approval }
 import ./parts { Stock }
+
+pub fn for_withdrawal(engineer: Engineer, edit tx: Tx, approval: Approval) {
+  spoiled = tx.all<Id<Runs>>("""
+    select run.id from {access.run_picks()} join {access.runs()} on run.id = run_pick.run_id
+    where run_pick.part_id = {approval.part_id} and run_pick.position_id = {approval.position_id}
+      and run.status = 'open'
+    """)
+  engineer.stop_runs(edit tx, spoiled, :approval_withdrawn)
+}
+
+pub fn for_position_change(engineer: Engineer, edit tx: Tx, kit_id: Id<Kits>) {
+  spoiled =
+    tx.all<Id<Runs>>("select id from {access.runs()} where kit_id = {kit_id} and status = 'open'")
+  engineer.stop_runs(edit tx, spoiled, :position_changed)
+}
 
 pub fn for_correction(buyer: Buyer, edit tx: Tx, part_id: Id<Parts>) {
   buyer.stop_runs(edit tx, holds_on(edit tx, part_id).map(hold => hold.run_id), :part_corrected)

@@ -1,7 +1,7 @@
 import keys { KeyChecks }
 import server/scenarios
-import ./scenes { put_part, with_server }
-import ./workshop { ceramic, set_up_workshop }
+import ./scenes { post_position, put_part, put_position, with_server }
+import ./workshop { ceramic, joined, needs, set_up_workshop }
 
 with scenarios
 with Keys, KeyChecks = scenes.server_keys()
@@ -52,5 +52,61 @@ test "a correction stops the runs that take the part, as a usual one or a substi
     expect put_part(bo, shop.s, corrected, description).int_at("reserved") == 0
     expect started.all(run => shop.state(run) == "stopped for part_corrected")
     expect shop.figures(shop.s) == [500, 0, 500]
+  })
+}
+
+test "a withdrawal only stops a run that uses that substitute in that position, and for good" {
+  with_server(() => {
+    shop = set_up_workshop()
+    team = shop.team
+    (timer, siren) = (team.start_run(shop.timer, 100), team.start_run(shop.siren, 100))
+    expect team.engineer.delete("/approvals/{team.approve(shop.c1, shop.t)}").status() == 204
+    expect shop.state(timer) == "open" and shop.state(siren) == "open"
+
+    shop.withdraw_first(shop.c2)
+    expect shop.state(timer) == "stopped for approval_withdrawn" and shop.state(siren) == "open"
+    expect shop.figures(shop.s) == [500, 100, 400]
+
+    _ = team.approve(shop.c2, shop.s)
+    expect put_part(team.buyer, shop.s, ceramic(), "Y5V").status() == 200
+    expect shop.state(timer) == "stopped for approval_withdrawn"
+    expect shop.state(siren) == "stopped for part_corrected"
+    expect shop.figures(shop.s) == [500, 0, 500]
+  })
+}
+
+test "a run outlasts the approval of its substitute for a position where it takes another part" {
+  with_server(() => {
+    shop = set_up_workshop()
+    shop.team.set_stock(shop.u, 100)
+    run = shop.team.start_run(shop.timer, 100)
+    substituted = joined(shop.team.packer.get("/runs/{run}"), "corrections", "position")
+    shop.withdraw_first(if substituted == "C1" { shop.c2 } else { shop.c1 })
+    expect shop.state(run) == "open"
+  })
+}
+
+test "adding, revising or removing a position stops its kit's runs, and no other's" {
+  with_server(() => {
+    shop = set_up_workshop()
+    (team, eve) = (shop.team, shop.team.engineer)
+    timers = [60, 40].map(boxes => team.start_run(shop.timer, boxes))
+    siren = team.start_run(shop.siren, 100)
+
+    // None of these changes anything.
+    expect put_position(eve, shop.c1, 1, shop.u, needs("0.08uF")).status() == 200
+    expect put_position(eve, shop.c1, 1, shop.u, needs("99nF")).status() == 409
+    expect post_position(eve, shop.timer, "c1", shop.u, needs()).status() == 409
+    expect timers.all(run => shop.state(run) == "open")
+
+    expect match each(0..4) {
+      0 => post_position(eve, shop.timer, "C3", shop.u, needs()).status() == 201
+      1 => put_position(eve, shop.c1, 1, shop.u, needs("70nF")).status() == 200
+      2 => put_position(eve, shop.c1, 1, shop.s, needs()).status() == 200
+      else => eve.delete("/positions/{shop.c1}").status() == 204
+    }
+
+    expect timers.all(run => shop.state(run) == "stopped for position_changed")
+    expect shop.state(siren) == "open" and shop.figures(shop.s) == [500, 100, 400]
   })
 }

@@ -62,3 +62,9 @@ pub fn Workshop.state(self, run: Int) -> Text {
   reason = reply.at("stopped_because").opt_text() else return status
   "{status} for {reason}"
 }
+
+// A position's first approval is of S.
+pub fn Workshop.withdraw_first(self, position: Int) {
+  id = @team.engineer.get("/positions/{position}/approvals").int_at("items.0.id")
+  expect @team.engineer.delete("/approvals/{id}").status() == 204
+}
