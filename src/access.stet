@@ -223,7 +223,7 @@ fn stop(edit tx: Tx, run_ids: [Id<Runs>], reason: StopReason) {
     update {Runs.rows()} set status = 'stopped', stopped_because = {reason}, ended_at = now()
     where id = any({run_ids}) and status = 'open' returning id
     """)
-  free_parts(edit tx, stopped)
+  free(edit tx, stopped)
 }
 
 // ## Reservations
@@ -249,7 +249,23 @@ pub fn Packer.reserve_parts(self, edit tx: Tx, run_id: Id<Runs>) {
   }
 }
 
-fn free_parts(edit tx: Tx, run_ids: [Id<Runs>]) {
+// Takes the parts for this many of a run's boxes off the shelf.
+pub fn Packer.take_parts(self, edit tx: Tx, run_id: Id<Runs>, boxes: Int) {
+  taken = tx.all<Need>("""
+    select part_id, count(*) * {boxes} as pieces from {run_picks()}
+    where run_id = {run_id} group by part_id order by part_id
+    """)
+  for need in taken {
+    tx.execute("""
+      update {Parts.rows()} set stock = stock - {need.pieces}, reserved = reserved - {need.pieces}
+      where id = {need.part_id}
+      """)
+  }
+}
+
+pub fn Packer.free_parts(self, edit tx: Tx, run_id: Id<Runs>) { free(edit tx, [run_id]) }
+
+fn free(edit tx: Tx, run_ids: [Id<Runs>]) {
   for need in unpacked_needs(edit tx, run_ids) {
     tx.execute(
       "update {Parts.rows()} set reserved = reserved - {need.pieces} where id = {need.part_id}"

@@ -39,17 +39,19 @@ fn set_up_team(name: Str) -> Customer {
   for kind in [Kind.capacitor, :polarized_capacitor] { add_capacitor(team, kit, name, kind) }
   expect team.packer.get("/kits/{kit}/packing-list?boxes=1").status() == 200
 
-  _ = team.start_run(kit, 1)
+  run = team.start_run(kit, 2)
+  expect scenes.put_packed(team.packer, run, 1).status() == 200
 
   Customer {
     people: [team.engineer, team.buyer, team.packer],
     staff: [scenes.admin()],
     staff_only: ["/accounts/*"],
     refused: [
-      (team.packer, "POST PUT DELETE /* except /kits/:id/runs"),
+      (team.packer, "POST PUT DELETE /* except /kits/:id/runs /runs/*"),
       (team.buyer, "POST PUT DELETE /* except /parts/*"),
       (team.engineer, "POST PUT DELETE /parts/*"),
       (team.engineer, "POST /kits/:id/runs"),
+      (team.engineer, "POST PUT DELETE /runs/*"),
     ],
   }
 }

@@ -1,5 +1,6 @@
 // Packers start runs, which set parts aside, and report the boxes that they've packed. A run keeps
 // its list as it was at the start, whatever happens to its kit and its parts.
+import big
 import error
 import format
 import json { AsText, Json }
@@ -22,6 +23,8 @@ pub fn add_routes(edit router: http.Router<User>) {
   router.with(http.Options { cpu: 5s }, group => {
     // These handle an idempotency key themselves, in `once`.
     group.change("POST /kits/:id/runs", start_run, key: :ignored)
+    group.change("PUT /runs/:id/packed", report_packed, key: :ignored)
+    group.change("POST /runs/:id/cancel", cancel_run, key: :ignored)
 
     group.query("GET /runs/:id", show_run)
   })
@@ -39,12 +42,35 @@ data Run is Json, Row {
   id: Id<Runs>,
   kit_id: Id<Kits>,
   boxes: Boxes,
-  packed_boxes: Int,
+  packed_boxes: Size,
   status: Status,
   stopped_because: StopReason?,
   started_by: Int,
   started_at: Moment,
   ended_at: Moment?,
+}
+
+fn Run.check_open(self) {
+  claim succeeds == (@status == :open)
+
+  if @status != :open { fail error.conflict("the run has ended", code: "run_ended") }
+}
+
+// Returns how many boxes a reported total adds.
+fn Run.newly_packed(self, total: Int) -> Int {
+  claim succeeds == (@status == :open and @packed_boxes <= total <= @boxes)
+  claim if succeeds { @packed_boxes + result == total }
+
+  // No report puts parts back on the shelf, or takes any that the run hasn't reserved.
+  claim if succeeds { 0 <= result <= @boxes - @packed_boxes }
+
+  @check_open()
+  if total < @packed_boxes or total > @boxes { fail @bad_count() }
+  total - @packed_boxes
+}
+
+fn Run.bad_count(self) -> error.Error {
+  error.conflict("the total has to be from {@packed_boxes} to {@boxes}", code: "bad_count")
 }
 
 // The part that a run puts in a position, with the revisions that were judged to fit.
@@ -194,6 +220,51 @@ fn save_list(packer: Packer, edit tx: Tx, run: Run, kit: Kit, plan: Plan) {
   })
 
   _ = tx.insert_all(packer.run_picks(), picks)
+}
+
+// This isn't an Int, since a whole number of any size is a count, if a bad one.
+data Report is Json { boxes: json.RawJson }
+
+fn report_packed(
+  packer: Packer,
+  edit tx: Tx,
+  request: http.Request,
+  id: Id<Runs>,
+  report: Report,
+) -> http.Response {
+  total = error.check_field(
+    "boxes",
+    big.Integer.parse_decimal(report.boxes.text()),
+    "must be a whole number",
+  )
+  run = once(packer, edit tx, request, report, same => record_packed(packer, edit same, id, total))
+  http.json(200, json.encode(run))
+}
+
+fn record_packed(packer: Packer, edit tx: Tx, id: Id<Runs>, reported: big.Integer) -> Run {
+  run = find(edit tx, id)
+  run.check_open()
+  total = reported.to_int() else fail run.bad_count()
+  added = run.newly_packed(total)
+  if added == 0 { return run }
+
+  var changes: sql.Assign<Runs, sql.Everyone> = "packed_boxes = {total}"
+  if total == run.boxes { changes.add("status = 'packed', ended_at = now()") }
+  tx.must_change("update {packer.runs()} set {changes} where id = {id}")
+  packer.take_parts(edit tx, id, added)
+  find(edit tx, id)
+}
+
+fn cancel_run(packer: Packer, edit tx: Tx, request: http.Request, id: Id<Runs>) -> http.Response {
+  run = once(packer, edit tx, request, id, same => cancel(packer, edit same, id))
+  http.json(200, json.encode(run))
+}
+
+fn cancel(packer: Packer, edit tx: Tx, id: Id<Runs>) -> Run {
+  find(edit tx, id).check_open()
+  tx.must_change("update {packer.runs()} set status = 'canceled', ended_at = now() where id = {id}")
+  packer.free_parts(edit tx, id)
+  find(edit tx, id)
 }
 
 fn show_run(_: SignedIn<User>, edit tx: Tx, id: Id<Runs>) -> RunView {

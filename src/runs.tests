@@ -1,7 +1,7 @@
 import keys { KeyChecks }
 import tasks
 import server/scenarios { Reply }
-import ./scenes { database_accepts, post_run, with_server }
+import ./scenes { conflict, database_accepts, post_cancel, post_run, put_packed, with_server }
 import ./workshop { joined, set_up_workshop }
 
 with scenarios
@@ -129,5 +129,91 @@ test "the database refuses a reserved count that isn't what the open runs need, 
     ]
     for change in changes { expect not database_accepts(change) }
     expect database_accepts("update part set stock = 200 where sku = 'S'")
+  })
+}
+
+test "a report takes the newly packed boxes' parts off the shelf, until the run is packed" {
+  with_server(() => {
+    shop = set_up_workshop()
+    (pat, run) = (shop.team.packer, shop.team.start_run(shop.timer, 200))
+    expect put_packed(pat, run, 0).int_at("packed_boxes") == 0
+    first = put_packed(pat, run, 50)
+    expect first.int_at("packed_boxes") == 50 and first.body == pat.get("/runs/{run}").body
+    expect shop.state(run) == "open" and shop.figures(shop.s) == [400, 300, 100]
+
+    again = put_packed(pat, run, 50)
+    expect again.status() == 200 and again.body == first.body
+    for total in [
+      "49",
+      "201",
+      "0",
+      "-1",
+      "1000000001",
+      "9223372036854775808",
+      "-1{"0".repeat(30)}",
+    ] {
+      expect conflict(pat.put("/runs/{run}/packed", "\{\"boxes\": {total} }")) == "bad_count"
+    }
+
+    for body in [`{"boxes":50.5}`, `{"boxes":"60"}`, `{"boxes":null}`, `{"boxes":[60]}`, `{}`] {
+      expect pat.put("/runs/{run}/packed", body).status() == 400
+    }
+
+    expect shop.figures(shop.s) == [400, 300, 100]
+    expect put_packed(pat, run, 200).text_at("status") == "packed" and shop.state(run) == "packed"
+    expect conflict(post_cancel(pat, run)) == "run_ended"
+    for total in [49, 200, 201] { expect conflict(put_packed(pat, run, total)) == "run_ended" }
+    expect shop.figures(shop.s) == [100, 0, 100]
+    expect pat.get("/parts/{shop.s}").int_at("revision") == 1
+  })
+}
+
+test "a run keeps its list when the usual part comes back, and frees the rest when it's canceled" {
+  with_server(() => {
+    shop = set_up_workshop()
+    (pat, run) = (shop.team.packer, shop.team.start_run(shop.timer, 200))
+    before = put_packed(pat, run, 50)
+    shop.team.set_stock(shop.u, 1000)
+    expect scenes.put_part(shop.team.buyer, shop.u, workshop.ceramic(), "disc").status() == 200
+    expect joined(pat.get("/kits/{shop.timer}/packing-list?boxes=200"), "lines", "part.sku") == "U"
+    expect pat.get("/runs/{run}").body == before.body and not before.contains("disc")
+
+    canceled = post_cancel(pat, run)
+    expect canceled.status() == 200 and canceled.body == pat.get("/runs/{run}").body
+    expect shop.state(run) == "canceled" and canceled.int_at("packed_boxes") == 50
+    expect conflict(post_cancel(pat, run)) == "run_ended"
+    expect conflict(put_packed(pat, run, 50)) == "run_ended"
+    expect shop.figures(shop.s) == [400, 0, 400]
+  })
+}
+
+test "any packer reports or cancels a run, and nobody else" {
+  with_server(() => {
+    shop = set_up_workshop()
+    run = shop.team.start_run(shop.timer, 200)
+    for other in [shop.team.engineer, shop.team.buyer, scenes.admin()] {
+      expect put_packed(other, run, 1).status() == 403 and post_cancel(other, run).status() == 403
+    }
+
+    pia = scenes.hire("Pia", :packer)
+    expect scenes.admin().delete("/accounts/3/token").status() == 204
+    expect put_packed(pia, 99, 1).status() == 404 and post_cancel(pia, 99).status() == 404
+    expect put_packed(pia, run, 1).status() == 200 and post_cancel(pia, run).status() == 200
+  })
+}
+
+test "a retry gets the first reply to a report or a cancellation, though the run has moved on" {
+  with_server(() => {
+    shop = set_up_workshop()
+    keyed = ["a", "b", "c"].map(key => shop.team.packer.with_header("idempotency-key", key))
+    replies = List.filled_by(2, _ => [
+      post_run(keyed[0], shop.timer, 200).body,
+      put_packed(keyed[1], 1, 50).body,
+      post_cancel(keyed[2], 1).body,
+    ])
+
+    expect replies[0] == replies[1] and shop.state(1) == "canceled"
+    expect conflict(post_cancel(keyed[1], 1)) == "key_reused"
+    expect shop.figures(shop.s) == [400, 0, 400]
   })
 }

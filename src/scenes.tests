@@ -157,3 +157,15 @@ pub fn Team.start_run(self, kit: Int, boxes: Int) -> Int {
   expect reply.status() == 201
   reply.int_at("id")
 }
+
+pub fn put_packed(client: TestClient, run: Int, total: Int) -> Reply {
+  client.put("/runs/{run}/packed", json.object().put("boxes", total).finish())
+}
+
+pub fn post_cancel(client: TestClient, run: Int) -> Reply { client.post("/runs/{run}/cancel", "") }
+
+// The code of a 409.
+pub fn conflict(reply: Reply) -> Text {
+  expect reply.status() == 409
+  reply.text_at("code")
+}

@@ -1,6 +1,6 @@
 import keys { KeyChecks }
 import server/scenarios
-import ./scenes { post_position, put_part, put_position, with_server }
+import ./scenes { conflict, post_position, put_packed, put_part, put_position, with_server }
 import ./workshop { ceramic, joined, needs, set_up_workshop }
 
 with scenarios
@@ -68,6 +68,8 @@ test "a withdrawal only stops a run that uses that substitute in that position, 
     expect shop.figures(shop.s) == [500, 100, 400]
 
     _ = team.approve(shop.c2, shop.s)
+    expect conflict(put_packed(team.packer, timer, 1)) == "run_ended"
+    expect conflict(scenes.post_cancel(team.packer, timer)) == "run_ended"
     expect put_part(team.buyer, shop.s, ceramic(), "Y5V").status() == 200
     expect shop.state(timer) == "stopped for approval_withdrawn"
     expect shop.state(siren) == "stopped for part_corrected"
@@ -108,5 +110,25 @@ test "adding, revising or removing a position stops its kit's runs, and no other
 
     expect timers.all(run => shop.state(run) == "stopped for position_changed")
     expect shop.state(siren) == "open" and shop.figures(shop.s) == [500, 100, 400]
+
+    expect put_packed(team.packer, siren, 100).status() == 200
+    expect eve.delete("/positions/{shop.c9}").status() == 204
+    expect shop.state(siren) == "packed"
+    expect eve.get("/runs/{siren}").json_at("lines.0.positions") == `["C9"]`
+    expect conflict(scenes.post_run(team.packer, shop.siren, 1)) == "no_positions"
+  })
+}
+
+test "a stopped run keeps its packed boxes, and only its unpacked ones count against the stock" {
+  with_server(() => {
+    shop = set_up_workshop()
+    run = shop.team.start_run(shop.timer, 200)
+    expect put_packed(shop.team.packer, run, 50).status() == 200
+    shop.team.set_stock(shop.s, 300)
+    expect shop.state(run) == "open"
+
+    shop.team.set_stock(shop.s, 299)
+    expect shop.state(run) == "stopped for stock_short" and shop.figures(shop.s) == [299, 0, 299]
+    expect shop.team.packer.get("/runs/{run}").int_at("packed_boxes") == 50
   })
 }
