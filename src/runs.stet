@@ -5,8 +5,9 @@ import error
 import format
 import json { AsText, Json }
 import sql { Row }
-import server/db { Tx }
+import server/db { Page, Tx }
 import server/http { SignedIn }
+import server/owned
 import server/repeats
 import server/row
 import server/row_ids { Id }
@@ -27,7 +28,10 @@ pub fn add_routes(edit router: http.Router<User>) {
     group.change("POST /runs/:id/cancel", cancel_run, key: :ignored)
 
     group.query("GET /runs/:id", show_run)
+    group.query("GET /runs/:id/packing-list.txt", print_run)
   })
+
+  router.query("GET /runs", list_runs)
 }
 
 pub type Status = open | packed | canceled | stopped
@@ -269,4 +273,44 @@ fn cancel(packer: Packer, edit tx: Tx, id: Id<Runs>) -> Run {
 
 fn show_run(_: SignedIn<User>, edit tx: Tx, id: Id<Runs>) -> RunView {
   with_list(edit tx, find(edit tx, id))
+}
+
+fn print_run(_: SignedIn<User>, edit tx: Tx, id: Id<Runs>) -> http.Response {
+  run = find(edit tx, id)
+  pages =
+    row.required(tx.one<Text>("select printout from {access.run_lists()} where run_id = {id}"))
+  heading = "Run {id}: {run.status.name}, {run.packed_boxes} of {run.boxes} boxes packed"
+  http.text(200, "{heading}\n\n{pages}")
+}
+
+data Filter is http.Query {
+  kit_id: Id<Kits>? = none,
+  status: Status? = none,
+  part_id: Id<Parts>? = none,
+}
+
+fn list_runs(
+  _: SignedIn<User>,
+  edit tx: Tx,
+  filter: Filter,
+  paging: owned.Wanted<100>,
+) -> Page<RunSummary> {
+  var rows = access.runs()
+  if filter.kit_id is some(kit_id) {
+    rows = rows.where("kit_id = {kits.find(edit tx, kit_id).id}")
+  }
+
+  if filter.status is some(status) { rows = rows.where("status = {status}") }
+  if filter.part_id is some(part_id) {
+    part = parts.find(edit tx, part_id)
+    rows = rows.where(
+      "id in (select run_pick.run_id from {access.run_picks()} where run_pick.part_id = {part.id})"
+    )
+  }
+
+  page = tx.page<Run>(rows, "id", paging.page())
+  named =
+    tx.all<Kit>("select * from {access.kits()} where id = any({page.items.map(run => run.kit_id)})")
+  kits_by_id = Map.of(named, kit => (kit.id, kit))
+  Page { items: page.items.map(run => run.summary(kits_by_id[run.kit_id])), next: page.next }
 }

@@ -1,8 +1,12 @@
 import keys { KeyChecks }
 import tasks
-import server/scenarios { Reply }
+import server/db { Schema }
+import server/scenarios { kill }
+import server/test_db
+import ./database
+import ./main
 import ./scenes { conflict, database_accepts, post_cancel, post_run, put_packed, with_server }
-import ./workshop { joined, set_up_workshop }
+import ./workshop { Workshop, joined, set_up_workshop }
 
 with scenarios
 with Keys, KeyChecks = scenes.server_keys()
@@ -171,8 +175,13 @@ test "a report takes the newly packed boxes' parts off the shelf, until the run 
 test "a run keeps its list when the usual part comes back, and frees the rest when it's canceled" {
   with_server(() => {
     shop = set_up_workshop()
-    (pat, run) = (shop.team.packer, shop.team.start_run(shop.timer, 200))
+    pat = shop.team.packer
+    printed = pat.get("/kits/{shop.timer}/packing-list.txt?boxes=200").body
+    run = shop.team.start_run(shop.timer, 200)
     before = put_packed(pat, run, 50)
+    text = "/runs/{run}/packing-list.txt"
+    expect pat.get(text).body == "Run 1: open, 50 of 200 boxes packed\n\n{printed}"
+
     shop.team.set_stock(shop.u, 1000)
     expect scenes.put_part(shop.team.buyer, shop.u, workshop.ceramic(), "disc").status() == 200
     expect joined(pat.get("/kits/{shop.timer}/packing-list?boxes=200"), "lines", "part.sku") == "U"
@@ -181,6 +190,7 @@ test "a run keeps its list when the usual part comes back, and frees the rest wh
     canceled = post_cancel(pat, run)
     expect canceled.status() == 200 and canceled.body == pat.get("/runs/{run}").body
     expect shop.state(run) == "canceled" and canceled.int_at("packed_boxes") == 50
+    expect pat.get(text).body == "Run 1: canceled, 50 of 200 boxes packed\n\n{printed}"
     expect conflict(post_cancel(pat, run)) == "run_ended"
     expect conflict(put_packed(pat, run, 50)) == "run_ended"
     expect shop.figures(shop.s) == [400, 0, 400]
@@ -215,5 +225,67 @@ test "a retry gets the first reply to a report or a cancellation, though the run
     expect replies[0] == replies[1] and shop.state(1) == "canceled"
     expect conflict(post_cancel(keyed[1], 1)) == "key_reused"
     expect shop.figures(shop.s) == [400, 0, 400]
+  })
+}
+
+test "runs are listed oldest first, without their lists, and can be narrowed" {
+  with_server(() => {
+    shop = set_up_workshop()
+    pat = shop.team.packer
+    for kit in [shop.timer, shop.siren] { _ = shop.team.start_run(kit, 10) }
+    shop.team.set_stock(shop.u, 20)
+    _ = shop.team.start_run(shop.timer, 10)
+    expect post_cancel(pat, 1).status() == 200 and put_packed(pat, 3, 10).status() == 200
+
+    all = pat.get("/runs")
+    expect joined(all, "items", "kit.name") == "Timer Siren Timer"
+    expect joined(all, "items", "status") == "canceled open packed"
+    expect pat.get("/runs/1").body
+      .starts_with("{all.json_at("items.0").trim_suffix("}")},\"lines\":")
+    expect shop.listed("limit=2") == "1 2"
+    expect shop.listed("after={pat.get("/runs?limit=2").text_at("next")}") == "3"
+
+    expect shop.listed("kit_id={shop.timer}") == "1 3" and shop.listed("status=open") == "2"
+    expect [shop.u, shop.s, shop.t].map(part => shop.listed("part_id={part}")) == ["3", "1 2", ""]
+    expect shop.listed("kit_id={shop.timer}&part_id={shop.s}") == "1"
+    expect shop.listed("kit_id={shop.timer}&part_id={shop.s}&status=packed") == ""
+
+    expect pat.get("/runs?status=done").status() == 400
+    for path in ["/runs?kit_id=99", "/runs?part_id=99", "/runs/99/packing-list.txt"] {
+      expect pat.get(path).status() == 404
+    }
+  })
+}
+
+// The workshop, as it was stored when there were only this many migrations.
+const steps_before_runs = 21
+
+const workshop_without_runs: Sql = """
+  insert into account (name, role) values ('Ed', 'engineer');
+  insert into part (sku, description, kind, value, ppm_below, ppm_above, rating, lead_spacing, stock)
+  select sku, '', 'capacitor', 100000000, 100000, 100000, 50000000, 5000000, stock
+  from (values ('U', 0), ('S', 500), ('T', 300)) given (sku, stock);
+  insert into kit (name, name_key) values ('Timer', 'timer'), ('Siren', 'siren');
+  insert into kit_position
+    (kit_id, label, usual_part_id, kind, min_value, max_value, min_rating, lead_spacing)
+  select kit, label, usual, 'capacitor', 80000000, 120000000, 25000000, 5000000
+  from (values (1, 'C1', 1), (1, 'C2', 1), (2, 'C9', 2)) given (kit, label, usual);
+  insert into approval (position_id, revision, part_id, part_revision, approved_by)
+  values (1, 1, 2, 1, 1), (2, 1, 2, 1, 1)
+  """
+
+test "data from before there were runs has nothing reserved, and a run outlasts a restart" {
+  steps = database.Migrations.steps[..steps_before_runs]
+  test_db.run(main.main, steps, inserts: [workshop_without_runs], () => {
+    team = scenes.hire_team()
+    shop = Workshop { team, u: 1, s: 2, t: 3, timer: 1, siren: 2, c1: 1, c2: 2, c9: 3 }
+    expect shop.figures(shop.s) == [500, 0, 500]
+    run = team.start_run(shop.timer, 200)
+    before = put_packed(team.packer, run, 50)
+
+    kill()
+    scenarios.start([])
+    expect team.packer.get("/runs/{run}").body == before.body
+    expect shop.figures(shop.s) == [400, 300, 100]
   })
 }

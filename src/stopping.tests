@@ -22,6 +22,8 @@ test "too little stock stops the newest runs, until the rest fit" {
     expect started.map(run => shop.state(run))
       == ["open", "stopped for stock_short", "stopped for stock_short"]
     expect shop.figures(shop.s) == [349, 200, 149]
+    expect shop.listed("part_id={shop.s}&status=stopped") == "2 3"
+    expect shop.listed("part_id={shop.u}") == ""
   })
 }
 

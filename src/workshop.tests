@@ -68,3 +68,8 @@ pub fn Workshop.withdraw_first(self, position: Int) {
   id = @team.engineer.get("/positions/{position}/approvals").int_at("items.0.id")
   expect @team.engineer.delete("/approvals/{id}").status() == 204
 }
+
+// The ids on the first page of runs.
+pub fn Workshop.listed(self, query: Str) -> Text {
+  joined(@team.buyer.get("/runs?{query}"), "items", "id")
+}
