@@ -289,3 +289,76 @@ test "data from before there were runs has nothing reserved, and a run outlasts 
     expect shop.figures(shop.s) == [400, 300, 100]
   })
 }
+
+// Another program records one box of Timer, with the right stock figures.
+const pack_one_box: Sql = """
+  with taken as (update part set stock = stock - 2, reserved = reserved - 2 where sku = 'S')
+  update run set packed_boxes = packed_boxes + 1
+  """
+
+test "the database refuses a box of a run that's been spoiled but not stopped" {
+  with_server(() => {
+    shop = set_up_workshop()
+    _ = shop.team.start_run(shop.timer, 100)
+    expect database_accepts("update part set description = 'disc', revision = 2 where sku = 'U'")
+    expect database_accepts("{pack_one_box}")
+
+    changes: List<sql.Statement> = [
+      "update approval set status = 'withdrawn', ended_at = now() where position_id = {shop.c2}",
+      "delete from kit_position where id = {shop.c2}",
+      "update kit_position set kit_id = {shop.timer} where id = {shop.c9}",
+      """
+        with removed as (delete from kit_position where id = {shop.c2})
+        update kit_position set kit_id = {shop.timer} where id = {shop.c9}
+        """,
+
+      // S is then the usual part, so only a revision shows that something has changed.
+      """
+        with ended as (delete from approval)
+        update kit_position set usual_part_id = {shop.s}, revision = 2
+        """,
+    ]
+    expect database_accepts(changes[each(0..5)])
+    expect not database_accepts("{pack_one_box}")
+  })
+}
+
+test "the database refuses a box whose usual part has been corrected" {
+  with_server(() => {
+    shop = set_up_workshop()
+    run = shop.team.start_run(shop.siren, 100)
+    expect database_accepts("delete from approval")
+    expect put_packed(shop.team.packer, run, 1).status() == 200
+    expect database_accepts("update part set description = 'Y5V', revision = 2 where sku = 'S'")
+    expect put_packed(shop.team.packer, run, 2).status() == 500
+    expect shop.figures(shop.s) == [499, 99, 400]
+  })
+}
+
+test "the database refuses to change a run's list, to unpack a box or to revive a run" {
+  with_server(() => {
+    shop = set_up_workshop()
+    run = shop.team.start_run(shop.siren, 100)
+    expect put_packed(shop.team.packer, run, 1).status() == 200
+    while_open: List<sql.Statement> = [
+      "update run set kit_id = {shop.timer}",
+      "with held as (update part set reserved = 100 where sku = 'S') update run set boxes = 101",
+      "with held as (update part set reserved = 100 where sku = 'S') update run set packed_boxes = 0",
+    ]
+    for change in while_open { expect not database_accepts(change) }
+
+    expect post_cancel(shop.team.packer, run).status() == 200
+    once_ended: List<sql.Statement> = [
+      "update run set status = 'stopped', stopped_because = 'stock_short'",
+      "update run_list set printout = ''",
+      "delete from run_list",
+      "update run_pick set part_id = {shop.t}",
+      "delete from run_pick",
+      """
+        with held as (update part set reserved = 99 where sku = 'S')
+        update run set status = 'open', ended_at = null
+        """,
+    ]
+    for change in once_ended { expect not database_accepts(change) }
+  })
+}
