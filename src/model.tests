@@ -1,12 +1,15 @@
-// Runs generated work on the server and on a plain model, and compares every search, approval and
-// packing list after each step. The model is written from SPEC.md and NOTES.md, and has its own
-// arithmetic. It covers what the proofs can't see: the SQL, and the writing of replies.
+// Runs generated work on the server and on a plain model, and compares every search, approval,
+// packing list and run after each step. The model is written from SPEC.md and NOTES.md, and has its
+// own arithmetic. It covers what the proofs can't see: the SQL, and the writing of replies.
 import json
 import keys { KeyChecks }
 import random
 import server/scenarios { Reply }
 import ./fit { Kind }
-import ./scenes { Team, hire_team, post_approval, put_part, put_position, with_server }
+import ./scenes {
+  Team, conflict, hire_team, post_approval, post_cancel, post_run, put_packed, put_part,
+  put_position, with_server,
+}
 import ./written { WrittenRequirements, WrittenSpec }
 
 with scenarios
@@ -66,6 +69,19 @@ data Place {
   history: List<Consent> = [],
 }
 
+// `takes` has the part for each label. `list` and `printed` are as they were shown at the start.
+data Batch {
+  id: Int,
+  kit: Int,
+  boxes: Int,
+  takes: Map<Text, Int>,
+  list: Text,
+  printed: Text,
+  packed: Int = 0,
+  status: Text = "open",
+  reason: Text? = none,
+}
+
 // The engineer reads each part at the start, and then only when they're told to look again.
 data Shop {
   team: Team,
@@ -73,6 +89,25 @@ data Shop {
   bins: List<Bin>,
   places: List<Place>,
   last_read: List<Reading> = [],
+  batches: List<Batch> = [],
+}
+
+fn Batch.per_box(self, part: Int) -> Int { @takes.count((_, taken) => taken == part) }
+
+fn Shop.reserved(self, part: Int) -> Int {
+  @batches
+    .filter(batch => batch.status == "open")
+    .sum(batch => batch.per_box(part) * (batch.boxes - batch.packed))
+}
+
+fn Shop.available(self, part: Int) -> Int { @bins[part].stock - @reserved(part) }
+
+fn Shop.stop(edit self, reason: Str, is_spoiled: fn(Batch) -> Bool) {
+  for edit batch in @batches {
+    if batch.status == "open" and is_spoiled(batch) {
+      (batch.status, batch.reason) = ("stopped", some(copy reason))
+    }
+  }
 }
 
 fn Place.has_approved(self, part: Int) -> Bool {
@@ -114,6 +149,9 @@ type Step =
   | describe(Index, Wording)
   | revise(Index, Index, Need)
   | remove_and_add(Index)
+  | start(Index, Index)    // A run of that position's kit, for one more box than the second says.
+  | report(Index, Pieces)  // The runs are counted from the newest.
+  | cancel(Index)
 
 fn Variety.spec(self) -> WrittenSpec {
   scenes.capacitor(@kind, @written, "{@percent}%", "{@volts}V")
@@ -179,10 +217,16 @@ fn Shop.take(edit self, step: Step) {
         is some(consent) {
       expect @team.engineer.delete("/approvals/{consent.id}").status() == 204
       consent.status = "withdrawn"
+      (part, kit, label) = (consent.part, @places[at].kit, copy @places[at].label)
+      @stop("approval_withdrawn", batch => batch.kit == kit and batch.takes.get(label) == part)
     }
     :restock(part, pieces) => {
       @team.set_stock(@bins[part].id, pieces)
       @bins[part].stock = pieces
+      for id in @batches.map(batch => batch.id).reversed() {
+        if @available(part) >= 0 { break }
+        @stop("stock_short", batch => batch.id == id and batch.per_box(part) > 0)
+      }
     }
     :correct(part, variety) => @correct(part, variety, @bins[part].wording)
     :describe(part, wording) => @correct(part, @bins[part].variety, wording)
@@ -195,6 +239,8 @@ fn Shop.take(edit self, step: Step) {
       if not is_valid or (usual, need) == (place.usual, place.need) { return }
       (place.usual, place.need, place.revision) = (usual, need, place.revision + 1)
       place.cancel(_ => true)
+      kit = place.kit
+      @stop("position_changed", batch => batch.kit == kit)
     }
     :remove_and_add(at) => {
       edit place = @places[at]
@@ -203,7 +249,81 @@ fn Shop.take(edit self, step: Step) {
       place.id =
         @team.add_position(place.kit, place.label, @bins[place.usual].id, place.need.requirements())
       (place.revision, place.history) = (1, [])
+      kit = place.kit
+      @stop("position_changed", batch => batch.kit == kit)
     }
+    :start(at, more) => @start(@places[at].kit, 1 + more)
+    :report(back, total) => if back < @batches.size { @report(@batches.size - 1 - back, total) }
+    :cancel(back) => if back < @batches.size {
+      at = @batches.size - 1 - back
+      reply = post_cancel(@team.packer, @batches[at].id)
+      if @batches[at].status != "open" {
+        expect conflict(reply) == "run_ended"
+        return
+      }
+
+      expect reply.status() == 200
+      @batches[at].status = "canceled"
+    }
+  }
+}
+
+// The kit's list is judged first, and the run has to take the same parts.
+fn Shop.start(edit self, kit: Int, boxes: Int) {
+  @compare_list(kit, boxes)
+  list = @team.packer.get("/kits/{kit}/packing-list?boxes={boxes}")
+  printed = @team.packer.get("/kits/{kit}/packing-list.txt?boxes={boxes}").body
+  reply = post_run(@team.packer, kit, boxes)
+  if list.status() == 409 {
+    expect reply.status() == 409 and reply.body == list.body
+    return
+  }
+
+  expect reply.status() == 201
+  for field in [".part.id", ".part.description", ".part.revision", ".per_box", ".total"] {
+    expect texts(reply, "lines", field) == texts(list, "lines", field)
+  }
+
+  for field in [".position", ".use.id", ".in_place_of.id"] {
+    expect texts(reply, "corrections", field) == texts(list, "corrections", field)
+  }
+
+  var takes = Map<Text, Int>()
+  for at, id in texts(reply, "lines", ".part.id") {
+    labels = texts(reply, "lines.{at}.positions")
+    expect labels == texts(list, "lines.{at}.positions")
+    part = @bins.find_where(bin => "{bin.id}" == id) else panic("it's a known part")
+    for label in labels { takes[label] = part }
+  }
+
+  @batches.push(Batch { id: reply.int_at("id"), kit, boxes, takes, list: list_of(reply), printed })
+}
+
+// All that follows a run's summary.
+fn list_of(run: Reply) -> Text {
+  run.body.cut_text(`"lines":`).1 else panic("a run has lines")
+}
+
+fn Shop.report(edit self, at: Int, total: Int) {
+  batch = copy @batches[at]
+  reply = put_packed(@team.packer, batch.id, total)
+
+  // Whatever the model thinks is stopped, a box is only recorded if it's right at that moment.
+  if reply.status() == 200 {
+    places = @places_where(place => place.kit == batch.kit)
+    expect batch.takes.size == places.size
+    expect places.all(place => @may_pack(place, batch.takes[place.label]))
+  }
+
+  if batch.status != "open" {
+    expect conflict(reply) == "run_ended"
+  } else if total < batch.packed or total > batch.boxes {
+    expect conflict(reply) == "bad_count"
+  } else {
+    expect reply.status() == 200
+    for _, part in batch.takes { @bins[part].stock -= total - batch.packed }
+    @batches[at].packed = total
+    if total == batch.boxes { @batches[at].status = "packed" }
   }
 }
 
@@ -213,6 +333,7 @@ fn Shop.correct(edit self, part: Index, variety: Variety, wording: Wording) {
   if (variety, wording) == (bin.variety, bin.wording) { return }
   (bin.variety, bin.wording, bin.revision) = (variety, wording, bin.revision + 1)
   for edit place in @places { place.cancel(approved => approved == part) }
+  @stop("part_corrected", batch => batch.per_box(part) > 0)
 }
 
 fn Place.cancel(edit self, is_affected: fn(Int) -> Bool) {
@@ -283,7 +404,8 @@ fn Shop.compare_pages(
 }
 
 fn Shop.compare_offers(self, reply: Reply, path: Str, missing: Int, places: [Place], boxes: Int) {
-  offers = @bins.filter(bin => {
+  unreserved = List.filled_by(4, part => Bin { ..@bins[part], stock: @available(part) })
+  offers = unreserved.filter(bin => {
     not places.is_empty()
       and bin.id != @bins[missing].id
       and bin.stock >= boxes * places.size
@@ -300,7 +422,7 @@ fn Shop.compare_list(self, kit: Int, boxes: Int) {
   reply = @team.packer.get("/kits/{kit}/packing-list?boxes={boxes}")
   printed = @team.packer.get("/kits/{kit}/packing-list.txt?boxes={boxes}")
   places = @places_where(place => place.kit == kit)
-  stock = @bins.map(bin => bin.stock)
+  stock = List.filled_by(4, part => @available(part))
   (empty, substitutes) = @best(places, stock, boxes)
   if empty > 0 {
     expect reply.status() == 409 and printed.status() == 409 and printed.body == reply.body
@@ -347,6 +469,36 @@ fn Shop.compare_list(self, kit: Int, boxes: Int) {
     == changed.map(place => "{place.label} [P{packed[place.label]}] [P{place.usual}]").join(" ")
 }
 
+fn Shop.compare_runs(self) {
+  parts = @team.packer.get("/parts")
+  for part, bin in @bins {
+    expect ["stock", "reserved", "available"].map(figure => parts.int_at("items.{part}.{figure}"))
+      == [bin.stock, @reserved(part), @available(part)]
+    expect @available(part) >= 0
+  }
+
+  listed = @team.packer.get("/runs")
+  expect texts(listed, "items", ".id") == @batches.map(batch => "{batch.id}")
+  expect texts(listed, "items", ".status") == @batches.map(batch => batch.status)
+  expect texts(listed, "items", ".packed_boxes") == @batches.map(batch => "{batch.packed}")
+  for at, batch in @batches {
+    expect listed.json_at("items.{at}.stopped_because") == json.encode(batch.reason)
+  }
+}
+
+fn Shop.look_back(self) {
+  for batch in @batches {
+    expect list_of(@team.packer.get("/runs/{batch.id}")) == batch.list
+    expect @team.packer.get("/runs/{batch.id}/packing-list.txt").body
+      == "Run {batch.id}: {batch.status}, {batch.packed} of {batch.boxes} boxes packed\n\n{batch.printed}"
+  }
+
+  for part, bin in @bins {
+    expect texts(@team.packer.get("/runs?part_id={bin.id}"), "items", ".id")
+      == @batches.filter(batch => batch.per_box(part) > 0).map(batch => "{batch.id}")
+  }
+}
+
 fn Shop.compare(self, boxes: Int) {
   shown = List.filled_by(4, part => @read_part(part))
   expect shown.map(reading => reading.revision) == @bins.map(bin => bin.revision)
@@ -363,6 +515,7 @@ fn Shop.compare(self, boxes: Int) {
 
   for part in 0..4 { @compare_search(part, boxes) }
   for kit in @kits { @compare_list(kit, boxes) }
+  @compare_runs()
 }
 
 test "the server agrees with a plain model" (
@@ -381,6 +534,7 @@ test "the server agrees with a plain model" (
     }
 
     for part in 0..4 { shop.compare_narrowed_searches(part) }
+    shop.look_back()
   })
 }
 
@@ -405,5 +559,33 @@ test "the server agrees with the model through a long, busy day" {
       shop.compare(1 + rng.below(2))
       if round % 4 == 3 { shop.compare_narrowed_searches(part) }
     }
+  })
+}
+
+// Each round begins with a new run if there's a list, so that most changes meet an open one.
+test "the server agrees with the model through a day of packing" {
+  set_time_limit(5m)
+  with_server(() => {
+    var rng = random.new(each(1, 2, 3))
+    var shop = open_shop([0, 5, 5, 5], [(0, :loose), (0, :below), (1, :above), (2, :loose)])
+    for _ in 0..50 {
+      (at, part) = (rng.below(4), rng.below(4))
+      for _ in 0..2 { shop.take(:approve(rng.below(4), rng.below(4))) }
+      shop.take(:start(rng.below(4), rng.below(2)))
+      shop.take(match rng.below(16) {
+        0 | 1 => :withdraw(at)
+        2 => :remove_and_add(at)
+        3 => :revise(at, part, Need.all[rng.below(Need.all.size)])
+        4 => :describe(part, Wording.all[rng.below(Wording.all.size)])
+        5 => :cancel(at)
+        6 | 7 => :restock(part, rng.below(3))
+        8..=10 => :restock(part, 5)
+        else => :report(rng.below(2), rng.below(4))
+      })
+
+      shop.compare(1)
+    }
+
+    shop.look_back()
   })
 }
