@@ -1,45 +1,11 @@
 #!/usr/bin/env python3
 """Runs the built server with the largest kit that its limits allow, beside a large catalog."""
-import json
-import os
-import subprocess
 import time
-import urllib.error
-import urllib.request
 from concurrent.futures import ThreadPoolExecutor
 
-ADMIN = "the-admin-token-for-this-script"
+from service import NEEDS, SPEC, call, hire, send, serve, sql, timed
+
 POSITIONS, APPROVALS, CATALOG, BOXES, KITS = 1000, 20, 100_000, 100, 50
-SPEC = dict(kind="resistor", value="1k", tolerance="5%", rating="0.25W", lead_spacing="0.4in")
-NEEDS = dict(
-    kind="resistor", min_value="900", max_value="1k1", min_rating="250mW", lead_spacing="10.16mm"
-)
-
-
-def send(token, method, path, body=None):
-    request = urllib.request.Request(
-        os.environ["URL"] + path,
-        data=None if body is None else json.dumps(body).encode(),
-        headers={"authorization": f"Bearer {token}", "content-type": "application/json"},
-        method=method,
-    )
-    try:
-        reply = urllib.request.urlopen(request, timeout=60)
-    except urllib.error.HTTPError as refusal:
-        reply = refusal
-    text = reply.read().decode()
-    is_json = "json" in reply.headers.get("content-type", "")
-    return reply.status, json.loads(text) if is_json else text
-
-
-def call(token, method, path, body=None, status=200):
-    got, reply = send(token, method, path, body)
-    assert got == status, (method, path, got, str(reply)[:300])
-    return reply
-
-
-def hire(role):
-    return call(ADMIN, "POST", "/accounts", dict(name=role, role=role), 201)["token"]
 
 
 def race(tokens, path, body, code):
@@ -49,13 +15,6 @@ def race(tokens, path, body, code):
     refusals = [(status, reply.get("code")) for status, reply in replies if status != 201]
     assert refusals == [(409, code)] * (len(tokens) - 1), (path, replies)
     return next(reply for status, reply in replies if status == 201)
-
-
-def timed(token, method, path, body=None, status=200):
-    start = time.monotonic()
-    reply = call(token, method, path, body, status)
-    print(f"{time.monotonic() - start:.2f} s  {method} {path}")
-    return reply
 
 
 def timed_get(token, path, status=200):
@@ -69,20 +28,6 @@ def best_time(token, path, status):
         call(token, "GET", path, status=status)
         times.append(time.monotonic() - start)
     return min(times)
-
-
-def sql(statements):
-    command = ["psql", "-qX", "-v", "ON_ERROR_STOP=1", "-c", statements, os.environ["DATABASE_URL"]]
-    subprocess.run(command, check=True)
-
-
-def wait_until_up():
-    for _ in range(300):
-        try:
-            return call(ADMIN, "GET", "/accounts")
-        except OSError:
-            time.sleep(0.1)
-    raise SystemExit("the server didn't start")
 
 
 def race_to_add_the_rest(engineers, buyers, usual):
@@ -240,10 +185,4 @@ def run():
     race_to_approve_and_correct(engineer, buyer, usual)
 
 
-server = subprocess.Popen([os.environ["PROGRAM"]], env={**os.environ, "ADMIN_TOKEN": ADMIN})
-try:
-    wait_until_up()
-    run()
-finally:
-    server.terminate()
-    server.wait()
+serve(run)
