@@ -227,48 +227,65 @@ fn stop(edit tx: Tx, run_ids: [Id<Runs>], reason: StopReason) {
 }
 
 // ## Reservations
-// Only these functions change a part's `reserved`. They all go through the parts in order of id, so
-// that two runs can't deadlock.
+// Only these functions change a reservation, or a part's `reserved`.
 
-data Need is Row { part_id: Id<Parts>, pieces: Int }
+pub type Reservations {}
 
-// What these runs need for their unpacked boxes.
-fn unpacked_needs(edit tx: Tx, run_ids: [Id<Runs>]) -> List<Need> {
-  tx.all<Need>("""
-    select run_pick.part_id, sum(run.boxes - run.packed_boxes)::bigint as pieces
-    from {run_picks()} join {runs()} on run.id = run_pick.run_id
-    where run.id = any({run_ids}) group by run_pick.part_id order by run_pick.part_id
+Reservations is tables.Shared {
+  name = "reservation"
+  fixed = ["run_id", "part_id", "per_box"]
+}
+
+pub fn reservations() -> sql.Rows<Reservations> { Reservations.rows().read_only() }
+
+// Parts are locked in order of id, so that two runs can't deadlock.
+fn lock_parts(edit tx: Tx, run_ids: [Id<Runs>]) -> List<Id<Parts>> {
+  tx.all<Id<Parts>>("""
+    select id from {Parts.rows()}
+    where id in (select part_id from {Reservations.rows()} where run_id = any({run_ids}))
+    order by id for no key update
     """)
 }
 
-pub fn Packer.reserve_parts(self, edit tx: Tx, run_id: Id<Runs>) {
-  for need in unpacked_needs(edit tx, [run_id]) {
-    tx.execute(
-      "update {Parts.rows()} set reserved = reserved + {need.pieces} where id = {need.part_id}"
-    )
-  }
+pub fn Packer.reserve_parts(self, edit tx: Tx, run_id: Id<Runs>, boxes: Int) {
+  tx.execute("""
+    insert into {Reservations.rows()} (run_id, part_id, per_box, pieces)
+    select run_id, part_id, count(*), count(*) * {boxes} from {run_picks()}
+    where run_id = {run_id} group by run_id, part_id
+    """)
+  locked = lock_parts(edit tx, [run_id])
+  tx.execute("""
+    update {Parts.rows()} set reserved = reserved + (
+      select held.pieces from {reservations()} held
+      where held.run_id = {run_id} and held.part_id = part.id)
+    where id = any({locked})
+    """)
 }
 
 // Takes the parts for this many of a run's boxes off the shelf.
 pub fn Packer.take_parts(self, edit tx: Tx, run_id: Id<Runs>, boxes: Int) {
-  taken = tx.all<Need>("""
-    select part_id, count(*) * {boxes} as pieces from {run_picks()}
-    where run_id = {run_id} group by part_id order by part_id
+  locked = lock_parts(edit tx, [run_id])
+  tx.execute("""
+    update {Parts.rows()} set (stock, reserved) = (
+      select part.stock - held.per_box * {boxes}, part.reserved - held.per_box * {boxes}
+      from {reservations()} held where held.run_id = {run_id} and held.part_id = part.id)
+    where id = any({locked})
     """)
-  for need in taken {
-    tx.execute("""
-      update {Parts.rows()} set stock = stock - {need.pieces}, reserved = reserved - {need.pieces}
-      where id = {need.part_id}
-      """)
-  }
+  tx.execute(
+    "update {Reservations.rows()} set pieces = pieces - per_box * {boxes} where run_id = {run_id}"
+  )
+  tx.execute("delete from {Reservations.rows()} where run_id = {run_id} and pieces = 0")
 }
 
 pub fn Packer.free_parts(self, edit tx: Tx, run_id: Id<Runs>) { free(edit tx, [run_id]) }
 
 fn free(edit tx: Tx, run_ids: [Id<Runs>]) {
-  for need in unpacked_needs(edit tx, run_ids) {
-    tx.execute(
-      "update {Parts.rows()} set reserved = reserved - {need.pieces} where id = {need.part_id}"
-    )
-  }
+  locked = lock_parts(edit tx, run_ids)
+  tx.execute("""
+    update {Parts.rows()} set reserved = reserved - (
+      select sum(held.pieces) from {reservations()} held
+      where held.run_id = any({run_ids}) and held.part_id = part.id)
+    where id = any({locked})
+    """)
+  tx.execute("delete from {Reservations.rows()} where run_id = any({run_ids})")
 }

@@ -242,13 +242,39 @@ pub Migrations is db.Schema {
           printout text not null)
         """,
     ),
-    db_rules.always(
-      "reserved_is_what_open_runs_need",
-      "part",
+
+    // What each open run still needs. One rule from `part` straight to `run` would need no table,
+    // but all of its writers would take turns, even a buyer who adds a part.
+    db.step(
+      "create_reservation",
       """
-        reserved = (
-          select coalesce(sum(run.boxes - run.packed_boxes), 0) from run_pick, run
-          where run_pick.part_id = part.id and run.id = run_pick.run_id and run.status = 'open')
+        create table reservation (
+          run_id bigint not null references run,
+          part_id bigint not null references part,
+          per_box bigint not null check (per_box > 0),
+          pieces bigint not null check (pieces >= 0),
+          primary key (run_id, part_id));
+        create index reservation_by_part on reservation (part_id, run_id)
+        """,
+    ),
+    db_rules.always(
+      "reserved_adds_up",
+      "part",
+      "reserved = (select coalesce(sum(pieces), 0) from reservation where part_id = part.id)",
+    ),
+
+    // If this joined the two tables on part_id, the whole run would be checked again for each pick.
+    db_rules.always(
+      "run_reserves_what_it_needs",
+      "run",
+      """
+        (select coalesce(sum(per_box), 0) from reservation where run_id = run.id)
+            = (select count(*) from run_pick where run_id = run.id and run.status = 'open')
+          and not exists (
+            select part_id, per_box, pieces from reservation where run_id = run.id
+            except
+            select part_id, count(*), count(*) * (run.boxes - run.packed_boxes) from run_pick
+            where run_id = run.id group by part_id)
         """,
     ),
     db_rules.on_update(

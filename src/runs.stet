@@ -202,7 +202,7 @@ fn start(packer: Packer, edit tx: Tx, kit_id: Id<Kits>, boxes: Boxes) -> Run {
     values ({kit_id}, {boxes}, {packer.account_id}) returning *
     """))
   save_list(packer, edit tx, run, kit, plan)
-  packer.reserve_parts(edit tx, run.id)
+  packer.reserve_parts(edit tx, run.id, boxes)
   run
 }
 

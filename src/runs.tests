@@ -130,6 +130,12 @@ test "the database refuses a reserved count that isn't what the open runs need, 
       "update part set stock = 199 where sku = 'S'",
       "update run set packed_boxes = 1",
       "update run set status = 'canceled', ended_at = now()",
+      "with freed as (delete from reservation) update part set reserved = 0",
+      "with less as (update reservation set pieces = 199) update part set reserved = 199 where sku = 'S'",
+      """
+        with moved as (update reservation set part_id = {shop.t})
+        update part set reserved = case sku when 'T' then 200 else 0 end
+        """,
     ]
     for change in changes { expect not database_accepts(change) }
     expect database_accepts("update part set stock = 200 where sku = 'S'")
@@ -292,7 +298,8 @@ test "data from before there were runs has nothing reserved, and a run outlasts 
 
 // Another program records one box of Timer, with the right stock figures.
 const pack_one_box: Sql = """
-  with taken as (update part set stock = stock - 2, reserved = reserved - 2 where sku = 'S')
+  with taken as (update part set stock = stock - 2, reserved = reserved - 2 where sku = 'S'),
+    used as (update reservation set pieces = pieces - 2)
   update run set packed_boxes = packed_boxes + 1
   """
 
@@ -335,6 +342,11 @@ test "the database refuses a box whose usual part has been corrected" {
   })
 }
 
+const reserve_one_more: Sql = """
+  with more as (update part set reserved = reserved + 1 where sku = 'S'),
+    held as (update reservation set pieces = pieces + 1)
+  """
+
 test "the database refuses to change a run's list, to unpack a box or to revive a run" {
   with_server(() => {
     shop = set_up_workshop()
@@ -342,8 +354,8 @@ test "the database refuses to change a run's list, to unpack a box or to revive 
     expect put_packed(shop.team.packer, run, 1).status() == 200
     while_open: List<sql.Statement> = [
       "update run set kit_id = {shop.timer}",
-      "with held as (update part set reserved = 100 where sku = 'S') update run set boxes = 101",
-      "with held as (update part set reserved = 100 where sku = 'S') update run set packed_boxes = 0",
+      "{reserve_one_more} update run set boxes = 101",
+      "{reserve_one_more} update run set packed_boxes = 0",
     ]
     for change in while_open { expect not database_accepts(change) }
 
@@ -355,7 +367,8 @@ test "the database refuses to change a run's list, to unpack a box or to revive 
       "update run_pick set part_id = {shop.t}",
       "delete from run_pick",
       """
-        with held as (update part set reserved = 99 where sku = 'S')
+        with more as (update part set reserved = 99 where sku = 'S'),
+          held as (insert into reservation values ({run}, {shop.s}, 1, 99))
         update run set status = 'open', ended_at = null
         """,
     ]

@@ -39,11 +39,9 @@ data Hold is Row { run_id: Id<Runs>, pieces: Stock }
 
 // The oldest comes first.
 fn holds_on(edit tx: Tx, part_id: Id<Parts>) -> List<Hold> {
-  tx.all<Hold>("""
-    select run.id as run_id, sum(run.boxes - run.packed_boxes)::bigint as pieces
-    from {access.run_picks()} join {access.runs()} on run.id = run_pick.run_id
-    where run_pick.part_id = {part_id} and run.status = 'open' group by run.id order by run.id
-    """)
+  tx.all<Hold>(
+    "select run_id, pieces from {access.reservations()} where part_id = {part_id} order by run_id"
+  )
 }
 
 // Returns how many are left once runs have been stopped, newest first, until the rest fit.
