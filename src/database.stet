@@ -229,9 +229,7 @@ pub Migrations is db.Schema {
         create table run_pick (
           run_id bigint not null references run,
           position_id bigint not null,
-          revision bigint not null,
           part_id bigint not null references part,
-          part_revision bigint not null,
           primary key (run_id, position_id));
         create index pick_by_part on run_pick (part_id, run_id);
         create table run_list (
@@ -283,29 +281,6 @@ pub Migrations is db.Schema {
       """
         old.status = 'open' and new.packed_boxes >= old.packed_boxes
           and new.kit_id = old.kit_id and new.boxes = old.boxes
-        """,
-    ),
-
-    // A run that's spoiled has been stopped, so this only refuses a box if stopping.stet missed
-    // one. The pick was judged to fit at these revisions, and neither row can change without a new
-    // one.
-    db_rules.on_update(
-      "packed_box_is_right",
-      "run",
-      """
-        new.packed_boxes = old.packed_boxes
-          or ((select count(*) from run_pick where run_id = new.id)
-              = (select count(*) from kit_position where kit_id = new.kit_id)
-            and not exists (
-              select 1 from kit_position needs
-              where needs.kit_id = new.kit_id and not exists (
-                select 1 from run_pick pick, part
-                where pick.run_id = new.id and pick.position_id = needs.id and part.id = pick.part_id
-                  and pick.revision = needs.revision and pick.part_revision = part.revision
-                  and (part.id = needs.usual_part_id or exists (
-                    select 1 from approval
-                    where approval.position_id = needs.id and approval.part_id = part.id
-                      and approval.status = 'active')))))
         """,
     ),
     db_rules.on_update("run_list_is_final", "run_list", "false"),

@@ -1,6 +1,7 @@
 // The rows that a kit's packing list is worked out from. A proof can't see what a query does, so
 // which approvals count is decided here, from the rows' own columns. A query that read too many
 // couldn't get a part packed.
+import sql { Row }
 import server/db { Tx }
 import server/row_ids { Id }
 import ./access { Kits, Parts, Positions }
@@ -59,6 +60,50 @@ pub fn KitRecords.plan(self, boxes: Boxes) -> Plan {
   }
 
   packing.plan(@slots(), boxes)
+}
+
+// The part that a run puts in a position.
+pub data Placement { position_id: Id<Positions>, part_id: Id<Parts> }
+pub Placement is Row
+
+// Whether a box can be packed like this now. The placements are in order of their positions' ids.
+pub fn KitRecords.allows(self, placements: [Placement]) -> Bool {
+  // Each position gets one part, which is safe there, and is its usual one or is actively approved.
+  claim if result {
+    placements.size == @positions.size and every at, position in @positions {
+      placements[at].position_id == position.id and @may_place(placements[at].part_id, position)
+    }
+  }
+
+  slots = @slots()
+  if placements.size != slots.size { return false }
+  for at, slot in slots {
+    invariant every done in 0..at {
+      placements[done].position_id == @positions[done].id
+        and @may_place(placements[done].part_id, @positions[done])
+    }
+
+    Placement { position_id, part_id } = placements[at]
+    if position_id != slot.position.id { return false }
+    part = if part_id == slot.usual.id {
+      slot.usual
+    } else {
+      slot.approved.first_where(approved => approved.id == part_id) else return false
+    }
+
+    if not fit.fits(part.spec, slot.position.requirements) { return false }
+  }
+
+  true
+}
+
+spec fn KitRecords.may_place(self, part_id: Id<Parts>, position: Position) -> Bool {
+  (any part in @parts {
+    part.id == part_id and fit.is_safe(part.spec, position.requirements)
+  })
+    and (part_id == position.usual_part_id or any approval in @approvals {
+      approval.part_id == part_id and is_in_force(approval, position)
+    })
 }
 
 spec fn is_in_force(approval: Approval, position: Position) -> Bool {

@@ -12,8 +12,8 @@ import server/repeats
 import server/row
 import server/row_ids { Id }
 import server/verbs { Verbs }
-import ./access { Kits, Packer, Parts, Positions, Runs, User }
-import ./kit_records
+import ./access { Kits, Packer, Parts, Runs, User }
+import ./kit_records { KitRecords, Placement }
 import ./kits { Boxes, Kit }
 import ./packing { Plan, Shortage }
 import ./packing_list { CorrectionView, LineView }
@@ -77,14 +77,7 @@ fn Run.bad_count(self) -> error.Error {
   error.conflict("the total has to be from {@packed_boxes} to {@boxes}", code: "bad_count")
 }
 
-// The part that a run puts in a position, with the revisions that were judged to fit.
-data RunPick is Row {
-  run_id: Id<Runs>,
-  position_id: Id<Positions>,
-  revision: Int,
-  part_id: Id<Parts>,
-  part_revision: Int,
-}
+data RunPick is Row { run_id: Id<Runs>, placement: Placement }
 
 data RunList is Row {
   lines: AsText<List<LineView<PartFacts>>>,
@@ -217,10 +210,7 @@ fn save_list(packer: Packer, edit tx: Tx, run: Run, kit: Kit, plan: Plan) {
 
   picks = plan.picks.map(pick => RunPick {
     run_id: run.id,
-    position_id: pick.position.id,
-    revision: pick.position.revision,
-    part_id: pick.part.id,
-    part_revision: pick.part.revision,
+    placement: Placement { position_id: pick.position.id, part_id: pick.part.id },
   })
 
   _ = tx.insert_all(packer.run_picks(), picks)
@@ -246,11 +236,21 @@ fn report_packed(
 }
 
 fn record_packed(packer: Packer, edit tx: Tx, id: Id<Runs>, reported: big.Integer) -> Run {
+  claim before Packer.take_parts(_, _, _, _) { KitRecords.allows returned true }
+
   run = find(edit tx, id)
   run.check_open()
   total = reported.to_int() else fail run.bad_count()
   added = run.newly_packed(total)
   if added == 0 { return run }
+
+  // This isn't a rule in the database, where it would make every writer of the kit's tables take
+  // turns.
+  placements =
+    tx.all<Placement>("select * from {access.run_picks()} where run_id = {id} order by position_id")
+  if not kit_records.load(edit tx, run.kit_id).allows(placements) {
+    panic("a change that spoils a run stops it")
+  }
 
   var changes: sql.Assign<Runs, sql.Everyone> = "packed_boxes = {total}"
   if total == run.boxes { changes.add("status = 'packed', ended_at = now()") }

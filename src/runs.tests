@@ -1,4 +1,5 @@
 import keys { KeyChecks }
+import sim
 import tasks
 import server/db { Schema }
 import server/scenarios { kill }
@@ -296,19 +297,14 @@ test "data from before there were runs has nothing reserved, and a run outlasts 
   })
 }
 
-// Another program records one box of Timer, with the right stock figures.
-const pack_one_box: Sql = """
-  with taken as (update part set stock = stock - 2, reserved = reserved - 2 where sku = 'S'),
-    used as (update reservation set pieces = pieces - 2)
-  update run set packed_boxes = packed_boxes + 1
-  """
-
-test "the database refuses a box of a run that's been spoiled but not stopped" {
+// Another program makes each change, so nothing stops the run.
+test "no box is recorded for a run that's been spoiled but not stopped" {
+  sim.allow_panics(1)
   with_server(() => {
     shop = set_up_workshop()
-    _ = shop.team.start_run(shop.timer, 100)
+    run = shop.team.start_run(shop.timer, 100)
     expect database_accepts("update part set description = 'disc', revision = 2 where sku = 'U'")
-    expect database_accepts("{pack_one_box}")
+    expect put_packed(shop.team.packer, run, 1).status() == 200
 
     changes: List<sql.Statement> = [
       "update approval set status = 'withdrawn', ended_at = now() where position_id = {shop.c2}",
@@ -318,27 +314,19 @@ test "the database refuses a box of a run that's been spoiled but not stopped" {
         with removed as (delete from kit_position where id = {shop.c2})
         update kit_position set kit_id = {shop.timer} where id = {shop.c9}
         """,
-
-      // S is then the usual part, so only a revision shows that something has changed.
       """
         with ended as (delete from approval)
-        update kit_position set usual_part_id = {shop.s}, revision = 2
+        update kit_position set usual_part_id = {shop.s}, min_value = 99000000, revision = 2
+        """,
+      """
+        with ended as (delete from approval),
+          revised as (update kit_position set usual_part_id = {shop.s}, revision = 2)
+        update part set rating = 0, revision = 2 where sku = 'S'
         """,
     ]
-    expect database_accepts(changes[each(0..5)])
-    expect not database_accepts("{pack_one_box}")
-  })
-}
-
-test "the database refuses a box whose usual part has been corrected" {
-  with_server(() => {
-    shop = set_up_workshop()
-    run = shop.team.start_run(shop.siren, 100)
-    expect database_accepts("delete from approval")
-    expect put_packed(shop.team.packer, run, 1).status() == 200
-    expect database_accepts("update part set description = 'Y5V', revision = 2 where sku = 'S'")
+    expect database_accepts(changes[each(0..6)])
     expect put_packed(shop.team.packer, run, 2).status() == 500
-    expect shop.figures(shop.s) == [499, 99, 400]
+    expect shop.figures(shop.s) == [498, 198, 300]
   })
 }
 
