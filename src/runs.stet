@@ -42,7 +42,7 @@ pub type StopReason = approval_withdrawn | part_corrected | position_changed | s
 StopReason is Json
 pub StopReason is Row
 
-data Run is Json, Row {
+data Run is Row {
   id: Id<Runs>,
   kit_id: Id<Kits>,
   boxes: Boxes,
@@ -53,6 +53,8 @@ data Run is Json, Row {
   started_at: Moment,
   ended_at: Moment?,
 }
+
+Run is Json { is_saved = true }  // It's kept under an idempotency key.
 
 fn Run.check_open(self) {
   claim succeeds == (@status == :open)
