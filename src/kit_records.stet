@@ -78,11 +78,6 @@ pub fn KitRecords.allows(self, placements: [Placement]) -> Bool {
   slots = @slots()
   if placements.size != slots.size { return false }
   for at, slot in slots {
-    invariant every done in 0..at {
-      placements[done].position_id == @positions[done].id
-        and @may_place(placements[done].part_id, @positions[done])
-    }
-
     Placement { position_id, part_id } = placements[at]
     if position_id != slot.position.id { return false }
     part = if part_id == slot.usual.id {

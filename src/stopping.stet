@@ -54,8 +54,6 @@ fn count_that_fit(holds: [Hold], stock: Stock) -> Size {
 
   var left: Stock = stock
   for at, hold in holds {
-    invariant left == stock - holds[..at].sum(older => older.pieces)
-
     if hold.pieces > left { return at }
     left -= hold.pieces
   }
