@@ -93,12 +93,15 @@ def run():
     assert add_position(POSITIONS, 409)["code"] == "too_many_positions"
 
     # Every part in the catalog fits, and has enough stock for one position. The positions compete
-    # for the first thousand, so that the list needs every one of those.
+    # for the first thousand, so that the list needs every one of those. Nothing refers to these parts
+    # yet, so the rules are left off while they're loaded, which saves over ten seconds.
     sql(f"""
+        alter table part disable trigger user;
         insert into part
           (sku, description, kind, value, ppm_below, ppm_above, rating, lead_spacing, stock)
         select 'SPARE-' || n, repeat('x', 200), kind, value + n, 0, 0, rating, lead_spacing, {BOXES}
         from part, generate_series(1, {CATALOG}) n order by n;
+        alter table part enable trigger user;
         analyze part, kit_position;
         insert into approval (position_id, revision, part_id, part_revision, approved_by)
         select kit_position.id, 1, {usual} + 1 + (substr(label, 2)::int + n * 37) % {POSITIONS}, 1, 1
