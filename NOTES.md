@@ -1,7 +1,8 @@
 # Notes
 
 ## Open questions about the spec
-None.
+- **Should a repeat be refused when its list is no longer right for the kit?** The ticket only refuses one for lack of parts, but rules 1, 3, 4, 6 and 13 outrank it. So a repeat gets 409 `list_outdated` if a position has been added or removed, a part no longer fits, a substitute isn't actively approved, or a new usual part means that the slip names the wrong positions.
+- **Should it also be refused when only its wording is out of date?** No rule forbids that, so it's accepted, word for word. A part that it takes may have been corrected since, so long as it still fits and, if it's a substitute, has been approved again. The list and slip then show its old spec and description, with no warning if it has become polarized. Likewise, "In place of" may name a position's former usual part.
 
 ## Rules that must always hold
 1. No part is offered, approved or packed for a position unless its whole tolerance range lies inside the allowed range, its rating is at least the minimum, and its kind and lead spacing are right.
@@ -11,19 +12,21 @@ None.
 5. Changing a position's requirements, or a part's spec or description, cancels its approvals, and changing them back doesn't restore them.
 6. The correction slip names every position whose part differs from the instructions, and no other.
 7. A search finds every other part that fits and has enough available.
-8. There's a packing list whenever one is possible, and it has as few substitutes as the available stock allows.
+8. There's a packing list whenever one is possible, and it has as few substitutes as the available stock allows. A repeat keeps the earlier run's substitutes, even if fewer would do.
 9. Once the admin is told that a token is revoked or replaced, nothing more is saved with it. A read that had already begun may still be answered.
 10. An active approval is for a part exactly as its engineer read it, in both spec and description, even when a correction and an approval arrive together.
 11. A search lists every position where the part is usual or actively approved, once each, and no other.
 12. A part's `reserved` is exactly what its open runs still need, and never more than its stock, even when requests arrive together or are retried.
 13. No box is recorded as packed unless its list has, at that moment, one fitting part for each of the kit's positions, with every substitute actively approved.
 14. A run's list and slip never change.
+15. A repeat has the same part in each position, and the same slip, as the run that it repeats.
+16. Repeating a run never changes that run.
 
 ## Other rules
 - Lead spacing has to match exactly, so 2.5 mm isn't 2.54 mm.
 - A resistor's rating is its watts alone, and a capacitor's is its volts. Anything else, such as a dielectric, goes in the description, for the approving engineer to judge.
 - A polarized capacitor is a kind of its own, and only goes in a position that asks for that kind.
-- The instructions name a SKU, so correcting a usual part puts nothing on the slip. If it's substituted, "In place of" shows it as corrected.
+- The instructions name a SKU, so correcting a usual part puts nothing on the slip. If it's substituted, "In place of" shows it as corrected, except on a run or a repeat whose slip was written before.
 - All the boxes of one list are the same. With 50 of the usual part and 50 of a substitute, a list for 100 boxes is refused.
 - Asking for a list reserves nothing. Two kits' lists can count on the same parts until a run is started.
 - A part's SKU, a kit's name and a position's label can't be changed. Each is unique whatever its case, and a label only within its kit.
@@ -40,13 +43,15 @@ None.
 - A search counts only the positions that it lists, on all of its pages, against what's available of an offered part. A packing list also counts the kit's other uses of it.
 - If several choices of substitutes are equally good, any of them may be on the list. So may any of the positions that compete for a part be the one that's reported as unfilled.
 - A kit with no positions has an empty list, but can't have a run.
-- Only packers start, report or cancel runs. Any packer may report or cancel any run, and a run stays open after its packer's token is revoked.
+- Only packers start, repeat, report or cancel runs. Any packer may repeat, report or cancel any run, and a run stays open after its packer's token is revoked.
 - A run never blocks an engineer or a buyer. Their change stops just the open runs that it spoils, and a run that has ended never changes again.
 - Correcting a usual part doesn't stop a run that takes none of it.
 - When stock is set below `reserved`, runs are stopped strictly newest first, even if stopping an older one alone would be enough. Newest means the highest id.
 - A stopped or canceled run keeps its `packed_boxes`, and those parts don't go back on the shelf.
 - A report for a run that has ended gets `run_ended`, even if it repeats the total that finished the run. A negative total gets `bad_count`.
 - A run shows `stopped_because`, `ended_at` and `correction_slip` as null when it has none. The first line of its text says "boxes" even for one.
+- A repeat is judged by the kit as it is now, and not by why the earlier run ended. So a substitute that's been approved again can be repeated. A position that's removed and added again is a new one, even with the same label, so runs from before can't be.
+- A repeat that's both short of parts and outdated gets `not_available`. What the earlier run still reserves isn't available to its repeat.
 - A run counts as taking a part in any status, even if no box was packed. A usual part that was substituted everywhere isn't taken.
 - A list of runs gets 404 for a `kit_id` or `part_id` that doesn't exist, so that a mistyped id isn't taken for a part that was never packed.
 - A quantity is refused unless it's a whole number of µΩ, fF, µW, µV or nm, up to 10^18 of them. A tolerance has up to four decimal places, and goes from -100% to +1000%.
