@@ -50,7 +50,8 @@ fn print_list(_: SignedIn<User>, edit tx: Tx, id: Id<Kits>, wanted: Wanted) -> h
   kit = kits.find(edit tx, id)
   records = kit_records.load(edit tx, id)
   plan = records.plan(wanted.boxes) catch shortage { return refusal(shortage) }
-  http.text(200, printout.pages(kit.name, wanted.boxes, plan))
+  lines = line_views(plan, wanted.boxes, part => part.facts())
+  http.text(200, printout.pages(kit.name, wanted.boxes, lines, printout.slip(kit.name, plan)))
 }
 
 fn list_view(kit: Kit, boxes: Boxes, plan: Plan) -> ListView {

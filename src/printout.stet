@@ -1,29 +1,36 @@
 // The packing list and the correction slip, as plain text to print.
 import unicode
 import ./kits { Boxes }
-import ./packing { Line, Pick, Plan }
-import ./parts { Part }
+import ./packing { Pick, Plan }
+import ./packing_list { LineView }
+import ./parts { PartFacts }
 import ./written { WrittenSpec }
 
 // A form feed puts the slip on a page of its own.
-pub fn pages(kit_name: Str, boxes: Boxes, plan: Plan) -> Text {
-  var text = list(kit_name, boxes, plan)
-  if slip(kit_name, plan) is some(page) { text.add("\u{c}\n{page}") }
+pub fn pages(
+  kit_name: Str,
+  boxes: Boxes,
+  lines: [LineView<PartFacts>],
+  correction_slip: Text?,
+) -> Text {
+  var text = list(kit_name, boxes, lines)
+  if correction_slip is some(page) {
+    text.add("\nPut a correction slip in each box.\n\u{c}\n{page}")
+  }
+
   text
 }
 
-fn list(kit_name: Str, boxes: Boxes, plan: Plan) -> Text {
+fn list(kit_name: Str, boxes: Boxes, lines: [LineView<PartFacts>]) -> Text {
   var rows: List<List<Text>> = [["Per box", "Total", "SKU", "Part", "Positions"]]
-  for line in plan.lines { rows.push(cells(line, boxes)) }
+  for line in lines { rows.push(cells(line)) }
 
   title = "Packing list: {kit_name}, {boxes.with_noun("box", "boxes")}"
-  reminder = if plan.corrections.is_empty() { "" } else { "\nPut a correction slip in each box.\n" }
-  "{title}\n\n{unicode.format_table(rows, [:right, :right])}{reminder}"
+  "{title}\n\n{unicode.format_table(rows, [:right, :right])}"
 }
 
-fn cells(line: Line, boxes: Boxes) -> List<Text> {
-  per_box = line.labels.size
-  ["{per_box}", "{per_box * boxes}", line.part.sku, describe(line.part), line.labels.join(" ")]
+fn cells(line: LineView<PartFacts>) -> List<Text> {
+  ["{line.per_box}", "{line.total}", line.part.sku, describe(line.part), line.positions.join(" ")]
 }
 
 // Returns none if the instructions are right as they are.
@@ -40,8 +47,8 @@ pub fn slip(kit_name: Str, plan: Plan) -> Text? {
 
 fn correction(pick: Pick) -> Text {
   var text = "{pick.position.label}\n"
-  text.add("  Use:         {describe(pick.part)} [{pick.part.sku}]\n")
-  text.add("  In place of: {describe(pick.usual)} [{pick.usual.sku}]\n")
+  text.add("  Use:         {describe(pick.part.facts())} [{pick.part.sku}]\n")
+  text.add("  In place of: {describe(pick.usual.facts())} [{pick.usual.sku}]\n")
 
   // The instructions may be for a part that can go in either way around.
   if pick.part.spec.kind == :polarized_capacitor {
@@ -51,8 +58,8 @@ fn correction(pick: Pick) -> Text {
   text
 }
 
-fn describe(part: Part) -> Text {
-  WrittenSpec { kind, value, tolerance, rating, .. } = WrittenSpec.of(part.spec)
+fn describe(part: PartFacts) -> Text {
+  WrittenSpec { kind, value, tolerance, rating, .. } = part.spec
   summary = "{value} {tolerance} {rating} {kind.name.replace("_", " ")}"
   if part.description.is_blank() { summary } else { "{summary}, {part.description}" }
 }

@@ -192,30 +192,40 @@ fn start(packer: Packer, edit tx: Tx, kit_id: Id<Kits>, boxes: Boxes) -> Run {
     fail error.conflict("the kit has no positions", code: "no_positions")
   }
 
-  run = row.required(tx.execute_one<Run>("""
-    insert into {packer.runs()} (kit_id, boxes, started_by)
-    values ({kit_id}, {boxes}, {packer.account_id}) returning *
-    """))
-  save_list(packer, edit tx, run, kit, plan)
-  packer.reserve_parts(edit tx, run.id, boxes)
-  run
+  list = RunList {
+    lines: AsText(packing_list.line_views(plan, boxes, part => part.facts())),
+    corrections: AsText(packing_list.correction_views(plan, part => part.facts())),
+    correction_slip: printout.slip(kit.name, plan),
+  }
+
+  placements =
+    plan.picks.map(pick => Placement { position_id: pick.position.id, part_id: pick.part.id })
+  open_run(packer, edit tx, kit, boxes, list, placements)
 }
 
-fn save_list(packer: Packer, edit tx: Tx, run: Run, kit: Kit, plan: Plan) {
-  lines = packing_list.line_views(plan, run.boxes, part => part.facts())
-  corrections = packing_list.correction_views(plan, part => part.facts())
+// Saves a new run with its list, and reserves its parts.
+fn open_run(
+  packer: Packer,
+  edit tx: Tx,
+  kit: Kit,
+  boxes: Boxes,
+  list: RunList,
+  placements: [Placement],
+) -> Run {
+  run = row.required(tx.execute_one<Run>("""
+    insert into {packer.runs()} (kit_id, boxes, started_by)
+    values ({kit.id}, {boxes}, {packer.account_id}) returning *
+    """))
+  pages = printout.pages(kit.name, boxes, list.lines.value, list.correction_slip)
   tx.execute("""
     insert into {packer.run_lists()} (run_id, lines, corrections, correction_slip, printout)
-    values ({run.id}, {AsText(lines)}, {AsText(corrections)}, {printout.slip(kit.name, plan)},
-      {printout.pages(kit.name, run.boxes, plan)})
+    values ({run.id}, {list.lines}, {list.corrections}, {list.correction_slip}, {pages})
     """)
 
-  picks = plan.picks.map(pick => RunPick {
-    run_id: run.id,
-    placement: Placement { position_id: pick.position.id, part_id: pick.part.id },
-  })
-
+  picks = placements.map(placement => RunPick { run_id: run.id, placement })
   _ = tx.insert_all(packer.run_picks(), picks)
+  packer.reserve_parts(edit tx, run.id, boxes)
+  run
 }
 
 // This isn't an Int, since a whole number of any size is a count, if a bad one.
