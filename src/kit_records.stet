@@ -92,6 +92,33 @@ pub fn KitRecords.allows(self, placements: [Placement]) -> Bool {
   true
 }
 
+// Whether a box can be packed like this now, with a slip that names the positions with these
+// labels.
+pub fn KitRecords.allows_with_slip(self, placements: [Placement], on_slip: [Text]) -> Bool {
+  // A builder is told of every part that differs from today's instructions, and of no other.
+  claim result
+    == (@allows(placements) and every label: Text {
+      on_slip.has(label) == any at, position in @positions {
+        position.label == label and placements[at].part_id != position.usual_part_id
+      }
+    })
+
+  if not @allows(placements) { return false }
+  var differing = Set<Text>()
+  for at, position in @positions {
+    invariant every label: Text {
+      differing.has(label) == any done in 0..at {
+        @positions[done].label == label
+          and placements[done].part_id != @positions[done].usual_part_id
+      }
+    }
+
+    if placements[at].part_id != position.usual_part_id { differing.add(position.label) }
+  }
+
+  differing == Set.of(on_slip)
+}
+
 spec fn KitRecords.may_place(self, part_id: Id<Parts>, position: Position) -> Bool {
   (any part in @parts {
     part.id == part_id and fit.is_safe(part.spec, position.requirements)

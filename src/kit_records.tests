@@ -54,3 +54,17 @@ test "an approval that was read only counts if it's active, and for this positio
   expect records(7, 1, :active).plan(1) fails Shortage { .. }
   expect records(7, 2, each(:withdrawn, :canceled)).plan(1) fails Shortage { .. }
 }
+
+fn in_r7(part_id: Int) -> List<Placement> {
+  [Placement { position_id: Id<Positions>(7), part_id: Id<Parts>(part_id) }]
+}
+
+test "an old slip is only allowed if its parts are, and it names just the substituted positions" {
+  kit = records(7, 2, :active)
+  expect kit.allows_with_slip(in_r7(2), ["R7"]) and kit.allows_with_slip(in_r7(1), [])
+  expect not kit.allows_with_slip(in_r7(2), [])
+  expect not kit.allows_with_slip(in_r7(2), ["R7", "R8"])
+  expect not kit.allows_with_slip(in_r7(1), ["R7"])
+  expect not kit.allows_with_slip([], [])
+  expect not records(7, 2, :withdrawn).allows_with_slip(in_r7(2), ["R7"])
+}
