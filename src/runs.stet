@@ -1,5 +1,6 @@
 // Packers start runs, which set parts aside, and report the boxes that they've packed. A run keeps
-// its list as it was at the start, whatever happens to its kit and its parts.
+// its list as it was at the start, whatever happens to its kit and its parts. A repeat is a new run
+// with an earlier one's list.
 import big
 import error
 import format
@@ -17,13 +18,14 @@ import ./kit_records { KitRecords, Placement }
 import ./kits { Boxes, Kit }
 import ./packing { Plan, Shortage }
 import ./packing_list { CorrectionView, LineView }
-import ./parts { PartFacts }
+import ./parts { Part, PartFacts }
 import ./printout
 
 pub fn add_routes(edit router: http.Router<User>) {
   router.with(http.Options { cpu: 5s }, group => {
     // These handle an idempotency key themselves, in `once`.
     group.change("POST /kits/:id/runs", start_run, key: :ignored)
+    group.change("POST /runs/:id/repeat", repeat_run, key: :ignored)
     group.change("PUT /runs/:id/packed", report_packed, key: :ignored)
     group.change("POST /runs/:id/cancel", cancel_run, key: :ignored)
 
@@ -124,12 +126,20 @@ data RunView {
 
 RunView is Json { writes_null = true }
 
-fn with_list(edit tx: Tx, run: Run) -> RunView {
-  list = row.required(
+fn list_of(edit tx: Tx, id: Id<Runs>) -> RunList {
+  row.required(
     tx.one<RunList>(
-      "select lines, corrections, correction_slip from {access.run_lists()} where run_id = {run.id}"
+      "select lines, corrections, correction_slip from {access.run_lists()} where run_id = {id}"
     )
   )
+}
+
+fn placements_of(edit tx: Tx, id: Id<Runs>) -> List<Placement> {
+  tx.all<Placement>("select * from {access.run_picks()} where run_id = {id} order by position_id")
+}
+
+fn with_list(edit tx: Tx, run: Run) -> RunView {
+  list = list_of(edit tx, run.id)
   RunView {
     summary: format.Flat(run.summary(kits.find(edit tx, run.kit_id))),
     lines: list.lines.value,
@@ -203,6 +213,67 @@ fn start(packer: Packer, edit tx: Tx, kit_id: Id<Kits>, boxes: Boxes) -> Run {
   open_run(packer, edit tx, kit, boxes, list, placements)
 }
 
+data NotAvailable { sku: Text }
+data Refusal is Json { error: Text, code: Text }
+
+fn repeat_run(
+  packer: Packer,
+  edit tx: Tx,
+  request: http.Request,
+  id: Id<Runs>,
+  new: NewRun,
+) -> http.Response {
+  run = once(
+    packer,
+    edit tx,
+    request,
+    new,
+    same => repeat(packer, edit same, id, new.boxes),
+  ) catch NotAvailable(short) {
+    // An error.Error's message can't hold text that someone typed.
+    message = "not enough of {short.sku} is available"
+    return http.json(409, json.encode(Refusal { error: message, code: "not_available" }))
+  }
+
+  http.json(201, json.encode(run))
+}
+
+fn repeat(packer: Packer, edit tx: Tx, id: Id<Runs>, boxes: Boxes) -> Run {
+  claim before open_run(_, _, _, _, _, saved) {
+    KitRecords.allows_with_slip(_, saved, _) returned true
+  }
+
+  kit = kits.find(edit tx, find(edit tx, id).kit_id)
+  earlier = list_of(edit tx, id)
+  lines = with_totals_for(earlier.lines.value, boxes)
+  check_available(edit tx, lines)
+
+  // The kit, its parts and its approvals may all have changed since the earlier run ended.
+  placements = placements_of(edit tx, id)
+  on_slip = earlier.corrections.value.map(correction => correction.position)
+  if not kit_records.load(edit tx, kit.id).allows_with_slip(placements, on_slip) {
+    fail error.conflict(
+      "that run's list no longer suits the kit's positions, parts or approvals",
+      code: "list_outdated",
+    )
+  }
+
+  open_run(packer, edit tx, kit, boxes, RunList { ..earlier, lines: AsText(lines) }, placements)
+}
+
+fn with_totals_for(lines: [LineView<PartFacts>], boxes: Boxes) -> List<LineView<PartFacts>> {
+  lines.map(line => LineView { ..line, total: line.per_box * boxes })
+}
+
+fn check_available(edit tx: Tx, lines: [LineView<PartFacts>]) {
+  named =
+    tx.all<Part>("select * from {access.parts()} where id = any({lines.map(line => line.part.id)})")
+  available = Map.of(named, part => (part.id, part.available()))
+  for line in lines {
+    if line.total > available[line.part.id] { fail NotAvailable { sku: line.part.sku } }
+  }
+}
+
 // Saves a new run with its list, and reserves its parts.
 fn open_run(
   packer: Packer,
@@ -258,8 +329,7 @@ fn record_packed(packer: Packer, edit tx: Tx, id: Id<Runs>, reported: big.Intege
 
   // This isn't a rule in the database, where it would make every writer of the kit's tables take
   // turns.
-  placements =
-    tx.all<Placement>("select * from {access.run_picks()} where run_id = {id} order by position_id")
+  placements = placements_of(edit tx, id)
   if not kit_records.load(edit tx, run.kit_id).allows(placements) {
     panic("a change that spoils a run stops it")
   }

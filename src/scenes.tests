@@ -158,6 +158,10 @@ pub fn Team.start_run(self, kit: Int, boxes: Int) -> Int {
   reply.int_at("id")
 }
 
+pub fn post_repeat(client: TestClient, run: Int, boxes: Int) -> Reply {
+  client.post("/runs/{run}/repeat", json.object().put("boxes", boxes).finish())
+}
+
 pub fn put_packed(client: TestClient, run: Int, total: Int) -> Reply {
   client.put("/runs/{run}/packed", json.object().put("boxes", total).finish())
 }

@@ -1,0 +1,264 @@
+// Packers repeat runs, to use up their printed slips.
+import keys { KeyChecks }
+import tasks
+import server/scenarios { Reply }
+import ./scenes {
+  conflict, post_cancel, post_repeat, post_run, put_packed, put_part, put_position, with_server,
+}
+import ./workshop { Workshop, ceramic, joined, needs, set_up_workshop }
+
+with scenarios
+with Keys, KeyChecks = scenes.server_keys()
+
+fn has_same_slip(run: Reply, earlier: Reply) -> Bool {
+  ["corrections", "correction_slip"].all(field => run.json_at(field) == earlier.json_at(field))
+}
+
+test "a repeat keeps its substitute though the usual part is back, and leaves the first run alone" {
+  with_server(() => {
+    shop = set_up_workshop()
+    pat = shop.team.packer
+    first = put_packed(pat, shop.team.start_run(shop.timer, 100), 100)
+    printed = pat.get("/runs/1/packing-list.txt").body
+    shop.team.set_stock(shop.u, 1000)
+
+    again = post_repeat(pat, 1, 50)
+    expect again.status() == 201 and again.body == pat.get("/runs/2").body
+    expect shop.state(2) == "open" and again.json_at("kit") == first.json_at("kit")
+    expect again.int_at("boxes") == 50 and again.int_at("packed_boxes") == 0
+    expect again.int_at("lines.size") == 1 and again.text_at("lines.0.part.sku") == "S"
+    expect again.json_at("lines.0.positions") == `["C1","C2"]`
+    expect again.int_at("lines.0.per_box") == 2 and again.int_at("lines.0.total") == 100
+    expect has_same_slip(again, first)
+    expect shop.figures(shop.s) == [300, 100, 200] and shop.figures(shop.u) == [1000, 0, 1000]
+    expect joined(pat.get("/kits/{shop.timer}/packing-list?boxes=50"), "lines", "part.sku") == "U"
+    expect pat.get("/runs/1").body == first.body
+    expect pat.get("/runs/1/packing-list.txt").body == printed
+  })
+}
+
+test "a run that a mistyped stock count stopped is repeated, printed and packed" {
+  with_server(() => {
+    shop = set_up_workshop()
+    pat = shop.team.packer
+    printed = pat.get("/kits/{shop.timer}/packing-list.txt?boxes=150").body
+    expect put_packed(pat, shop.team.start_run(shop.timer, 200), 50).status() == 200
+    for stock in [40, 400] { shop.team.set_stock(shop.s, stock) }
+
+    expect post_repeat(pat, 1, 150).status() == 201 and shop.figures(shop.s) == [400, 300, 100]
+    expect pat.get("/runs/2/packing-list.txt").body
+      == "Run 2: open, 0 of 150 boxes packed\n\n{printed}"
+    expect put_packed(pat, 2, 150).text_at("status") == "packed"
+    expect shop.figures(shop.s) == [100, 0, 100]
+    expect shop.state(1) == "stopped for stock_short"
+    expect pat.get("/runs/1").int_at("packed_boxes") == 50
+  })
+}
+
+test "a repeat tries no other part, and is stopped like any newer run" {
+  with_server(() => {
+    shop = set_up_workshop()
+    (pat, run) = (shop.team.packer, shop.team.start_run(shop.timer, 200))
+    for position in [shop.c1, shop.c2] { _ = shop.team.approve(position, shop.t) }
+    expect pat.get("/kits/{shop.timer}/packing-list?boxes=51").status() == 200
+
+    refusal = post_repeat(pat, run, 51)
+    expect conflict(refusal) == "not_available"
+    expect refusal.text_at("error") == "not enough of S is available"
+    expect shop.listed("") == "1"
+    expect shop.figures(shop.s) == [500, 400, 100] and shop.figures(shop.t) == [300, 0, 300]
+
+    expect post_repeat(pat, run, 50).status() == 201 and shop.figures(shop.s) == [500, 500, 0]
+    shop.team.set_stock(shop.s, 499)
+    expect shop.state(2) == "stopped for stock_short" and shop.state(run) == "open"
+  })
+}
+
+test "a repeat of a repeat has the first slip, though the usual part has been corrected" {
+  with_server(() => {
+    shop = set_up_workshop()
+    pat = shop.team.packer
+    first = post_cancel(pat, shop.team.start_run(shop.timer, 100))
+    expect put_part(shop.team.buyer, shop.u, ceramic(), "disc").status() == 200
+    for (run, boxes) in [(1, 10), (2, 5)] {
+      again = post_repeat(pat, run, boxes)
+      expect again.status() == 201 and has_same_slip(again, first) and not again.contains("disc")
+      expect not pat.get("/runs/{again.int_at("id")}/packing-list.txt").contains("disc")
+    }
+
+    expect shop.figures(shop.s) == [500, 30, 470] and shop.listed("part_id={shop.s}") == "1 2 3"
+  })
+}
+
+test "any packer repeats a run, and nobody else" {
+  with_server(() => {
+    shop = set_up_workshop()
+    (team, run) = (shop.team, shop.team.start_run(shop.siren, 100))
+    for other in [team.engineer, team.buyer, scenes.admin()] {
+      expect post_repeat(other, run, 1).status() == 403
+    }
+
+    for boxes in [0, -1, 1_000_000_001] {
+      expect post_repeat(team.packer, run, boxes).status() == 400
+    }
+
+    expect conflict(post_repeat(team.packer, run, 1_000_000_000)) == "not_available"
+    expect post_repeat(team.packer, 99, 1).status() == 404
+
+    again = post_repeat(scenes.hire("Pia", :packer), run, 20)
+    expect again.int_at("started_by") == 4
+    expect again.json_at("corrections") == "[]" and again.json_at("correction_slip") == "null"
+    expect shop.figures(shop.s) == [500, 120, 380]
+  })
+}
+
+test "repeats that arrive together never share pieces, and a retry gets the same run" {
+  with_server(() => {
+    shop = set_up_workshop()
+    run = shop.team.start_run(shop.siren, 100)
+    packers = List.filled_by(5, at => {
+      scenes.hire("Packer {at}", :packer).with_header("idempotency-key", "k")
+    })
+
+    replies = tasks.map_index(5, at => post_repeat(packers[at], run, 150))
+    expect replies.map(reply => reply.status()).sorted() == [201, 201, 409, 409, 409]
+    expect shop.figures(shop.s) == [500, 400, 100]
+    for at, reply in replies {
+      again = post_repeat(packers[at], run, 150)
+      expect again.status() == reply.status() and again.body == reply.body
+      if reply.status() == 409 { expect reply.text_at("code") == "not_available" }
+    }
+
+    expect shop.figures(shop.s) == [500, 400, 100]
+  })
+}
+
+test "a refused repeat leaves its key free, and one that's accepted keeps it" {
+  with_server(() => {
+    shop = set_up_workshop()
+    run = shop.team.start_run(shop.siren, 100)
+    pat = shop.team.packer.with_header("idempotency-key", "k")
+    expect conflict(post_repeat(pat, run, 500)) == "not_available"
+    shop.team.set_stock(shop.s, 600)
+    accepted = post_repeat(pat, run, 500)
+    expect accepted.status() == 201
+
+    expect shop.team.engineer.delete("/positions/{shop.c9}").status() == 204
+    expect post_repeat(pat, run, 500).body == accepted.body
+    for other in [
+      post_repeat(pat, run, 1),
+      post_repeat(pat, 2, 500),
+      post_run(pat, shop.siren, 500),
+    ] {
+      expect conflict(other) == "key_reused"
+    }
+
+    expect shop.listed("") == "1 2"
+  })
+}
+
+test "a refusal gives the SKU of the first line that's short, just as it's written" {
+  with_server(() => {
+    shop = set_up_workshop()
+    (team, sku) = (shop.team, `0.2"\X7R#{1}`.pad_end(64, '+'))
+    odd = team.add_part(sku, ceramic(), 400)
+    for (label, part) in [("C10", odd), ("C11", shop.t)] {
+      _ = team.add_position(shop.siren, label, part, needs())
+    }
+
+    run = team.start_run(shop.siren, 100)
+    for (boxes, short) in [(201, "T"), (301, sku[..]), (401, "S")] {
+      expect post_repeat(team.packer, run, boxes).text_at("error")
+        == "not enough of {short} is available"
+    }
+
+    expect [shop.s, odd, shop.t].all(part => shop.figures(part)[1] == 100)
+  })
+}
+
+// ## Lists that have been spoiled since
+
+fn Workshop.expect_outdated(self, run: Int) {
+  before = ["/runs", "/parts"].map(path => @team.packer.get(path).body)
+  expect conflict(post_repeat(@team.packer, run, 10)) == "list_outdated"
+  expect ["/runs", "/parts"].map(path => @team.packer.get(path).body) == before
+}
+
+fn Workshop.expect_repeatable(self, run: Int) {
+  earlier = @team.packer.get("/runs/{run}")
+  again = post_repeat(@team.packer, run, earlier.int_at("boxes"))
+  expect again.status() == 201 and has_same_slip(again, earlier)
+  expect again.json_at("lines") == earlier.json_at("lines")
+  expect put_packed(@team.packer, again.int_at("id"), 1).status() == 200
+  expect @team.packer.get("/runs/{run}").body == earlier.body
+}
+
+// A later change stops an open run, but leaves no mark on one that has ended.
+fn Workshop.open_or_packed_run(self, kit: Int) -> Int {
+  put_packed(@team.packer, @team.start_run(kit, 10), each(0, 10)).int_at("id")
+}
+
+test "a substitute whose approval has ended isn't repeated until it's approved again" {
+  with_server(() => {
+    shop = set_up_workshop()
+    (team, run) = (shop.team, shop.open_or_packed_run(shop.timer))
+    match each(0..3) {
+      0 => shop.withdraw_first(shop.c2)
+      1 => expect put_position(team.engineer, shop.c2, 1, shop.u, needs("70nF")).status() == 200
+      else => {
+        expect put_part(team.buyer, shop.s, ceramic(), "Y5V").status() == 200
+        _ = team.approve(shop.c1, shop.s)
+      }
+    }
+
+    shop.expect_outdated(run)
+    _ = team.approve(shop.c2, shop.s, team.engineer.get("/positions/{shop.c2}").int_at("revision"))
+    shop.expect_repeatable(run)
+  })
+}
+
+test "a usual part that's been corrected is only repeated if it still fits" {
+  with_server(() => {
+    shop = set_up_workshop()
+    run = shop.open_or_packed_run(shop.siren)
+    expect put_part(shop.team.buyer, shop.s, ceramic("1uF")).status() == 200
+    shop.expect_outdated(run)
+    expect put_part(shop.team.buyer, shop.s, ceramic("101nF")).status() == 200
+    shop.expect_repeatable(run)
+  })
+}
+
+test "a run is only repeated while its kit has the same positions" {
+  with_server(() => {
+    shop = set_up_workshop()
+    (team, run) = (shop.team, shop.open_or_packed_run(shop.siren))
+    added = team.add_position(shop.siren, "C10", shop.s, needs())
+    shop.expect_outdated(run)
+    expect team.engineer.delete("/positions/{added}").status() == 204
+    shop.expect_repeatable(run)
+
+    expect team.engineer.delete("/positions/{shop.c9}").status() == 204
+    shop.expect_outdated(run)
+    _ = team.add_position(shop.siren, "C9", shop.s, needs())
+    shop.expect_outdated(run)
+  })
+}
+
+test "a run isn't repeated if a new usual part leaves its slip naming the wrong positions" {
+  with_server(() => {
+    shop = set_up_workshop()
+    (team, eve) = (shop.team, shop.team.engineer)
+    (timer, siren) = (shop.open_or_packed_run(shop.timer), shop.open_or_packed_run(shop.siren))
+
+    // S may still go in both, but C9 would need a correction, and C1 wouldn't.
+    expect put_position(eve, shop.c9, 1, shop.t, needs()).status() == 200
+    _ = team.approve(shop.c9, shop.s, 2)
+    shop.expect_outdated(siren)
+    expect put_position(eve, shop.c1, 1, shop.s, needs()).status() == 200
+    shop.expect_outdated(timer)
+
+    expect put_position(eve, shop.c1, 2, shop.t, needs()).status() == 200
+    _ = team.approve(shop.c1, shop.s, 3)
+    shop.expect_repeatable(timer)
+  })
+}
