@@ -4,15 +4,16 @@
 import keys { KeyChecks }
 import tasks
 import server/scenarios { Reply, set_peer, wait }
-import ./scenes { conflict, post_cancel, post_run, put_packed, with_server }
+import ./scenes { conflict, post_cancel, post_repeat, post_run, put_packed, with_server }
 import ./workshop { Workshop, ceramic, needs, set_up_workshop }
 
 with scenarios
 with Keys, KeyChecks = scenes.server_keys()
 
-// Sends calls 0 and 1, in either order, and returns their replies.
-fn race(call: fn(Int) -> Reply) -> List<Reply> {
-  (late, head_start) = (each(0, 1), 100ms + 400ms * each(0..8))
+// Sends calls 0 and 1, in either order, and returns their replies. A longer `pace` gets further
+// into a call that has many statements.
+fn race(call: fn(Int) -> Reply, pace: Duration = 400ms) -> List<Reply> {
+  (late, head_start) = (each(0, 1), 100ms + pace * each(0..8))
   set_peer("sql", :slow(200ms))
   tasks.map_index(2, at => {
     if at == late {
@@ -64,6 +65,31 @@ test "a run that races a change is stopped by it, or is planned after it" {
     }
 
     expect shop.figures(shop.s)[1] == 0
+  })
+}
+
+test "a repeat that races a change is stopped by it, or is refused after it" {
+  set_time_limit(5m)
+  with_server(() => {
+    (shop, change) = (set_up_workshop(), each(Change.all))
+
+    // The earlier run has ended, so the change has no run to lock until it sees the repeat.
+    earlier = post_cancel(shop.team.packer, shop.team.start_run(shop.timer, 100))
+    replies = race(
+      at => if at == 0 { change.send(shop) } else { post_repeat(shop.team.packer, 1, 100) },
+      pace: 600ms,
+    )
+    expect replies[0].status() == change.status
+
+    again = replies[1]
+    if again.status() == 201 {
+      expect shop.state(again.int_at("id")) == "stopped for {change.reason}"
+    } else {
+      expect conflict(again) == if change == :run_out { "not_available" } else { "list_outdated" }
+      expect shop.listed("") == "1"
+    }
+
+    expect shop.figures(shop.s)[1] == 0 and shop.team.packer.get("/runs/1").body == earlier.body
   })
 }
 
