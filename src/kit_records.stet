@@ -66,6 +66,27 @@ pub fn KitRecords.plan(self, boxes: Boxes) -> Plan {
 pub data Placement { position_id: Id<Positions>, part_id: Id<Parts> }
 pub Placement is Row
 
+// Puts a list's parts in the positions that have their labels now. Returns none if the list and the
+// kit have different labels.
+pub fn KitRecords.place(self, parts_by_label: Map<Text, Id<Parts>>) -> List<Placement>? {
+  claim (result is not none) == every label: Text {
+    parts_by_label.has(label) == any position in @positions { position.label == label }
+  }
+
+  claim if result is some(placements) {
+    placements.size == @positions.size and every at, position in @positions {
+      placements[at].position_id == position.id
+        and parts_by_label.get(position.label) == placements[at].part_id
+    }
+  }
+
+  labels = Set.of(@positions.map(position => position.label))
+  if labels != Set.of(parts_by_label.keys()) { return none }
+  @positions.map(position => {
+    Placement { position_id: position.id, part_id: parts_by_label[position.label] }
+  })
+}
+
 // Whether a box can be packed like this now. The placements are in order of their positions' ids.
 pub fn KitRecords.allows(self, placements: [Placement]) -> Bool {
   // Each position gets one part, which is safe there, and is its usual one or is actively approved.

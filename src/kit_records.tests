@@ -59,6 +59,14 @@ fn in_r7(part_id: Int) -> List<Placement> {
   [Placement { position_id: Id<Positions>(7), part_id: Id<Parts>(part_id) }]
 }
 
+test "an old list is only placed if it has just the kit's labels" {
+  (kit, part) = (records(7, 2, :active), Id<Parts>(2))
+  expect kit.place(Map.of_pairs([("R7", part)])) == in_r7(2)
+  expect kit.place(Map.of_pairs([("R8", part)])) is none
+  expect kit.place(Map.of_pairs([("R7", part), ("R8", part)])) is none
+  expect kit.place(Map()) is none
+}
+
 test "an old slip is only allowed if its parts are, and it names just the substituted positions" {
   kit = records(7, 2, :active)
   expect kit.allows_with_slip(in_r7(2), ["R7"]) and kit.allows_with_slip(in_r7(1), [])

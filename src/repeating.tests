@@ -228,7 +228,7 @@ test "a usual part that's been corrected is only repeated if it still fits" {
   })
 }
 
-test "a run is only repeated while its kit has the same positions" {
+test "a run is only repeated while its kit has the same labels" {
   with_server(() => {
     shop = set_up_workshop()
     (team, run) = (shop.team, shop.open_or_packed_run(shop.siren))
@@ -239,8 +239,24 @@ test "a run is only repeated while its kit has the same positions" {
 
     expect team.engineer.delete("/positions/{shop.c9}").status() == 204
     shop.expect_outdated(run)
-    _ = team.add_position(shop.siren, "C9", shop.s, needs())
+    _ = team.add_position(shop.siren, "C8", shop.s, needs())
     shop.expect_outdated(run)
+  })
+}
+
+test "a position that's put back is repeated once it's approved again, and can stop the repeat" {
+  with_server(() => {
+    shop = set_up_workshop()
+    (team, run) = (shop.team, shop.open_or_packed_run(shop.timer))
+    expect team.engineer.delete("/positions/{shop.c1}").status() == 204
+    shop.expect_outdated(run)
+    c1 = team.add_position(shop.timer, "C1", shop.u, needs())
+    shop.expect_outdated(run)
+    _ = team.approve(c1, shop.s)
+    shop.expect_repeatable(run)
+
+    shop.withdraw_first(c1)
+    expect shop.state(2) == "stopped for approval_withdrawn"
   })
 }
 

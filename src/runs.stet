@@ -249,16 +249,23 @@ fn repeat(packer: Packer, edit tx: Tx, id: Id<Runs>, boxes: Boxes) -> Run {
   check_available(edit tx, lines)
 
   // The kit, its parts and its approvals may all have changed since the earlier run ended.
-  placements = placements_of(edit tx, id)
+  records = kit_records.load(edit tx, kit.id)
+  placements = records.place(parts_by_label(lines)) else fail outdated()
   on_slip = earlier.corrections.value.map(correction => correction.position)
-  if not kit_records.load(edit tx, kit.id).allows_with_slip(placements, on_slip) {
-    fail error.conflict(
-      "that run's list no longer suits the kit's positions, parts or approvals",
-      code: "list_outdated",
-    )
-  }
+  if not records.allows_with_slip(placements, on_slip) { fail outdated() }
 
   open_run(packer, edit tx, kit, boxes, RunList { ..earlier, lines: AsText(lines) }, placements)
+}
+
+fn outdated() -> error.Error {
+  error.conflict(
+    "that run's list no longer suits the kit's positions, parts or approvals",
+    code: "list_outdated",
+  )
+}
+
+fn parts_by_label(lines: [LineView<PartFacts>]) -> Map<Text, Id<Parts>> {
+  Map.of_pairs(lines.flat_map(line => line.positions.map(label => (label, line.part.id))))
 }
 
 fn with_totals_for(lines: [LineView<PartFacts>], boxes: Boxes) -> List<LineView<PartFacts>> {
