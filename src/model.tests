@@ -7,8 +7,8 @@ import random
 import server/scenarios { Reply }
 import ./fit { Kind }
 import ./scenes {
-  Team, conflict, hire_team, post_approval, post_cancel, post_run, put_packed, put_part,
-  put_position, with_server,
+  Team, conflict, hire_team, post_approval, post_cancel, post_repeat, post_run, put_packed,
+  put_part, put_position, with_server,
 }
 import ./written { WrittenRequirements, WrittenSpec }
 
@@ -152,6 +152,7 @@ type Step =
   | start(Index, Index)    // A run of that position's kit, for one more box than the second says.
   | report(Index, Pieces)  // The runs are counted from the newest.
   | cancel(Index)
+  | repeat(Index, Index)
 
 fn Variety.spec(self) -> WrittenSpec {
   scenes.capacitor(@kind, @written, "{@percent}%", "{@volts}V")
@@ -265,6 +266,7 @@ fn Shop.take(edit self, step: Step) {
       expect reply.status() == 200
       @batches[at].status = "canceled"
     }
+    :repeat(back, more) => if back < @batches.size { @repeat(@batches.size - 1 - back, 1 + more) }
   }
 }
 
@@ -297,6 +299,62 @@ fn Shop.start(edit self, kit: Int, boxes: Int) {
   }
 
   @batches.push(Batch { id: reply.int_at("id"), kit, boxes, takes, list: list_of(reply), printed })
+}
+
+fn Shop.repeat(edit self, at: Int, boxes: Int) {
+  earlier = copy @batches[at]
+  before = @team.packer.get("/runs/{earlier.id}")
+  reply = post_repeat(@team.packer, earlier.id, boxes)
+  expect @team.packer.get("/runs/{earlier.id}").body == before.body
+
+  by_line = texts(before, "lines", ".positions.0").map(label => earlier.takes[label])
+  if by_line.first_where(part => earlier.per_box(part) * boxes > @available(part)) is some(short) {
+    expect conflict(reply) == "not_available" and reply.text_at("error").contains("P{short}")
+    return
+  }
+
+  places = @places_where(place => place.kit == earlier.kit)
+  on_slip = texts(before, "corrections", ".position")
+  is_right = places.size == earlier.takes.size and places.all(place => {
+    part = earlier.takes[place.label]
+    @may_pack(place, part) and on_slip.has(place.label) == (part != place.usual)
+  })
+
+  if not is_right {
+    expect conflict(reply) == "list_outdated"
+    return
+  }
+
+  expect reply.status() == 201 and reply.int_at("lines.size") == by_line.size
+  for field in ["corrections", "correction_slip"] {
+    expect reply.json_at(field) == before.json_at(field)
+  }
+
+  id = reply.int_at("id")
+  text = @team.packer.get("/runs/{id}/packing-list.txt").body
+  printed = text.cut_text("\n\n").1 else panic("a run's text has a heading")
+  expect printed.cut('\u{c}').1 == earlier.printed.cut('\u{c}').1
+  (rows, earlier_rows) = (rows_of(printed), rows_of(earlier.printed))
+  expect rows.size == by_line.size
+  for line, part in by_line {
+    for field in ["part", "positions", "per_box"] {
+      expect reply.json_at("lines.{line}.{field}") == before.json_at("lines.{line}.{field}")
+    }
+
+    per_box = earlier.per_box(part)
+    expect reply.int_at("lines.{line}.total") == per_box * boxes
+    rest = earlier_rows[line].trim_prefix("{per_box} {per_box * earlier.boxes} ")
+    expect rows[line] == "{per_box} {per_box * boxes} {rest}"
+  }
+
+  Batch { kit, takes, .. } = earlier
+  @batches.push(Batch { id, kit, boxes, takes, list: list_of(reply), printed })
+}
+
+// The rows of a printed list's table, without their padding.
+fn rows_of(printed: Str) -> List<Text> {
+  list = printed.cut('\u{c}').0
+  list.lines().filter(row => row.contains("capacitor")).map(row => row.words().list().join(" "))
 }
 
 // All that follows a run's summary.
@@ -433,9 +491,7 @@ fn Shop.compare_list(self, kit: Int, boxes: Int) {
     return
   }
 
-  (list, slip) = printed.body.cut('\u{c}')
-  rows =
-    list.lines().filter(row => row.contains("capacitor")).map(row => row.words().list().join(" "))
+  (rows, slip) = (rows_of(printed.body), printed.body.cut('\u{c}').1)
   expect rows.size == reply.int_at("lines.size")
 
   var packed = Map<Text, Int>()
@@ -584,6 +640,35 @@ test "the server agrees with the model through a day of packing" {
       })
 
       shop.compare(1)
+    }
+
+    shop.look_back()
+  })
+}
+
+// Each round starts a run, makes a change, and then repeats one of the latest runs.
+test "the server agrees with the model through a day of repeats" {
+  set_time_limit(5m)
+  with_server(() => {
+    var rng = random.new(each(1, 2, 3))
+    var shop = open_shop([0, 5, 5, 5], [(0, :loose), (0, :below), (1, :above), (2, :loose)])
+    for _ in 0..40 {
+      (at, part) = (rng.below(4), rng.below(4))
+      shop.take(:start(at, 0))
+      shop.take(match rng.below(10) {
+        0 => :withdraw(at)
+        1 => :remove_and_add(at)
+        2..=4 => :revise(at, part, Need.all[rng.below(Need.all.size)])
+        5 => :correct(part, Variety.all[rng.below(Variety.all.size)])
+        6 => :restock(part, 0)
+        7 => :cancel(0)
+        else => :report(rng.below(2), 1)
+      })
+
+      for _ in 0..3 { shop.take(:approve(rng.below(4), rng.below(4))) }
+      shop.take(:restock(1 + rng.below(3), 5))
+      shop.take(:repeat(rng.below(2), rng.below(2)))
+      shop.compare_runs()
     }
 
     shop.look_back()
