@@ -1,5 +1,5 @@
 #!/usr/bin/env python3
-"""Starts, reports and stops runs of the largest kit, and then has a crowd pack at once."""
+"""Starts, reports, stops and repeats runs of the largest kit, and then has a crowd pack at once."""
 import random
 import time
 from collections import Counter, defaultdict
@@ -38,6 +38,15 @@ def add_largest_kit(engineer, buyer):
 def figures(token, part):
     shown = call(token, "GET", f"/parts/{part}")
     return shown["stock"], shown["reserved"]
+
+
+def runs_of(token, kit):
+    page = call(token, "GET", f"/runs?kit_id={kit}")
+    runs = page["items"]
+    while "next" in page:
+        page = call(token, "GET", f"/runs?kit_id={kit}&after={page['next']}")
+        runs += page["items"]
+    return runs
 
 
 def time_the_largest_runs(engineer, buyer, packer, kit):
@@ -98,6 +107,18 @@ def time_the_largest_runs(engineer, buyer, packer, kit):
     assert printed.count("In place of:") == POSITIONS
     assert len(timed(buyer, "GET", f"/runs?part_id={other}")["items"]) == 2 * len(endings)
 
+    # The last run was stopped, but its list still suits the kit.
+    for boxes in [1, 2, 3]:
+        repeat = packer, "POST", f"/runs/{run}/repeat", dict(boxes=boxes), 201
+        repeated = clocked("repeat", *repeat, key=f"repeat {boxes}")
+        assert repeated["lines"] == [{**line, "total": boxes} for line in started["lines"]]
+        assert all(repeated[kept] == started[kept] for kept in ["corrections", "correction_slip"])
+        run = repeated["id"]
+    assert call(*repeat, key="repeat 3") == repeated and figures(buyer, other)[1] == 1 + 2 + 3
+    call(*withdraw(run, other))
+    refused = clocked("refused repeat", packer, "POST", f"/runs/{run}/repeat", dict(boxes=1), 409)
+    assert refused["code"] == "list_outdated" and figures(buyer, other)[1] == 0
+
     # The best time counts, since other scripts share the machine.
     for name, seconds in times.items():
         print(f"{min(seconds):.2f} to {max(seconds):.2f} s  {name}")
@@ -121,6 +142,10 @@ def pack_in_a_crowd(engineer, buyer):
         for _ in range(15):
             status, run = send(token, "POST", f"/kits/{rng.choice(kits)}/runs", dict(boxes=10))
             assert (status, run.get("code")) in [(201, None), (409, "shortage")], run
+            if status == 201 and rng.random() < 0.3:
+                status, run = send(token, "POST", f"/runs/{run['id']}/repeat", dict(boxes=10))
+                refusals = [(409, "not_available"), (409, "list_outdated")]
+                assert status == 201 or (status, run.get("code")) in refusals, run
             for total in sorted(rng.sample(range(11), 2)) if status == 201 else []:
                 status, reply = send(token, "PUT", f"/runs/{run['id']}/packed", dict(boxes=total))
                 assert (status, reply.get("code")) in [(200, None), (409, "run_ended")], reply
@@ -145,9 +170,9 @@ def pack_in_a_crowd(engineer, buyer):
 
     reserved = Counter()
     for kit in kits:
-        page = call(buyer, "GET", f"/runs?kit_id={kit}")
-        assert page["items"] and "next" not in page
-        for run in page["items"]:
+        runs = runs_of(buyer, kit)
+        assert runs
+        for run in runs:
             for line in call(buyer, "GET", f"/runs/{run['id']}")["lines"]:
                 stocks[line["part"]["id"]] -= line["per_box"] * run["packed_boxes"]
                 if run["status"] == "open":
