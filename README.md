@@ -1,6 +1,6 @@
 # Substitute Parts for Kits
 
-An HTTP service on Postgres for a hobby kit maker whose resistors or capacitors have run out. Engineers record what each position on a board requires, buyers enter parts, and the service finds substitutes position by position. Once an engineer approves, packers get a revised packing list and a correction slip. A packing run sets the list's parts aside, and records what went in the boxes. NOTES.md has its rules.
+An HTTP service on Postgres for a hobby kit maker whose resistors or capacitors have run out. Engineers record what each position on a board requires, buyers enter parts, and the service finds substitutes position by position. Once an engineer approves, packers get a revised packing list and a correction slip. A packing run sets the list's parts aside, and records what went in the boxes. It can be repeated, to use up its printed slips. NOTES.md has its rules.
 
 ## Running it
 
@@ -61,6 +61,12 @@ call "$packer" /kits/1/runs '{"boxes": 500}'
 call "$packer" /runs/1/packing-list.txt
 ```
 
+To pack 200 more boxes with the same parts and the same slip, repeat it:
+
+```sh
+call "$packer" /runs/1/repeat '{"boxes": 200}'
+```
+
 ## Routes
 
 Each needs a bearer token, apart from `GET /healthz`, which doesn't ask the database. "All" is anyone who has one.
@@ -87,6 +93,7 @@ Each needs a bearer token, apart from `GET /healthz`, which doesn't ask the data
 | `GET /kits/:id/packing-list?boxes=N` | all | Returns `lines`, `corrections`, and a `correction_slip` if one is needed |
 | `GET /kits/:id/packing-list.txt?boxes=N` | all | The same, to print |
 | `POST /kits/:id/runs` | packer | Takes `boxes`, and reserves the parts on the kit's list. It's a 409 with `shortage` if there's no list, or `no_positions` if the kit is empty |
+| `POST /runs/:id/repeat` | packer | Takes `boxes`, and starts a new run with that run's parts and slip, as described below |
 | `PUT /runs/:id/packed` | packer | Takes `boxes`, the total packed so far, and takes the new boxes' parts out of stock. A total below the last or above the run's is a 409 with `bad_count` |
 | `POST /runs/:id/cancel` | packer | Frees what the run still reserves |
 | `GET /runs/:id` | all | Shows a run, with the `lines`, `corrections` and `correction_slip` that it started with |
@@ -110,6 +117,13 @@ A list has up to 100 `items`. Pass its `next` as `after` to get more. An error h
 | `position_changed` | A position of its kit was added, removed or revised |
 | `stock_short` | A part's stock was set below its `reserved`. Its runs are stopped, newest first, until the rest fit |
 
+**A repeat** is a new run of the same kit, and the earlier run may be in any status. It has that run's `lines`, with totals for its own boxes, and the same `corrections` and `correction_slip`, word for word. No other part is ever tried, so it can be refused with a 409:
+
+| Code | Why |
+|-|-|
+| `not_available` | A part hasn't enough available. The message gives the SKU of the first such line |
+| `list_outdated` | The kit's labels have changed, a part no longer fits, a substitute isn't actively approved, or the slip would name the wrong positions |
+
 ## What's proved, and what isn't
 
 Proved, for every input:
@@ -122,6 +136,8 @@ Proved, for every input:
   - Only tested: that the queries read all of the kit's rows, as they're stored, and writing the plan as JSON or text.
 - **Runs.** Given a run's row, a total is accepted just if the run is open and the total is from its last one up to its boxes, and only the difference counts as newly packed. Given what a part's runs hold, oldest first, those that a new stock count leaves open fit in it, and no more of them would.
   - Only tested: the queries, the changes to stock, and which runs the other three reasons stop.
+- **Repeats.** Given a kit's rows and the part that an earlier list has for each label, that list is placed just if it has exactly the kit's labels, and each position then gets its label's part.
+  - Only tested: reading those parts from the earlier run, copying its lines and slip, the new totals, refusing a repeat that's short of parts, and leaving the earlier run as it was.
 
 Checked on every packing list, by a check that's proved to be enough (src/optimality.stet):
 - A list never asks for more than is available, and no other list needs fewer substitutes. No position gets a substitute while its usual part fits and has enough left.
@@ -131,6 +147,10 @@ Checked on every packing list, by a check that's proved to be enough (src/optima
 Checked on every report that adds boxes, by a check that's proved to be enough (`KitRecords.allows`):
 - The run has one part for each of the kit's positions as they are then. It fits, and is the usual part or is actively approved there.
 - A report that failed the check would get a 500, and record nothing. That a spoiled run is always stopped first, and that a good one passes, is only tested. So is reading the rows.
+
+Checked on every repeat, by a check that's proved to be enough (`KitRecords.allows_with_slip`):
+- It passes the check for a report, above, before it's saved. Its corrections name just the positions whose part isn't the usual one at that moment.
+- A repeat that fails the check gets `list_outdated`. That a good one passes is only tested. So are giving the check its rows and the corrections' labels, and that the slip's text names those same positions.
 
 Checked by the database, whichever route or program writes:
 - No approval is active for a part that doesn't fit, or for any but the current revisions of its position and its part.
@@ -146,4 +166,4 @@ Only tested:
 - Who may do what, that a token is never stored or logged, that nothing is saved with one that's been revoked, and requests that race or are retried.
 - That parts and approvals which were stored before there were revisions or runs still work.
 - That SKUs, labels and kits' names are unique whatever their case. Those tests need a Postgres that's built with ICU.
-- The largest kit, and fifty like it, beside a catalog of 100,000 parts, in test/largest.py. That starting, reporting and stopping a run of the largest kit each take under two seconds, in test/largest_run.py. Both need Python and psql.
+- The largest kit, and fifty like it, beside a catalog of 100,000 parts, in test/largest.py. That starting, reporting, stopping and repeating a run of the largest kit each take under two seconds, in test/largest_run.py. Both need Python and psql.
