@@ -126,40 +126,47 @@ A list has up to 100 `items`. Pass its `next` as `after` to get more. An error h
 
 ## What's proved, and what isn't
 
+The proofs cover the decisions that are made from a request's text and from stored rows. For every rule below, the work around those decisions is only tested: reading and saving the right rows, handing them to the proved code, and writing its answer as JSON or as a printed list and slip, with their totals.
+
 Proved, for every input:
 - **Fit.** A part is judged to fit exactly when its whole tolerance range is inside the allowed range, its rating is enough, and its kind and lead spacing are right.
-- **Quantities.** Text is only accepted if it's a decimal number and a known unit. It then gives exactly that number times the unit's SI size, and is only refused if that's too fine or too large. So two values compare as the exact fractions that they spell, whatever their prefixes. Each side of an accepted tolerance is exactly the percentage that's written for it, and each field of a spec or of a position's requirements comes from its own text.
-  - Only tested: which units and tolerances are accepted, which measures a kind has, and printing a quantity.
-- **Search.** The range of values that it asks the database for leaves out no part that fits any of the positions. Of the parts that it's given, a shortlist counts just those that fit and have enough available, and shows the first of them.
-  - Only tested: which positions are listed and their `used_as`, the queries, and giving each position its own shortlist.
-- **Packing.** Given a kit's rows, a plan has exactly one part for each position, and that part fits. It's the usual part, or else one of the rows is an active approval of that part, for that position, at its current revision. That holds even if a query reads approvals that it shouldn't. No such approval that was read is overlooked, and no route calls the planner with anything but such rows. The plan's lines have just its parts, and its corrections are just the positions whose part isn't the usual one.
-  - Only tested: that the queries read all of the kit's rows, as they're stored, and writing the plan as JSON or text.
-- **Runs.** Given a run's row, a total is accepted just if the run is open and the total is from its last one up to its boxes, and only the difference counts as newly packed. Given what a part's runs hold, oldest first, those that a new stock count leaves open fit in it, and no more of them would.
-  - Only tested: the queries, the changes to stock, and which runs the other three reasons stop.
-- **Repeats.** Given a kit's rows and the part that an earlier list has for each label, that list is placed just if it has exactly the kit's labels, and each position then gets its label's part.
-  - Only tested: reading those parts from the earlier run, copying its lines and slip, the new totals, refusing a repeat that's short of parts, and leaving the earlier run as it was.
+- **Quantities.** A quantity is only accepted as a decimal number and a known unit, and is read exactly, with no rounding. So values compare exactly, whatever their prefixes. Such a quantity is only refused if it's too fine or too large. Each side of an accepted tolerance is exactly the percentage that's written for it, and no field of a spec or of a position's requirements is read from another field's text.
+  - Only tested: which units and tolerances are accepted, and which units go with each kind of part.
+- **Search.** The range of values that's searched leaves out no part that fits. Of the parts in that range, a search counts just those that fit and have enough available, and shows only those.
+  - Only tested: which positions are listed and their `used_as`, showing each position its own results, and putting the most available first.
+- **Packing.** A new list has exactly one part for each position, and that part fits. It's the usual part, or has an active approval for the position's current revision. No active approval is overlooked. The list's corrections are just the positions whose part isn't the usual one.
+  - That an approval is also for the part's current revision isn't proved. The database checks that, as below.
+- **Runs.** A reported total is accepted exactly when the run is open and the total is from its last one up to its boxes. Only the difference counts as newly packed. When a part's stock is set, the runs that are chosen to stay open fit in it, and are as many of the oldest as can.
+  - Only tested: that a run saves and reserves the parts on its list, the changes to stock, and which runs a withdrawal, a correction or a change of positions stops.
+- **Repeats.** An earlier list is only used if it has exactly the kit's labels, and each position then gets the part that the list has for its label.
+  - Only tested: copying the lines and slip, refusing a repeat that's short of parts, and leaving the earlier run as it was.
 
-Checked on every packing list, by a check that's proved to be enough (src/optimality.stet):
+The next three groups are checked on every call, and each check is proved to let nothing through that breaks its rules. That a good list passes them is only tested.
+
+Checked on every new packing list, including a new run's but not a repeat's (src/optimality.stet):
 - A list never asks for more than is available, and no other list needs fewer substitutes. No position gets a substitute while its usual part fits and has enough left.
 - A shortage is only reported if no list is possible. It names as few positions as it can, and all the others can be filled.
-- The solver itself isn't proved. If its answer failed the check, the request would get a 500. That it always passes is only tested.
+- The solver that chooses the parts isn't proved. If its answer failed the check, the request would get a 500.
 
-Checked on every report that adds boxes, by a check that's proved to be enough (`KitRecords.allows`):
+Checked on every report that adds boxes (`KitRecords.allows`):
 - The run has one part for each of the kit's positions as they are then. It fits, and is the usual part or is actively approved there.
-- A report that failed the check would get a 500, and record nothing. That a spoiled run is always stopped first, and that a good one passes, is only tested. So is reading the rows.
+- A report that failed the check would get a 500, and record nothing. That a spoiled run is always stopped before that can happen is only tested.
 
-Checked on every repeat, by a check that's proved to be enough (`KitRecords.allows_with_slip`):
-- It passes the check for a report, above, before it's saved. Its corrections name just the positions whose part isn't the usual one at that moment.
-- A repeat that fails the check gets `list_outdated`. That a good one passes is only tested. So are giving the check its rows and the corrections' labels, and that the slip's text names those same positions.
+Checked on every repeat, before it's saved (`KitRecords.allows_with_slip`):
+- It passes the check for a report, above. Its corrections name just the positions whose part isn't the usual one at that moment. Otherwise it gets `list_outdated`.
+- Its wording isn't checked. If a part has been corrected since the earlier run, the list and slip still show the old spec, with no warning if the part is now polarized. "In place of" may name a former usual part.
 
 Checked by the database, whichever route or program writes:
 - No approval is active for a part that doesn't fit, or for any but the current revisions of its position and its part.
 - A position's requirements and usual part can't change without a new revision, and nor can a part's spec or description. So neither changes under an active approval, even if the part would still fit.
 - An approval can't be revived, or moved to another position, part or engineer, or to another revision of the position or the part.
 - A part's `reserved` is exactly what its open runs need for their unpacked boxes, and is never more than its stock.
-- A run's stored list and slip can't be changed or deleted. A run that has ended can't change, and its packed boxes never go down.
-- The database doesn't stop another program from spoiling a run, or from recording its boxes.
-- The database doesn't stop another program from changing a position's kit or label, or a part's SKU, and their approvals would stay active. No route can do that.
+- A run's stored list and slip can't be changed or deleted. Its packed boxes never go down, and once it has ended, its status and counts can't change.
+
+No route does the following, but the database doesn't stop another program from:
+- Spoiling a run without stopping it, or recording a spoiled run's boxes.
+- Adding to the parts that an ended run is recorded as taking.
+- Changing a position's kit or label, or a part's SKU. Their approvals would stay active.
 
 Only tested:
 - That the routes accept valid changes, and cancel just the approvals that they should. src/model.tests runs generated work on the server and on a plain model, and compares the searches, approvals, lists, slips, stock and runs after each step.
