@@ -5,7 +5,8 @@ import server/scenarios { Reply }
 import ./scenes {
   conflict, post_cancel, post_repeat, post_run, put_packed, put_part, put_position, with_server,
 }
-import ./workshop { Workshop, ceramic, joined, needs, set_up_workshop }
+import ./workshop { Workshop, ceramic, joined, needs, set_up_polarized_workshop, set_up_workshop }
+import ./written { WrittenSpec }
 
 with scenarios
 with Keys, KeyChecks = scenes.server_keys()
@@ -276,5 +277,72 @@ test "a run isn't repeated if a new usual part leaves its slip naming the wrong 
     expect put_position(eve, shop.c1, 2, shop.t, needs()).status() == 200
     _ = team.approve(shop.c1, shop.s, 3)
     shop.expect_repeatable(timer)
+  })
+}
+
+// ## Wording that's no longer true
+
+fn Workshop.correct_and_approve_s(self, corrected: WrittenSpec) {
+  expect put_part(@team.buyer, @s, corrected).status() == 200
+  for position in [@c1, @c2] { _ = @team.approve(position, @s) }
+}
+
+test "a slip isn't repeated if it's wrong about whether its part is polarized" {
+  with_server(() => {
+    shop = set_up_polarized_workshop()
+    pat = shop.team.packer
+    first = post_run(pat, shop.timer, 10)
+    shop.correct_and_approve_s(WrittenSpec { ..ceramic(), kind: :polarized_capacitor })
+    expect conflict(post_repeat(pat, 1, 5)) == "list_outdated"
+    expect conflict(post_repeat(pat, 1, 251)) == "not_available"
+    expect shop.listed("") == "1" and shop.figures(shop.s)[1] == 0
+
+    second = post_run(pat, shop.timer, 5)
+    expect second.status() == 201
+    expect second.text_at("correction_slip").contains("This part is polarized.")
+
+    shop.correct_and_approve_s(ceramic())
+    expect conflict(post_repeat(pat, second.int_at("id"), 5)) == "list_outdated"
+    again = post_repeat(pat, 1, 5)
+    expect again.status() == 201 and has_same_slip(again, first)
+    expect shop.figures(shop.s)[1] == 10
+  })
+}
+
+test "a list is only repeated while its part has the spec and description that it shows" {
+  with_server(() => {
+    shop = set_up_polarized_workshop()
+    (bo, pat) = (shop.team.buyer, shop.team.packer)
+    expect put_packed(pat, shop.team.start_run(shop.siren, 10), 10).status() == 200
+    for (corrected, description) in [
+      (ceramic(), "blue"),
+      (WrittenSpec { ..ceramic("110nF"), tolerance: "5%" }, ""),
+    ] {
+      expect put_part(bo, shop.s, corrected, description).status() == 200
+      expect conflict(post_repeat(pat, 1, 5)) == "list_outdated"
+    }
+
+    expect put_part(bo, shop.s, ceramic("0.1 µF")).status() == 200
+    expect post_repeat(pat, 1, 5).status() == 201
+  })
+}
+
+test "a slip is only repeated while it names each position's usual part" {
+  with_server(() => {
+    shop = set_up_polarized_workshop()
+    (team, pat) = (shop.team, shop.team.packer)
+    expect put_packed(pat, team.start_run(shop.timer, 10), 10).status() == 200
+    expect put_part(team.buyer, shop.u, ceramic(), "disc").status() == 200
+    again = post_repeat(pat, 1, 5)
+    expect again.status() == 201 and not again.contains("disc")
+
+    same_needs = needs(kind: :polarized_capacitor)
+    expect put_position(team.engineer, shop.c1, 1, shop.t, same_needs).status() == 200
+    _ = team.approve(shop.c1, shop.s, 2)
+    expect conflict(post_repeat(pat, 1, 5)) == "list_outdated"
+
+    expect put_position(team.engineer, shop.c1, 2, shop.u, same_needs).status() == 200
+    _ = team.approve(shop.c1, shop.s, 3)
+    expect post_repeat(pat, 1, 5).status() == 201
   })
 }

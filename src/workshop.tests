@@ -1,6 +1,7 @@
 // The starting point of the owner's examples of packing runs.
 import json
 import server/scenarios { Reply }
+import ./fit { Kind }
 import ./scenes { Team, hire_team }
 import ./written { WrittenRequirements, WrittenSpec }
 
@@ -22,9 +23,9 @@ pub fn ceramic(value: Str = "100nF") -> WrittenSpec {
   WrittenSpec { kind: :capacitor, value, tolerance: "10%", rating: "50V", lead_spacing: "5mm" }
 }
 
-pub fn needs(min_value: Str = "80nF") -> WrittenRequirements {
+pub fn needs(min_value: Str = "80nF", kind: Kind = :capacitor) -> WrittenRequirements {
   WrittenRequirements {
-    kind: :capacitor,
+    kind,
     min_value,
     max_value: "120nF",
     min_rating: "25V",
@@ -32,17 +33,20 @@ pub fn needs(min_value: Str = "80nF") -> WrittenRequirements {
   }
 }
 
-pub fn set_up_workshop() -> Workshop {
+// The positions ask for `kind`. The parts are all plain capacitors.
+pub fn set_up_workshop(kind: Kind = :capacitor, stock_of_t: Int = 300) -> Workshop {
   team = hire_team()
   u = team.add_part("U", ceramic(), 0)
-  (s, t) = (team.add_part("S", ceramic(), 500), team.add_part("T", ceramic(), 300))
+  (s, t) = (team.add_part("S", ceramic(), 500), team.add_part("T", ceramic(), stock_of_t))
   (timer, siren) = (team.add_kit("Timer"), team.add_kit("Siren"))
-  c1 = team.add_position(timer, "C1", u, needs())
-  c2 = team.add_position(timer, "C2", u, needs())
-  c9 = team.add_position(siren, "C9", s, needs())
+  c1 = team.add_position(timer, "C1", u, needs(kind: kind))
+  c2 = team.add_position(timer, "C2", u, needs(kind: kind))
+  c9 = team.add_position(siren, "C9", s, needs(kind: kind))
   for position in [c1, c2] { _ = team.approve(position, s) }
   Workshop { team, u, s, t, timer, siren, c1, c2, c9 }
 }
+
+pub fn set_up_polarized_workshop() -> Workshop { set_up_workshop(:polarized_capacitor, 0) }
 
 // The part's stock, what's reserved and what's available.
 pub fn Workshop.figures(self, part: Int) -> List<Int> {
