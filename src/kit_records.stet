@@ -9,8 +9,10 @@ import ./approvals { Approval }
 import ./fit
 import ./kits { Boxes }
 import ./packing { Plan, Shortage, Slot }
-import ./parts { Part }
+import ./packing_list { CorrectionView, LineView }
+import ./parts { Part, PartFacts }
 import ./positions { Position }
+import ./written { WrittenSpec }
 
 pub type KitRecords { positions: List<Position>, approvals: List<Approval>, parts: List<Part> }
 
@@ -138,6 +140,29 @@ pub fn KitRecords.allows_with_slip(self, placements: [Placement], on_slip: [Text
   }
 
   differing == Set.of(on_slip)
+}
+
+// A list and its slip show each part that's taken as it is now, and "In place of" names the
+// position's usual part.
+pub spec fn KitRecords.is_truly_shown(
+  self,
+  lines: [LineView<PartFacts>],
+  corrections: [CorrectionView<PartFacts>],
+) -> Bool {
+  (every line in lines { @has_part_like(line.part) }) and every correction in corrections {
+    @has_part_like(correction.use) and any position in @positions {
+      position.label == correction.position and position.usual_part_id == correction.in_place_of.id
+    }
+  }
+}
+
+// Revisions aren't compared, since a part that's been changed back is the same again.
+spec fn KitRecords.has_part_like(self, shown: PartFacts) -> Bool {
+  any part in @parts {
+    part.id == shown.id
+      and part.description == shown.description
+      and WrittenSpec.of(part.spec) == shown.spec
+  }
 }
 
 spec fn KitRecords.may_place(self, part_id: Id<Parts>, position: Position) -> Bool {

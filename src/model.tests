@@ -69,12 +69,15 @@ data Place {
   history: List<Consent> = [],
 }
 
-// `takes` has the part for each label. `list` and `printed` are as they were shown at the start.
+// `takes` has the part for each label. `list` and `printed` are as they were shown at the start,
+// when the parts were like `bins` and `usuals` had each label's usual part.
 data Batch {
   id: Int,
   kit: Int,
   boxes: Int,
   takes: Map<Text, Int>,
+  bins: List<Bin>,
+  usuals: Map<Text, Index>,
   list: Text,
   printed: Text,
   packed: Int = 0,
@@ -298,7 +301,17 @@ fn Shop.start(edit self, kit: Int, boxes: Int) {
     for label in labels { takes[label] = part }
   }
 
-  @batches.push(Batch { id: reply.int_at("id"), kit, boxes, takes, list: list_of(reply), printed })
+  usuals = Map.of(@places_where(place => place.kit == kit), place => (place.label, place.usual))
+  @batches.push(Batch {
+    id: reply.int_at("id"),
+    kit,
+    boxes,
+    takes,
+    bins: @bins,
+    usuals,
+    list: list_of(reply),
+    printed,
+  })
 }
 
 fn Shop.repeat(edit self, at: Int, boxes: Int) {
@@ -317,7 +330,11 @@ fn Shop.repeat(edit self, at: Int, boxes: Int) {
   on_slip = texts(before, "corrections", ".position")
   is_right = places.size == earlier.takes.size and places.all(place => {
     part = earlier.takes[place.label]
-    @may_pack(place, part) and on_slip.has(place.label) == (part != place.usual)
+    (then, now) = (earlier.bins[part], @bins[part])
+    @may_pack(place, part)
+      and on_slip.has(place.label) == (part != place.usual)
+      and (then.variety, then.wording) == (now.variety, now.wording)
+      and earlier.usuals[place.label] == place.usual
   })
 
   if not is_right {
@@ -347,8 +364,8 @@ fn Shop.repeat(edit self, at: Int, boxes: Int) {
     expect rows[line] == "{per_box} {per_box * boxes} {rest}"
   }
 
-  Batch { kit, takes, .. } = earlier
-  @batches.push(Batch { id, kit, boxes, takes, list: list_of(reply), printed })
+  Batch { kit, takes, bins, usuals, .. } = earlier
+  @batches.push(Batch { id, kit, boxes, takes, bins, usuals, list: list_of(reply), printed })
 }
 
 // The rows of a printed list's table, without their padding.
@@ -655,13 +672,14 @@ test "the server agrees with the model through a day of repeats" {
     for _ in 0..40 {
       (at, part) = (rng.below(4), rng.below(4))
       shop.take(:start(at, 0))
-      shop.take(match rng.below(10) {
+      shop.take(match rng.below(11) {
         0 => :withdraw(at)
         1 => :remove_and_add(at)
         2..=4 => :revise(at, part, Need.all[rng.below(Need.all.size)])
         5 => :correct(part, Variety.all[rng.below(Variety.all.size)])
         6 => :restock(part, 0)
         7 => :cancel(0)
+        8 => :describe(part, Wording.all[rng.below(Wording.all.size)])
         else => :report(rng.below(2), 1)
       })
 

@@ -197,7 +197,8 @@ fn start_run(
 
 fn start(packer: Packer, edit tx: Tx, kit_id: Id<Kits>, boxes: Boxes) -> Run {
   kit = kits.find(edit tx, kit_id)
-  plan = kit_records.load(edit tx, kit_id).plan(boxes)
+  records = kit_records.load(edit tx, kit_id)
+  plan = records.plan(boxes)
   if plan.picks.is_empty() {
     fail error.conflict("the kit has no positions", code: "no_positions")
   }
@@ -210,7 +211,7 @@ fn start(packer: Packer, edit tx: Tx, kit_id: Id<Kits>, boxes: Boxes) -> Run {
 
   placements =
     plan.picks.map(pick => Placement { position_id: pick.position.id, part_id: pick.part.id })
-  open_run(packer, edit tx, kit, boxes, list, placements)
+  open_run(packer, edit tx, kit, boxes, list, placements, proof_only(records))
 }
 
 data NotAvailable { sku: Text }
@@ -239,7 +240,7 @@ fn repeat_run(
 }
 
 fn repeat(packer: Packer, edit tx: Tx, id: Id<Runs>, boxes: Boxes) -> Run {
-  claim before open_run(_, _, _, _, _, saved) {
+  claim before open_run(_, _, _, _, _, saved, _) {
     KitRecords.allows_with_slip(_, saved, _) returned true
   }
 
@@ -254,7 +255,15 @@ fn repeat(packer: Packer, edit tx: Tx, id: Id<Runs>, boxes: Boxes) -> Run {
   on_slip = earlier.corrections.value.map(correction => correction.position)
   if not records.allows_with_slip(placements, on_slip) { fail outdated() }
 
-  open_run(packer, edit tx, kit, boxes, RunList { ..earlier, lines: AsText(lines) }, placements)
+  open_run(
+    packer,
+    edit tx,
+    kit,
+    boxes,
+    RunList { ..earlier, lines: AsText(lines) },
+    placements,
+    proof_only(records),
+  )
 }
 
 fn outdated() -> error.Error {
@@ -289,7 +298,10 @@ fn open_run(
   boxes: Boxes,
   list: RunList,
   placements: [Placement],
+  records: ProofOnly<KitRecords>,
 ) -> Run {
+  proved require records.is_truly_shown(list.lines.value, list.corrections.value)
+
   run = row.required(tx.execute_one<Run>("""
     insert into {packer.runs()} (kit_id, boxes, started_by)
     values ({kit.id}, {boxes}, {packer.account_id}) returning *
