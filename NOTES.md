@@ -1,8 +1,7 @@
 # Notes
 
 ## Open questions about the spec
-- **Should a repeat be refused when its list is no longer right for the kit?** The ticket only refuses one for lack of parts, but rules 1, 3, 4, 6 and 13 outrank it. So a repeat gets 409 `list_outdated` if the kit's labels are no longer just those on the list, a part no longer fits, a substitute isn't actively approved, or a new usual part means that the slip names the wrong positions.
-- **Should it also be refused when only its wording is out of date?** No rule forbids that, so it's accepted, word for word. A part that it takes may have been corrected since, so long as it still fits and, if it's a substitute, has been approved again. The list and slip then show its old spec and description, with no warning if it has become polarized. Likewise, "In place of" may name a position's former usual part.
+None.
 
 ## Rules that must always hold
 1. No part is offered, approved or packed for a position unless its whole tolerance range lies inside the allowed range, its rating is at least the minimum, and its kind and lead spacing are right.
@@ -21,6 +20,7 @@
 14. A run's list and slip never change.
 15. A repeat has the same part in each position, and the same slip, as the run that it repeats.
 16. Repeating a run never changes that run.
+17. When a run starts, repeat or not, its list and slip describe each part that it takes as that part is then, and "In place of" names the position's usual part.
 
 ## Other rules
 - Lead spacing has to match exactly, so 2.5 mm isn't 2.54 mm.
@@ -51,6 +51,7 @@
 - A report for a run that has ended gets `run_ended`, even if it repeats the total that finished the run. A negative total gets `bad_count`.
 - A run shows `stopped_because`, `ended_at` and `correction_slip` as null when it has none. The first line of its text says "boxes" even for one.
 - A repeat is judged by the kit as it is now, and not by why the earlier run ended. So a substitute that's been approved again can be repeated. So can a position that's been removed and added again, if its label is written just as it was.
+- A part that's been changed and changed back can be repeated. The repeat's `lines` and `corrections` then show the `revision` that the earlier run did.
 - A repeat that's both short of parts and outdated gets `not_available`. What the earlier run still reserves isn't available to its repeat.
 - A run counts as taking a part in any status, even if no box was packed. A usual part that was substituted everywhere isn't taken.
 - A list of runs gets 404 for a `kit_id` or `part_id` that doesn't exist, so that a mistyped id isn't taken for a part that was never packed.

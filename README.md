@@ -122,7 +122,7 @@ A list has up to 100 `items`. Pass its `next` as `after` to get more. An error h
 | Code | Why |
 |-|-|
 | `not_available` | A part hasn't enough available. The message gives the SKU of the first such line |
-| `list_outdated` | The kit's labels have changed, a part no longer fits, a substitute isn't actively approved, or the slip would name the wrong positions |
+| `list_outdated` | The kit's labels have changed, a part no longer fits, a substitute isn't actively approved, or the slip would name the wrong positions. Or a part that it takes has another spec or description than its line shows, or an "In place of" names a part that's no longer that position's usual one |
 
 ## What's proved, and what isn't
 
@@ -138,6 +138,8 @@ Proved, for every input:
   - That an approval is also for the part's current revision isn't proved. The database checks that, as below.
 - **Runs.** A reported total is accepted exactly when the run is open and the total is from its last one up to its boxes. Only the difference counts as newly packed. When a part's stock is set, the runs that are chosen to stay open fit in it, and are as many of the oldest as can.
   - Only tested: that a run saves and reserves the parts on its list, the changes to stock, and which runs a withdrawal, a correction or a change of positions stops.
+- **True lists.** A run, repeat or not, is only saved if its `lines` and `corrections` have the spec and description that each part that it takes has then, and each `in_place_of` is its position's usual part. For a repeat, that's because it's checked on every call, as below.
+  - Only tested: that different specs are never written alike, and that the printed list and slip say what the `lines` and `corrections` do.
 - **Repeats.** An earlier list is only used if it has exactly the kit's labels, and each position then gets the part that the list has for its label.
   - Only tested: copying the lines and slip, refusing a repeat that's short of parts, and leaving the earlier run as it was.
 
@@ -152,9 +154,10 @@ Checked on every report that adds boxes (`KitRecords.allows`):
 - The run has one part for each of the kit's positions as they are then. It fits, and is the usual part or is actively approved there.
 - A report that failed the check would get a 500, and record nothing. That a spoiled run is always stopped before that can happen is only tested.
 
-Checked on every repeat, before it's saved (`KitRecords.allows_with_slip`):
-- It passes the check for a report, above. Its corrections name just the positions whose part isn't the usual one at that moment. Otherwise it gets `list_outdated`.
-- Its wording isn't checked. If a part has been corrected since the earlier run, the list and slip still show the old spec, with no warning if the part is now polarized. "In place of" may name a former usual part.
+Checked on every repeat, before it's saved (`KitRecords.allows_with_slip` and `agrees_with`):
+- It passes the check for a report, above. Its corrections name just the positions whose part isn't the usual one at that moment.
+- Each part that it takes still has the spec and description that are shown for it, and each "In place of" names that position's usual part. The wording of a usual part that it doesn't take isn't checked.
+- A repeat that fails either check gets `list_outdated`.
 
 Checked by the database, whichever route or program writes:
 - No approval is active for a part that doesn't fit, or for any but the current revisions of its position and its part.

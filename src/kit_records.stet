@@ -142,6 +142,27 @@ pub fn KitRecords.allows_with_slip(self, placements: [Placement], on_slip: [Text
   differing == Set.of(on_slip)
 }
 
+// Whether an earlier run's list and slip could be printed again without misleading anyone.
+pub fn KitRecords.agrees_with(
+  self,
+  lines: [LineView<PartFacts>],
+  corrections: [CorrectionView<PartFacts>],
+) -> Bool {
+  claim if result { @is_truly_shown(lines, corrections) }
+
+  parts_by_id = Map.of(@parts, part => (part.id, part))
+  usual_parts = Map.of(@positions, position => (position.label, position.usual_part_id))
+  lines.all(line => is_current(line.part, parts_by_id)) and corrections.all(correction => {
+    is_current(correction.use, parts_by_id)
+      and usual_parts.get(correction.position) == correction.in_place_of.id
+  })
+}
+
+fn is_current(shown: PartFacts, parts_by_id: Map<Id<Parts>, Part>) -> Bool {
+  part = parts_by_id.get(shown.id) else return false
+  part.description == shown.description and WrittenSpec.of(part.spec) == shown.spec
+}
+
 // A list and its slip show each part that's taken as it is now, and "In place of" names the
 // position's usual part.
 pub spec fn KitRecords.is_truly_shown(

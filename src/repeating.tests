@@ -207,7 +207,10 @@ test "a substitute whose approval has ended isn't repeated until it's approved a
       0 => shop.withdraw_first(shop.c2)
       1 => expect put_position(team.engineer, shop.c2, 1, shop.u, needs("70nF")).status() == 200
       else => {
-        expect put_part(team.buyer, shop.s, ceramic(), "Y5V").status() == 200
+        for description in ["Y5V", ""] {
+          expect put_part(team.buyer, shop.s, ceramic(), description).status() == 200
+        }
+
         _ = team.approve(shop.c1, shop.s)
       }
     }
@@ -218,13 +221,23 @@ test "a substitute whose approval has ended isn't repeated until it's approved a
   })
 }
 
-test "a usual part that's been corrected is only repeated if it still fits" {
+test "a usual part that's been corrected in any way is only repeated once it's changed back" {
   with_server(() => {
     shop = set_up_workshop()
     run = shop.open_or_packed_run(shop.siren)
-    expect put_part(shop.team.buyer, shop.s, ceramic("1uF")).status() == 200
-    shop.expect_outdated(run)
-    expect put_part(shop.team.buyer, shop.s, ceramic("101nF")).status() == 200
+    for corrected in [
+      ceramic("1uF"),
+      ceramic("101nF"),
+      ceramic("100.000001nF"),
+      WrittenSpec { ..ceramic(), tolerance: "-10/+9.9999%" },
+      WrittenSpec { ..ceramic(), rating: "63V" },
+      WrittenSpec { ..ceramic(), lead_spacing: "5.08mm" },
+    ] {
+      expect put_part(shop.team.buyer, shop.s, corrected).status() == 200
+      shop.expect_outdated(run)
+    }
+
+    expect put_part(shop.team.buyer, shop.s, ceramic()).status() == 200
     shop.expect_repeatable(run)
   })
 }
@@ -274,7 +287,7 @@ test "a run isn't repeated if a new usual part leaves its slip naming the wrong 
     expect put_position(eve, shop.c1, 1, shop.s, needs()).status() == 200
     shop.expect_outdated(timer)
 
-    expect put_position(eve, shop.c1, 2, shop.t, needs()).status() == 200
+    expect put_position(eve, shop.c1, 2, shop.u, needs()).status() == 200
     _ = team.approve(shop.c1, shop.s, 3)
     shop.expect_repeatable(timer)
   })

@@ -93,6 +93,25 @@ test "a repeat that races a change is stopped by it, or is refused after it" {
   })
 }
 
+// The corrected part still fits, and needs no approval, so only the list's wording is spoiled.
+test "a repeat that races a usual part's correction never stays open with the old description" {
+  set_time_limit(5m)
+  with_server(() => {
+    shop = set_up_workshop()
+    expect post_cancel(shop.team.packer, shop.team.start_run(shop.siren, 100)).status() == 200
+    replies = race(
+      at => if at == 0 { Change.correct.send(shop) } else { post_repeat(shop.team.packer, 1, 100) },
+      pace: 600ms,
+    )
+    expect replies[0].status() == 200 and shop.figures(shop.s)[1] == 0
+    expect if replies[1].status() == 201 {
+      shop.state(replies[1].int_at("id")) == "stopped for part_corrected"
+    } else {
+      conflict(replies[1]) == "list_outdated"
+    }
+  })
+}
+
 test "a report that races a change is recorded before the run stops, or not at all" {
   set_time_limit(5m)
   with_server(() => {

@@ -254,6 +254,7 @@ fn repeat(packer: Packer, edit tx: Tx, id: Id<Runs>, boxes: Boxes) -> Run {
   placements = records.place(parts_by_label(lines)) else fail outdated()
   on_slip = earlier.corrections.value.map(correction => correction.position)
   if not records.allows_with_slip(placements, on_slip) { fail outdated() }
+  if not records.agrees_with(lines, earlier.corrections.value) { fail outdated() }
 
   open_run(
     packer,
