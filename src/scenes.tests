@@ -141,6 +141,11 @@ pub fn put_position(
   client.put("/positions/{id}", body.put("requirements", needs).finish())
 }
 
+pub fn put_correction(client: TestClient, id: Int, revision: Int, part: WrittenSpec, description: Str = "") -> Reply {
+  body = json.object().put("revision", revision).put("description", description)
+  client.put("/parts/{id}", body.put("spec", part).finish())
+}
+
 pub fn put_part(client: TestClient, id: Int, part: WrittenSpec, description: Str = "") -> Reply {
   client.put(
     "/parts/{id}",

@@ -1,0 +1,64 @@
+// Buyers correct parts, and say which revision they read.
+import json
+import keys { KeyChecks }
+import tasks
+import server/scenarios
+import ./scenes { conflict, post_run, put_correction, with_server }
+import ./workshop { ceramic, joined, set_up_polarized_workshop }
+import ./written { WrittenSpec }
+
+with scenarios
+with Keys, KeyChecks = scenes.server_keys()
+
+test "a buyer can't undo a correction that they haven't read" {
+  with_server(() => {
+    shop = set_up_polarized_workshop()
+    (bo, al) = (shop.team.buyer, scenes.hire("Al", :buyer))
+    weaker = WrittenSpec { ..ceramic(), rating: "16V" }
+    corrected = put_correction(al, shop.s, 1, weaker)
+
+    unsaid = json.object().put("description", "blue").put("spec", ceramic()).finish()
+    expect bo.put("/parts/{shop.s}", unsaid).status() == 400
+    expect corrected.status() == 200 and corrected.int_at("revision") == 2
+    for revision in [1, 3] {
+      expect conflict(put_correction(bo, shop.s, revision, ceramic(), "blue"))
+        == "stale_part_revision"
+    }
+
+    stored = bo.get("/parts/{shop.s}")
+    expect stored.text_at("spec.rating") == "16 V" and stored.body == corrected.body
+    expect conflict(post_run(shop.team.packer, shop.siren, 1)) == "shortage"
+
+    expect conflict(put_correction(bo, shop.s, 1, weaker)) == "stale_part_revision"
+    same = put_correction(bo, shop.s, 2, weaker)
+    expect same.status() == 200 and same.body == corrected.body
+  })
+}
+
+test "a refused correction changes nothing, and just one of five that arrive together is saved" {
+  with_server(() => {
+    shop = set_up_polarized_workshop()
+    (bo, run) = (shop.team.buyer, shop.team.start_run(shop.siren, 10))
+    expect conflict(put_correction(bo, shop.s, 2, ceramic(), "blue")) == "stale_part_revision"
+    expect shop.state(run) == "open"
+    for position in [shop.c1, shop.c2] {
+      expect joined(bo.get("/positions/{position}/approvals"), "items", "status") == "active"
+    }
+
+    shop.team.set_stock(shop.s, 400)
+    buyers = List.filled_by(5, at => {
+      scenes.hire("Buyer {at}", :buyer).with_header("idempotency-key", "k{at}")
+    })
+
+    replies = tasks.map_index(5, at => put_correction(buyers[at], shop.s, 1, ceramic(), "lot {at}"))
+    winner = replies.find_where(reply => reply.status() == 200) else panic("one is saved")
+    for at, reply in replies {
+      if at != winner { expect conflict(reply) == "stale_part_revision" }
+    }
+
+    stored = bo.get("/parts/{shop.s}")
+    expect stored.int_at("revision") == 2 and stored.text_at("description") == "lot {winner}"
+    again = put_correction(buyers[winner], shop.s, 1, ceramic(), "lot {winner}")
+    expect again.status() == 200 and again.body == replies[winner].body
+  })
+}
