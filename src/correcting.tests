@@ -2,7 +2,7 @@
 import json
 import keys { KeyChecks }
 import tasks
-import server/scenarios
+import server/scenarios { set_peer, wait }
 import ./scenes { conflict, post_run, put_correction, with_server }
 import ./workshop { ceramic, joined, set_up_polarized_workshop }
 import ./written { WrittenSpec }
@@ -60,5 +60,64 @@ test "a refused correction changes nothing, and just one of five that arrive tog
     expect stored.int_at("revision") == 2 and stored.text_at("description") == "lot {winner}"
     again = put_correction(buyers[winner], shop.s, 1, ceramic(), "lot {winner}")
     expect again.status() == 200 and again.body == replies[winner].body
+  })
+}
+
+// What one of three buyers does in a round. Those who correct do so at the same moment, from what
+// they last read.
+type Move = rest | read_again | correct | read_and_correct
+
+test "no correction is saved over one that its buyer hasn't read" (rounds: [[Move; 3]; 5]) {
+  with_server(() => {
+    team = scenes.hire_team()
+    id = team.add_part("S", ceramic(), 5)
+    (path, buyers) = ("/parts/{id}", List.filled_by(3, at => scenes.hire("Buyer {at}", :buyer)))
+    var seen = buyers.map(buyer => buyer.get(path))
+    for round, moves in rounds {
+      for at, move in moves {
+        if move is :read_again | :read_and_correct { seen[at] = buyers[at].get(path) }
+      }
+
+      before = team.packer.get(path).body
+      senders = [0, 1, 2].filter(at => moves[at] is :correct | :read_and_correct)
+      replies = tasks.map(senders, at => {
+        put_correction(buyers[at], id, seen[at].int_at("revision"), ceramic(), "{round} by {at}")
+      })
+
+      // Each correction is a change, so whoever is saved first leaves the rest out of date.
+      var stored = copy before
+      for place, reply in replies {
+        if reply.status() == 200 {
+          expect seen[senders[place]].body == stored
+          stored = reply.body
+        } else {
+          expect conflict(reply) == "stale_part_revision"
+        }
+      }
+
+      expect team.packer.get(path).body == stored
+      expect (stored != before) == senders.any(at => seen[at].body == before)
+    }
+  })
+}
+
+// The database is only slow until the second call begins, so that can overtake the first at any
+// statement.
+test "whichever of two corrections overtakes the other, just one is saved" {
+  with_server(() => {
+    team = scenes.hire_team()
+    (id, buyers) = (team.add_part("S", ceramic(), 5), [team.buyer, scenes.hire("Al", :buyer)])
+    head_start = 100ms + 200ms * each(0..12)
+    set_peer("sql", :slow(200ms))
+    replies = tasks.map_index(2, at => {
+      if at == 0 { return put_correction(buyers[at], id, 1, ceramic(), "blue") }
+      wait(head_start)
+      set_peer("sql", :ok)
+      put_correction(buyers[at], id, 1, ceramic("1uF"))
+    })
+
+    winner = if replies[0].status() == 200 { 0 } else { 1 }
+    expect conflict(replies[1 - winner]) == "stale_part_revision"
+    expect team.packer.get("/parts/{id}").body == replies[winner].body
   })
 }
