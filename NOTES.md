@@ -21,6 +21,7 @@ None.
 15. A repeat has the same part in each position, and the same slip, as the run that it repeats.
 16. Repeating a run never changes that run.
 17. When a run starts, repeat or not, its list and slip describe each part that it takes as that part is then, and "In place of" names the position's usual part.
+18. No correction is saved over one that its buyer hasn't read, even when they arrive together.
 
 ## Other rules
 - Lead spacing has to match exactly, so 2.5 mm isn't 2.54 mm.
@@ -36,6 +37,7 @@ None.
 - A part's revision starts at 1, and goes up by one with each correction that changes its spec, its description or both. Setting its stock doesn't change it.
 - Any change to a description cancels that part's approvals, even a typo or a space. Sending the same description and spec, in any units, cancels nothing. Correcting a usual part leaves its substitutes' approvals alone.
 - An approval is refused for a stale position first, then for a stale part, and then for any other conflict.
+- A correction with a stale `revision` gets 409 even if the rest matches what's stored, or its quantities can't be read.
 - Parts that were stored before there were revisions are at revision 1, and keep their active approvals.
 - A part can be approved while it's out of stock. A position's usual part can't be approved as its substitute.
 - An approval stays active after its engineer's token is revoked.

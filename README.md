@@ -77,8 +77,8 @@ Each needs a bearer token, apart from `GET /healthz`, which doesn't ask the data
 | `GET /accounts` | admin | Lists them |
 | `POST`, `DELETE /accounts/:id/token` | admin | Replaces or revokes a token |
 | `POST /parts` | buyer | Takes `sku`, `spec`, `stock` and an optional `description` |
-| `PUT /parts/:id/stock` | buyer | Sets `stock`, the count on the shelf |
-| `PUT /parts/:id` | buyer | Corrects `description` and `spec`. A change to either adds one to the part's `revision`, and cancels its approvals |
+| `PUT /parts/:id/stock` | buyer | Sets `stock`, the count on the shelf. It needs no revision |
+| `PUT /parts/:id` | buyer | Takes `description`, `spec` and the `revision` that was read. If that isn't current, it's a 409 with `stale_part_revision`, and nothing changes. A new description or spec adds one to the part's `revision`, and cancels its approvals |
 | `GET /parts`, `/parts/:id` | all | A part shows its `stock`, what's `reserved` for open runs, and the rest as `available`. The list can be narrowed by `sku` or `max_stock` |
 | `GET /parts/:id/substitutes` | all | Searches, as described below |
 | `POST /kits` | engineer | Takes `name` |
@@ -108,7 +108,7 @@ A list has up to 100 `items`. Pass its `next` as `after` to get more. An error h
 
 **A packing list** is the same for every box, and uses as few substitutes as the available stock allows. So the usual part returns by itself once it's back in stock. If some position can't be filled, the reply is a 409 that lists those in `unfilled`.
 
-**A run** is `open` until it's `packed`, `canceled` or `stopped`. After that, reporting or canceling it is a 409 with `run_ended`. An engineer's or a buyer's change always goes through, and stops the open runs that it spoils. `stopped_because` says why:
+**A run** is `open` until it's `packed`, `canceled` or `stopped`. After that, reporting or canceling it is a 409 with `run_ended`. A run never blocks an engineer's or a buyer's change, which stops the open runs that it spoils. `stopped_because` says why:
 
 | Reason | What happened |
 |-|-|
@@ -174,6 +174,7 @@ No route does the following, but the database doesn't stop another program from:
 Only tested:
 - That the routes accept valid changes, and cancel just the approvals that they should. src/model.tests runs generated work on the server and on a plain model, and compares the searches, approvals, lists, slips, stock and runs after each step.
 - Who may do what, that a token is never stored or logged, that nothing is saved with one that's been revoked, and requests that race or are retried.
+- That a correction is only saved over the revision that its buyer read, even when several arrive together.
 - That parts and approvals which were stored before there were revisions or runs still work.
 - That SKUs, labels and kits' names are unique whatever their case. Those tests need a Postgres that's built with ICU.
 - The largest kit, and fifty like it, beside a catalog of 100,000 parts, in test/largest.py. That starting, reporting, stopping and repeating a run of the largest kit each take under two seconds, in test/largest_run.py. Both need Python and psql.

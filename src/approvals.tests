@@ -322,7 +322,8 @@ test "an approval that races a correction never stays active" {
       if at == approver {
         post_approval(bench.team.engineer, bench.position, bench.spare).status()
       } else {
-        put_part(bench.team.buyer, bench.spare, capacitor(:capacitor, "2uF")).status()
+        scenes.put_correction(bench.team.buyer, bench.spare, 1, capacitor(:capacitor, "2uF"))
+          .status()
       }
     })
 
@@ -347,7 +348,7 @@ test "whichever of an approval and a correction overtakes the other, it never st
       if at == approver {
         post_approval(bench.team.engineer, bench.position, bench.spare)
       } else {
-        put_part(bench.team.buyer, bench.spare, resistor("1k", "1%"), "wirewound")
+        scenes.put_correction(bench.team.buyer, bench.spare, 1, resistor("1k", "1%"), "wirewound")
       }
     })
 

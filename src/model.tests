@@ -8,7 +8,7 @@ import server/scenarios { Reply }
 import ./fit { Kind }
 import ./scenes {
   Team, conflict, hire_team, post_approval, post_cancel, post_repeat, post_run, put_packed,
-  put_part, put_position, with_server,
+  put_correction, put_position, with_server,
 }
 import ./written { WrittenRequirements, WrittenSpec }
 
@@ -150,6 +150,7 @@ type Step =
   | restock(Index, Pieces)
   | correct(Index, Variety)
   | describe(Index, Wording)
+  | correct_unread(Index, Variety)  // With the revision before the part's current one.
   | revise(Index, Index, Need)
   | remove_and_add(Index)
   | start(Index, Index)    // A run of that position's kit, for one more box than the second says.
@@ -234,6 +235,11 @@ fn Shop.take(edit self, step: Step) {
     }
     :correct(part, variety) => @correct(part, variety, @bins[part].wording)
     :describe(part, wording) => @correct(part, @bins[part].variety, wording)
+    :correct_unread(part, variety) => {
+      Bin { id, revision, .. } = @bins[part]
+      reply = put_correction(@team.buyer, id, revision - 1, variety.spec())
+      expect conflict(reply) == "stale_part_revision"
+    }
     :revise(at, usual, need) => {
       edit place = @places[at]
       reply =
@@ -404,7 +410,8 @@ fn Shop.report(edit self, at: Int, total: Int) {
 
 fn Shop.correct(edit self, part: Index, variety: Variety, wording: Wording) {
   edit bin = @bins[part]
-  expect put_part(@team.buyer, bin.id, variety.spec(), wording.text).status() == 200
+  expect put_correction(@team.buyer, bin.id, bin.revision, variety.spec(), wording.text).status()
+    == 200
   if (variety, wording) == (bin.variety, bin.wording) { return }
   (bin.variety, bin.wording, bin.revision) = (variety, wording, bin.revision + 1)
   for edit place in @places { place.cancel(approved => approved == part) }

@@ -114,7 +114,7 @@ test "a list that races a correction is from before it or after it" {
       if at == packer {
         blinky.list()
       } else {
-        put_part(blinky.team.buyer, blinky.spare, resistor("1k"))
+        scenes.put_correction(blinky.team.buyer, blinky.spare, 1, resistor("1k"))
       }
     })
 

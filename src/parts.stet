@@ -83,8 +83,8 @@ pub fn Part.facts(self) -> PartFacts {
   }
 }
 
-// An engineer says which revision they read, so that they can't approve a part that a buyer has
-// corrected since.
+// People say which revision they read, so that they can't approve or correct a part that someone
+// else has corrected since.
 pub fn Part.check_revision(self, seen: Int) {
   if seen != @revision {
     fail error.conflict("the part is at revision {@revision}", code: "stale_part_revision")
@@ -133,12 +133,13 @@ fn list_parts(_: SignedIn<User>, filter: Filter, paging: owned.Wanted<100>) -> P
 
 fn show_part(_: SignedIn<User>, edit tx: Tx, id: Id<Parts>) -> PartView { find(edit tx, id).view() }
 
-data Correction is Json { description: Description, spec: WrittenSpec }
+data Correction is Json { revision: Int, description: Description, spec: WrittenSpec }
 
 // A correction is never refused for what it does to a kit, since the record has to match the parts
 // on the shelf. Engineers approved the part as it was described, so they have to look again.
 fn correct_part(buyer: Buyer, edit tx: Tx, id: Id<Parts>, new: Correction) -> PartView {
   current = find(edit tx, id)
+  current.check_revision(new.revision)
   var corrected = Part { ..copy current, description: new.description, spec: new.spec.parse() }
 
   // Writing the same values in other units isn't a change.

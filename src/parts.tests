@@ -67,12 +67,22 @@ test "only buyers change parts" {
   })
 }
 
-test "corrections that arrive together each get a revision of their own" {
+test "corrections that arrive together each get a revision of their own, once they're sent again" {
   with_server(() => {
     team = hire_team()
     id = team.add_part("A", resistor("1k"), 5)
     buyers = [team.buyer, scenes.hire("Bea", :buyer), scenes.hire("Ben", :buyer)]
-    replies = tasks.map_index(3, at => scenes.put_part(buyers[at], id, resistor("2k"), "{at}"))
+    replies = tasks.map_index(3, at => {
+      var reply = scenes.put_correction(buyers[at], id, 1, resistor("2k"), "{at}")
+      for _ in 0..2 {
+        if reply.status() == 200 { break }
+        expect scenes.conflict(reply) == "stale_part_revision"
+        reply = scenes.put_part(buyers[at], id, resistor("2k"), "{at}")
+      }
+
+      reply
+    })
+
     in_order = replies.sorted_by(reply => reply.int_at("revision"))
     expect in_order.map(reply => reply.int_at("revision")) == [2, 3, 4]
     expect team.packer.get("/parts/{id}").body == in_order[2].body

@@ -141,16 +141,20 @@ pub fn put_position(
   client.put("/positions/{id}", body.put("requirements", needs).finish())
 }
 
-pub fn put_correction(client: TestClient, id: Int, revision: Int, part: WrittenSpec, description: Str = "") -> Reply {
+pub fn put_correction(
+  client: TestClient,
+  id: Int,
+  revision: Int,
+  part: WrittenSpec,
+  description: Str = "",
+) -> Reply {
   body = json.object().put("revision", revision).put("description", description)
   client.put("/parts/{id}", body.put("spec", part).finish())
 }
 
+// The client reads the part, and corrects it as it is.
 pub fn put_part(client: TestClient, id: Int, part: WrittenSpec, description: Str = "") -> Reply {
-  client.put(
-    "/parts/{id}",
-    json.object().put("description", description).put("spec", part).finish(),
-  )
+  put_correction(client, id, client.get("/parts/{id}").int_at("revision"), part, description)
 }
 
 pub fn post_run(client: TestClient, kit: Int, boxes: Int) -> Reply {

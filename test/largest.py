@@ -46,7 +46,7 @@ def race_to_approve_and_correct(engineer, buyer, usual):
     path = f"/positions/{position}/approvals"
     for seen in range(1, 101):
         approval = dict(part_id=part, part_revision=seen, revision=1)
-        correction = dict(description=f"batch {seen}", spec=SPEC)
+        correction = dict(revision=seen, description=f"batch {seen}", spec=SPEC)
         with ThreadPoolExecutor(2) as pool:
             approving = pool.submit(send, engineer, "POST", path, approval)
             correcting = pool.submit(call, buyer, "PUT", f"/parts/{part}", correction)
@@ -54,6 +54,21 @@ def race_to_approve_and_correct(engineer, buyer, usual):
         assert (status, reply.get("code")) in [(201, None), (409, "stale_part_revision")], reply
         assert correcting.result()["revision"] == seen + 1
         assert all(item["status"] == "canceled" for item in call(engineer, "GET", path)["items"])
+
+
+def race_to_correct(buyers):
+    part = call(buyers[0], "POST", "/parts", dict(sku="DISPUTED", spec=SPEC, stock=0), 201)["id"]
+    for seen in range(1, 31):
+        def correct(at):
+            correction = dict(revision=seen, description=f"{seen} by {at}", spec=SPEC)
+            return send(buyers[at], "PUT", f"/parts/{part}", correction, key=f"correct {seen}")
+
+        with ThreadPoolExecutor(len(buyers)) as pool:
+            replies = list(pool.map(correct, range(len(buyers))))
+        saved = [reply for status, reply in replies if status == 200]
+        refusals = {(status, reply["code"]) for status, reply in replies if status != 200}
+        assert saved == [call(buyers[0], "GET", f"/parts/{part}")], replies
+        assert saved[0]["revision"] == seen + 1 and refusals == {(409, "stale_part_revision")}, replies
 
 
 def lose_a_common_substitute(buyer, kit):
@@ -73,7 +88,7 @@ def lose_a_common_substitute(buyer, kit):
         assert found["everywhere"]["found"] == CATALOG - POSITIONS
     assert timed_get(buyer, search + "&used_as=usual")["positions"]["items"] == []
 
-    timed(buyer, "PUT", f"/parts/{part}", dict(description="wirewound", spec=SPEC))
+    timed(buyer, "PUT", f"/parts/{part}", dict(revision=1, description="wirewound", spec=SPEC))
     assert timed_get(buyer, search)["positions"]["items"] == []
 
 
@@ -186,6 +201,7 @@ def run():
     lose_a_common_substitute(buyer, kit)
     race_to_add_the_rest(engineers, [hire("buyer") for _ in range(4)], usual)
     race_to_approve_and_correct(engineer, buyer, usual)
+    race_to_correct([hire("buyer") for _ in range(5)])
 
 
 serve(run)

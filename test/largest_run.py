@@ -40,6 +40,11 @@ def figures(token, part):
     return shown["stock"], shown["reserved"]
 
 
+def correction(buyer, part, description):
+    revision = call(buyer, "GET", f"/parts/{part}")["revision"]
+    return dict(revision=revision, description=description, spec=SPEC)
+
+
 def runs_of(token, kit):
     page = call(token, "GET", f"/runs?kit_id={kit}")
     runs = page["items"]
@@ -65,7 +70,7 @@ def time_the_largest_runs(engineer, buyer, packer, kit):
         return engineer, "DELETE", f"/approvals/{approval}", None, 204
 
     def correct(run, part):
-        return buyer, "PUT", f"/parts/{part}", dict(description=f"run {run}", spec=SPEC)
+        return buyer, "PUT", f"/parts/{part}", correction(buyer, part, f"run {run}")
 
     def revise(run, part):
         revision = call(engineer, "GET", "/positions/1")["revision"]
@@ -153,7 +158,7 @@ def pack_in_a_crowd(engineer, buyer):
     def correct():
         for number in range(15):
             part = list(stocks)[number % 3]
-            call(buyer, "PUT", f"/parts/{part}", dict(description=f"{number}", spec=SPEC))
+            call(buyer, "PUT", f"/parts/{part}", correction(buyer, part, f"{number}"))
             time.sleep(0.1)
 
     def add_and_remove():
