@@ -38,3 +38,68 @@ test "a mistyped or empty query is refused, and not answered as another question
     expect shop.listed("part_id={shop.t}") == ""
   })
 }
+
+// Every name that some route takes, and a few that none does.
+const names: [Str] = [
+  "after", "boxes", "kit_id", "limit", "max_stock", "part_id", "show", "sku", "status", "used_as",
+  "id", "Status", "part_id[]", "x",
+]
+
+// This finds each route by itself, including any that's added later. No name can have these values,
+// so a route has to refuse them whether or not it takes the name. One that doesn't has ignored it.
+test "every route refuses each name that it doesn't read, and each empty value" {
+  with_server(() => {
+    shop = set_up_polarized_workshop()
+    _ = shop.team.start_run(shop.siren, 10)
+    routes = scenarios.served_routes().filter(((_, pattern)) => pattern != "/healthz")
+    expect routes.size >= 30
+    for (method, pattern) in routes {
+      path =
+        pattern.split('/').map(step => if step.starts_with(":") { "1" } else { step }).join("/")
+      caller = if path.starts_with("/accounts") { scenes.admin() } else { shop.team.packer }
+      for name in names {
+        needed = if pattern.starts_with("/kits/:id/packing-list") and name != "boxes" {
+          "boxes=1&"
+        } else {
+          ""
+        }
+
+        for value in ["", "=", "=not+one"] {
+          reply = caller.call(method, "{path}?{needed}{name}{value}", "")
+          if (name, value) == ("after", "=not+one") and reply.contains("after has to be") {
+            expect reply.status() == 400  // The library's refusal of a bad cursor has no field.
+          } else {
+            expect bad_field(reply) == name
+          }
+        }
+      }
+
+      expect anonymous().call(method, "{path}?x=1", "").status() == 401
+    }
+  })
+}
+
+test "a name is judged as it's decoded, wherever it is in the query" {
+  with_server(() => {
+    pat = scenes.hire("Pat", :packer)
+    for query in ["", "&", "st%61tus=open", "limit=1&&status=open&"] {
+      expect pat.get("/runs?{query}").status() == 200
+    }
+
+    for (query, field) in [
+      ("status=open&limit=1&partid=3", "partid"),
+      ("status=open&status=packed", "status"),
+      ("status=open;limit=1", "status"),
+      ("?status=open", "?status"),
+      ("status+=open", "status "),
+      ("%zz=1", "%zz"),
+      ("%ff=1", "\u{fffd}"),
+    ] {
+      expect bad_field(pat.get("/runs?{query}")) == field
+    }
+
+    expect pat.get("/runs?=3").status() == 400
+    expect pat.call("HEAD", "/runs?partid=3", "").status() == 400
+    expect pat.call("HEAD", "/runs?limit=1", "").status() == 200
+  })
+}
