@@ -22,6 +22,7 @@ None.
 16. Repeating a run never changes that run.
 17. When a run starts, repeat or not, its list and slip describe each part that it takes as that part is then, and "In place of" names the position's usual part.
 18. No correction is saved over one that its buyer hasn't read, even when they arrive together.
+19. No query name or value is silently ignored.
 
 ## Other rules
 - Lead spacing has to match exactly, so 2.5 mm isn't 2.54 mm.
@@ -41,7 +42,7 @@ None.
 - Parts that were stored before there were revisions are at revision 1, and keep their active approvals.
 - A part can be approved while it's out of stock. A position's usual part can't be approved as its substitute.
 - An approval stays active after its engineer's token is revoked.
-- A search gets 400 for any `used_as` but `usual` or `substitute`, even an empty one.
+- A name with no `=` in a query counts as empty. An unknown or empty name is refused ahead of a row that doesn't exist, and ahead of a buyer's, an engineer's or a packer's 403. Only the admin's routes give their 403 first.
 - A search counts only the positions that it lists, on all of its pages, against what's available of an offered part. A packing list also counts the kit's other uses of it.
 - If several choices of substitutes are equally good, any of them may be on the list. So may any of the positions that compete for a part be the one that's reported as unfilled.
 - A kit with no positions has an empty list, but can't have a run.

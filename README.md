@@ -100,7 +100,7 @@ Each needs a bearer token, apart from `GET /healthz`, which doesn't ask the data
 | `GET /runs/:id/packing-list.txt` | all | The same, to print |
 | `GET /runs` | all | Lists runs without those three, oldest first. It can be narrowed by `kit_id`, `status` and `part_id` |
 
-A list has up to 100 `items`. Pass its `next` as `after` to get more. An error has a message in `error`, and may have a `code` or a `field`. To retry a write safely, send an `idempotency-key` header.
+A list has up to 100 `items`. Pass `limit` for fewer, and its `next` as `after` to get more. On every route but `/healthz`, a query name that the route doesn't take, or one with an empty value, gets 400 with that name as `field`. An error has a message in `error`, and may have a `code` or a `field`. To retry a write safely, send an `idempotency-key` header.
 
 **Quantities** are text, such as `4.7 kΩ`, `4k7`, `470`, `100nF`, `0.1uF`, `0.25W`, `50V`, `2.54mm`, `0.1in` or `100mil`. A tolerance is like `5%` or `-20/+80%`. A `kind` is `resistor`, `capacitor` or `polarized_capacitor`, and a position of the last kind takes either kind of capacitor.
 
@@ -175,6 +175,7 @@ Only tested:
 - That the routes accept valid changes, and cancel just the approvals that they should. src/model.tests runs generated work on the server and on a plain model, and compares the searches, approvals, lists, slips, stock and runs after each step.
 - Who may do what, that a token is never stored or logged, that nothing is saved with one that's been revoked, and requests that race or are retried.
 - That a correction is only saved over the revision that its buyer read, even when several arrive together.
+- That no route ignores a query name or value.
 - That parts and approvals which were stored before there were revisions or runs still work.
 - That SKUs, labels and kits' names are unique whatever their case. Those tests need a Postgres that's built with ICU.
 - The largest kit, and fifty like it, beside a catalog of 100,000 parts, in test/largest.py. That starting, reporting, stopping and repeating a run of the largest kit each take under two seconds, in test/largest_run.py. Both need Python and psql.

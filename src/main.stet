@@ -19,6 +19,7 @@ import ./packing
 import ./packing_list
 import ./parts
 import ./positions
+import ./queries
 import ./runs
 import ./search
 
@@ -68,6 +69,7 @@ pub fn main() {
         request => access.sign_in(request, admin_token),
         http.json_errors,
         add_routes,
+        order: queries.Strict {},
       )
     }
   })

@@ -103,3 +103,19 @@ test "a name is judged as it's decoded, wherever it is in the query" {
     expect pat.call("HEAD", "/runs?limit=1", "").status() == 200
   })
 }
+
+test "each list takes a limit, and the cursor of its next page" {
+  with_server(() => {
+    shop = set_up_polarized_workshop()
+    _ = shop.team.approve(shop.c1, shop.t)
+    for _ in 0..2 { _ = shop.team.start_run(shop.siren, 10) }
+    for path in [
+      "/accounts", "/parts", "/kits", "/kits/1/positions", "/positions/1/approvals", "/runs",
+    ] {
+      first = scenes.admin().get("{path}?limit=1")
+      second = scenes.admin().get("{path}?limit=1&after={first.text_at("next")}")
+      expect first.int_at("items.size") == 1 and second.int_at("items.size") == 1
+      expect second.int_at("items.0.id") > first.int_at("items.0.id")
+    }
+  })
+}

@@ -23,11 +23,12 @@ type UsedAs = usual | substitute
 
 type ShortlistSize = Int where 1 <= it <= 100
 
-data Wanted is http.Query { kit_id: Id<Kits>? = none, boxes: Boxes = 1, show: ShortlistSize = 10 }
-
-// This is a record of its own because it refuses an empty value, which Wanted's fields ignore.
-data WantedUse { used_as: UsedAs? = none }
-WantedUse is http.Query { null_is_none = false }
+data Wanted is http.Query {
+  kit_id: Id<Kits>? = none,
+  used_as: UsedAs? = none,
+  boxes: Boxes = 1,
+  show: ShortlistSize = 10,
+}
 
 // `found` counts them all, including those that aren't shown.
 data Shortlist { found: Int, parts: List<Part> }
@@ -41,11 +42,10 @@ fn search(
   request: http.Request,
   id: Id<Parts>,
   wanted: Wanted,
-  only: WantedUse,
   paging: owned.Wanted<100>,
 ) -> Findings {
   missing = parts.find(edit tx, id)
-  var used_in = positions_using(id, only.used_as)
+  var used_in = positions_using(id, wanted.used_as)
   if wanted.kit_id is some(kit_id) {
     used_in = used_in.where("kit_id = {kits.find(edit tx, kit_id).id}")
   }
