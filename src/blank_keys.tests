@@ -29,3 +29,25 @@ test "an empty key starts, repeats, reports and cancels no run" {
     expect shop.listed("") == "1 2 3" and shop.figures(shop.s) == [500, 200, 300]
   })
 }
+
+// This finds each route by itself, including any that's added later. Replacing a token runs every
+// time, whatever its key.
+test "every write that keeps a key refuses a blank one, just as setting stock does" {
+  with_server(() => {
+    shop = set_up_polarized_workshop()
+    _ = shop.team.start_run(shop.siren, 100)
+    key = each(empty, `""`)
+    usual = shop.team.buyer.with_header("idempotency-key", key).put("/parts/1/stock", `{"stock":1}`)
+    expect is_odd_key(usual)
+
+    writes = scenarios.served_routes()
+      .filter(route => route.0 != "GET" and route != ("POST", "/accounts/:id/token"))
+    expect writes.size >= 15
+    for (method, pattern) in writes {
+      client = if pattern.starts_with("/accounts") { scenes.admin() } else { shop.team.packer }
+      reply = client.with_header("idempotency-key", key)
+        .call(method, scenes.first_row_of(pattern), `{"boxes":1}`)
+      expect reply.status() == 400 and reply.body == usual.body
+    }
+  })
+}

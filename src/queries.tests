@@ -54,8 +54,7 @@ test "every route refuses each name that it doesn't read, and each empty value" 
     routes = scenarios.served_routes().filter(((_, pattern)) => pattern != "/healthz")
     expect routes.size >= 30
     for (method, pattern) in routes {
-      path =
-        pattern.split('/').map(step => if step.starts_with(":") { "1" } else { step }).join("/")
+      path = scenes.first_row_of(pattern)
       caller = if path.starts_with("/accounts") { scenes.admin() } else { shop.team.packer }
       for name in names {
         needed = if pattern.starts_with("/kits/:id/packing-list") and name != "boxes" {

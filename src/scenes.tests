@@ -182,3 +182,8 @@ pub fn conflict(reply: Reply) -> Text {
   expect reply.status() == 409
   reply.text_at("code")
 }
+
+// A route's path, with 1 for each id.
+pub fn first_row_of(pattern: Str) -> Text {
+  pattern.split('/').map(step => if step.starts_with(":") { "1" } else { step }).join("/")
+}
