@@ -51,6 +51,7 @@ None.
 - Correcting a usual part doesn't stop a run that takes none of it.
 - When stock is set below `reserved`, runs are stopped strictly newest first, even if stopping an older one alone would be enough. Newest means the highest id.
 - A stopped or canceled run keeps its `packed_boxes`, and those parts don't go back on the shelf.
+- An idempotency key of just spaces, or of `""`, counts as empty. Replacing a token runs every time, and ignores any key.
 - A report for a run that has ended gets `run_ended`, even if it repeats the total that finished the run. A negative total gets `bad_count`.
 - A run shows `stopped_because`, `ended_at` and `correction_slip` as null when it has none. The first line of its text says "boxes" even for one.
 - A repeat is judged by the kit as it is now, and not by why the earlier run ended. So a substitute that's been approved again can be repeated. So can a position that's been removed and added again, if its label is written just as it was.

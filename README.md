@@ -100,7 +100,7 @@ Each needs a bearer token, apart from `GET /healthz`, which doesn't ask the data
 | `GET /runs/:id/packing-list.txt` | all | The same, to print |
 | `GET /runs` | all | Lists runs without those three, oldest first. It can be narrowed by `kit_id`, `status` and `part_id` |
 
-A list has up to 100 `items`. Pass `limit` for fewer, and its `next` as `after` to get more. On every route but `/healthz`, a query name that the route doesn't take, or one with an empty value, gets 400 with that name as `field`. An error has a message in `error`, and may have a `code` or a `field`. To retry a write safely, send an `idempotency-key` header.
+A list has up to 100 `items`. Pass `limit` for fewer, and its `next` as `after` to get more. On every route but `/healthz`, a query name that the route doesn't take, or one with an empty value, gets 400 with that name as `field`. An error has a message in `error`, and may have a `code` or a `field`. To retry a write safely, send an `idempotency-key` header. An empty one gets 400 `odd_key`.
 
 **Quantities** are text, such as `4.7 kΩ`, `4k7`, `470`, `100nF`, `0.1uF`, `0.25W`, `50V`, `2.54mm`, `0.1in` or `100mil`. A tolerance is like `5%` or `-20/+80%`. A `kind` is `resistor`, `capacitor` or `polarized_capacitor`, and a position of the last kind takes either kind of capacitor.
 

@@ -163,6 +163,7 @@ fn once<B: Json, E>(
   change: fn(edit Tx) -> Run fails E | error.Error,
 ) -> RunView {
   key = request.header("idempotency-key").map(text => {
+    repeats.require_key(request)  // This refuses a blank one, as the library's own routes do.
     repeats.key(request, whose: "{packer.account_id}", text, compared: body)
   })
 

@@ -120,6 +120,7 @@ def time_the_largest_runs(engineer, buyer, packer, kit):
         assert all(repeated[kept] == started[kept] for kept in ["corrections", "correction_slip"])
         run = repeated["id"]
     assert call(*repeat, key="repeat 3") == repeated and figures(buyer, other)[1] == 1 + 2 + 3
+    assert call(*repeat[:-1], status=400, key="")["code"] == "odd_key"
     call(*withdraw(run, other))
     refused = clocked("refused repeat", packer, "POST", f"/runs/{run}/repeat", dict(boxes=1), 409)
     assert refused["code"] == "list_outdated" and figures(buyer, other)[1] == 0

@@ -18,7 +18,7 @@ def send(token, method, path, body=None, key=None):
     request = urllib.request.Request(
         os.environ["URL"] + path,
         data=None if body is None else json.dumps(body).encode(),
-        headers={**headers, "idempotency-key": key} if key else headers,
+        headers=headers if key is None else {**headers, "idempotency-key": key},
         method=method,
     )
     try:
