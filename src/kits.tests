@@ -1,3 +1,4 @@
+import json
 import keys { KeyChecks }
 import server/scenarios
 import ./scenes { hire_team, with_server }
@@ -16,5 +17,41 @@ test "only engineers add kits, and each has its own name" {
     }
 
     expect team.packer.get("/kits").int_at("items.size") == 1
+  })
+}
+
+test "a new kit's name can't have an invisible character" {
+  with_server(() => {
+    team = hire_team()
+    _ = team.add_kit("Timer")
+    for name in ["Timer\u{200b}", "Tim\u{ad}er", "Timer\u{fe0f}", "\u{200b}", "\u{3164}"] {
+      reply = team.engineer.post("/kits", json.object().put("name", name).finish())
+      expect reply.status() == 400 and reply.text_at("field") == "name"
+    }
+
+    for name in ["Timer 2", "Minuterie à LED", "タイマー"] {
+      reply = team.engineer.post("/kits", json.object().put("name", name).finish())
+      expect reply.status() == 201 and reply.text_at("name") == name
+    }
+
+    expect team.packer.get("/kits").int_at("items.size") == 4
+  })
+}
+
+test "a kit that was stored with an invisible character keeps its name, and can be packed" {
+  with_server(() => {
+    (team, name) = (hire_team(), "Blinky\u{200b}")
+    expect scenes.database_accepts(
+      "insert into kit (name, name_key) values ({name}, {unicode.name_key(name)})"
+    )
+    expect team.packer.get("/kits").text_at("items.0.name") == name
+
+    part = team.add_part("A", scenes.resistor("1k"), 20)
+    _ = team.add_position(1, "R1", part, scenes.ohms("900", "1k1"))
+    run = team.start_run(1, 10)
+    expect team.packer.get("/runs/{run}/packing-list.txt").body
+      .contains("Packing list: {name}, 10 boxes")
+    again = scenes.post_repeat(team.packer, run, 5)
+    expect again.status() == 201 and again.text_at("kit.name") == name
   })
 }
