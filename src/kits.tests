@@ -55,3 +55,37 @@ test "a kit that was stored with an invisible character keeps its name, and can 
     expect again.status() == 201 and again.text_at("kit.name") == name
   })
 }
+
+// Unicode's default ignorable code points, written out so that the library's list is checked too.
+const invisible: [(Int, Int)] = [
+  (0xad, 0xad),
+  (0x34f, 0x34f),
+  (0x61c, 0x61c),
+  (0x115f, 0x1160),
+  (0x17b4, 0x17b5),
+  (0x180b, 0x180f),
+  (0x200b, 0x200f),
+  (0x202a, 0x202e),
+  (0x2060, 0x206f),
+  (0x3164, 0x3164),
+  (0xfe00, 0xfe0f),
+  (0xfeff, 0xfeff),
+  (0xffa0, 0xffa0),
+  (0xfff0, 0xfff8),
+  (0x1bca0, 0x1bca3),
+  (0x1d173, 0x1d17a),
+  (0xe0000, 0xe0fff),
+]
+
+test "a new kit may have just the names that a person may, less those with an invisible character" {
+  // This goes one past each end of every range.
+  for (first, last) in invisible {
+    for code in first - 1..=last + 1 {
+      c = Char.of(u32(code)) else panic("it's no surrogate")
+      for name in ["{c}", "{c}Timer", "Tim{c}er", "Timer{c}"] {
+        new = json.try_decode<NewKit>(json.object().put("name", name).finish())
+        expect (new is not none) == (names.Name.of(name) is not none and not first <= code <= last)
+      }
+    }
+  }
+}
