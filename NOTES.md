@@ -1,7 +1,7 @@
 # Notes
 
 ## Open questions about the spec
-None.
+- **Should a new kit be refused if its name prints like a stored one's?** A kit that was stored as "Blinky" with a zero-width space keeps that name, and the ticket only refuses new names that have such a character. So a new "Blinky" is accepted beside it, and the two print alike.
 
 ## Rules that must always hold
 1. No part is offered, approved or packed for a position unless its whole tolerance range lies inside the allowed range, its rating is at least the minimum, and its kind and lead spacing are right.
@@ -32,6 +32,7 @@ None.
 - All the boxes of one list are the same. With 50 of the usual part and 50 of a substitute, a list for 100 boxes is refused.
 - Asking for a list reserves nothing. Two kits' lists can count on the same parts until a run is started.
 - A part's SKU, a kit's name and a position's label can't be changed. Each is unique whatever its case, and a label only within its kit.
+- Only a kit's name is checked for default ignorable code points. An account's name and a part's description may have them.
 - Parts and kits can't be deleted. To retire a part, set its stock to 0. Deleting a position deletes its approvals, with their history.
 - A position is refused unless its usual part fits it. A buyer's later correction can make that part unfit, and it's then not packed there.
 - Giving a position another usual part cancels its approvals, as does loosening its requirements. Sending the same requirements in other units doesn't.

@@ -81,7 +81,7 @@ Each needs a bearer token, apart from `GET /healthz`, which doesn't ask the data
 | `PUT /parts/:id` | buyer | Takes `description`, `spec` and the `revision` that was read. If that isn't current, it's a 409 with `stale_part_revision`, and nothing changes. A new description or spec adds one to the part's `revision`, and cancels its approvals |
 | `GET /parts`, `/parts/:id` | all | A part shows its `stock`, what's `reserved` for open runs, and the rest as `available`. The list can be narrowed by `sku` or `max_stock` |
 | `GET /parts/:id/substitutes` | all | Searches, as described below |
-| `POST /kits` | engineer | Takes `name` |
+| `POST /kits` | engineer | Takes `name`, as described below |
 | `GET /kits`, `/kits/:id` | all | Shows kits |
 | `POST /kits/:id/positions` | engineer | Takes `label`, `requirements`, and the `usual_part_id` that the instructions name |
 | `PUT /positions/:id` | engineer | Takes `requirements`, `usual_part_id` and the current `revision`. A change cancels its approvals |
@@ -103,6 +103,8 @@ Each needs a bearer token, apart from `GET /healthz`, which doesn't ask the data
 A list has up to 100 `items`. Pass `limit` for fewer, and its `next` as `after` to get more. On every route but `/healthz`, a query name that the route doesn't take, or one with an empty value, gets 400 with that name as `field`. An error has a message in `error`, and may have a `code` or a `field`. To retry a write safely, send an `idempotency-key` header. An empty one gets 400 `odd_key`.
 
 **Quantities** are text, such as `4.7 kΩ`, `4k7`, `470`, `100nF`, `0.1uF`, `0.25W`, `50V`, `2.54mm`, `0.1in` or `100mil`. A tolerance is like `5%` or `-20/+80%`. A `kind` is `resistor`, `capacitor` or `polarized_capacitor`, and a position of the last kind takes either kind of capacitor.
+
+**A kit's name** is unique whatever its case, and can't be changed. A new one gets 400 if it has any of Unicode's default ignorable code points, such as a zero-width space, a soft hyphen, a joiner or a variation selector. Letters that merely look alike, such as a Latin A and a Cyrillic А, aren't caught, and nor is a blank that Unicode doesn't count as ignorable, such as the Braille one. Kits that are already stored keep their names.
 
 **A search** lists each position where this part is the usual one or has an active approval, and its `used_as` is `usual` or `substitute`. Each comes with the other parts that fit there and have enough available for `boxes` (1 by default), which may include its usual part. `everywhere` has those that fit all the positions, with enough for them all. Each `found` is a full count, and `parts` has the 10 with the most available, or up to 100 if you pass `show`. Pass `kit_id`, `used_as` or both to narrow the positions, and so `everywhere`.
 
@@ -177,5 +179,6 @@ Only tested:
 - That a correction is only saved over the revision that its buyer read, even when several arrive together.
 - That no route ignores a query name or value.
 - That parts and approvals which were stored before there were revisions or runs still work.
+- That a new kit's name has no default ignorable code point.
 - That SKUs, labels and kits' names are unique whatever their case. Those tests need a Postgres that's built with ICU.
 - The largest kit, and fifty like it, beside a catalog of 100,000 parts, in test/largest.py. That starting, reporting, stopping and repeating a run of the largest kit each take under two seconds, in test/largest_run.py. Both need Python and psql.

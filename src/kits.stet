@@ -9,7 +9,7 @@ import server/owned
 import server/row_ids { Id }
 import server/verbs { Verbs }
 import ./access { Engineer, Kits, User }
-import ./names { Name }
+import ./names { KitName }
 
 pub fn add_routes(edit router: http.Router<User>) {
   router.change("POST /kits", add_kit)
@@ -28,7 +28,7 @@ pub fn find(edit tx: Tx, id: Id<Kits>) -> Kit {
   tx.find<Kit>(access.kits(), id) else fail error.not_found("there's no such kit")
 }
 
-data NewKit is Json { name: Name }
+data NewKit is Json { name: KitName }
 
 fn add_kit(engineer: Engineer, edit tx: Tx, new: NewKit) -> Created<Kit> {
   kit = tx.execute_one<Kit>("""

@@ -1,4 +1,5 @@
 // The kinds of text that people type. They're printed on lists and slips, so none can break a line.
+import unicode
 
 fn is_one_line(text: Str) -> Bool {
   text.char_list().all(c => not c.is_unsafe_to_print() and (c == ' ' or not c.is_space()))
@@ -10,6 +11,11 @@ pub type Name = Text
 
 expect Name.of("Würfel 2") is not none
 expect Name.of(each("", " ", "Ann ", "a\nb", "a\tb", "a\u{2028}b", "a\u{0}b")) is none
+
+// A printed list names its kit by this alone, so two mustn't differ only by what can't be seen.
+pub type KitName = Name
+  where not it.char_list().any(c => unicode.is_default_ignorable(c)),
+    "can't have an invisible character, such as a zero-width space"
 
 // A stock number, or a position's label. It's ASCII, so that two can't just look alike.
 pub type Code = Text
