@@ -46,3 +46,6 @@ Each was seen, and none breaks a written rule. The worst is first. The six above
 3. **A retried start shows a stopped run as `open`.** A packer starts a run, its approval is withdrawn, and the packer retries with the same key. That gets 201, `open`, and the list with the withdrawn substitute. Giving the first reply is deliberate, but this one lacks the `x-already-done` header that a retried stock count has, so nothing says that it's old. Should a retry be marked, or show the run as it is now?
 4. **Two kits can have names that look the same.** "Blinky" is accepted again with a zero-width space or a soft hyphen in it, as pasted text may have, and so is a name that's only a zero-width space. A printed list names its kit by name alone, and a kit can't be renamed or deleted. Should such names be refused?
 5. **A misspelled query name is ignored.** `GET /runs?partid=1` lists every run, as does an empty `part_id=`, so they all seem to have taken that part. A search with `box=99999` is answered for one box. Should these get 400, as an unknown field in a body does?
+
+## Settled since
+The owner's ticket "Five faults" settled cases 1 and 4 of the first review, and 1, 4 and 5 of the second. The others stay as they are, and README.md warns of the first review's 3 and the second's 2 and 3.
