@@ -121,7 +121,7 @@ A list has up to 100 `items`. Pass `limit` for fewer, and its `next` as `after` 
 
 **Report before a count or a change.** A part's `stock` includes the pieces in boxes that are packed but not yet reported. So packers should report before a buyer counts the shelf, or the report takes those pieces off a second time. They should also report before a planned change stops their run, since a stopped run takes no more reports.
 
-**A retry gets its first reply,** if that was a success and the key is under a day old. That's so even if the run has since ended, so a retried start may say `open` for a run that's been stopped. `GET /runs/:id` shows it as it is now.
+**A retry gets its first reply, even if the run has since ended.** That's so for a day after a start, a repeat, a report or a cancellation succeeds with an `idempotency-key`. So a retried start may say `open` for a run that's been stopped. `GET /runs/:id` shows it as it is now.
 
 **A repeat** is a new run of the same kit, and the earlier run may be in any status. It has that run's `lines`, with totals for its own boxes, and the same `corrections` and `correction_slip`, word for word. No other part is ever tried, so it can be refused with a 409:
 
