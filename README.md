@@ -12,7 +12,7 @@ An HTTP service on Postgres for a hobby kit maker whose resistors or capacitors 
 
 It listens on 127.0.0.1:8080, unless you set HOST or PORT. If it's called by a domain name, list that in HOSTS.
 
-When you upgrade from a build that has no packing runs, stop that one first. It would offer reserved parts, and wouldn't stop the runs that its changes spoil. Once the new one has started, the old one won't start again.
+When you upgrade from a build that has no packing runs, stop that one first. It would offer reserved parts, and wouldn't stop the runs that its changes spoil. Once the new one has started, the old one won't start again. Parts that were stored before there were revisions are at revision 1, and keep their active approvals.
 
 ## An example
 
@@ -78,7 +78,7 @@ Each needs a bearer token, apart from `GET /healthz`, which doesn't ask the data
 | `POST`, `DELETE /accounts/:id/token` | admin | Replaces or revokes a token |
 | `POST /parts` | buyer | Takes `sku`, `spec`, `stock` and an optional `description` |
 | `PUT /parts/:id/stock` | buyer | Sets `stock`, the count on the shelf. It needs no revision |
-| `PUT /parts/:id` | buyer | Takes `description`, `spec` and the `revision` that was read. If that isn't current, it's a 409 with `stale_part_revision`, and nothing changes. A new description or spec adds one to the part's `revision`, and cancels its approvals |
+| `PUT /parts/:id` | buyer | Takes `description`, `spec` and the `revision` that was read. If that isn't current, it's a 409 with `stale_part_revision`, and nothing changes. A new description or spec adds one to the part's `revision`, which starts at 1, and cancels its approvals |
 | `GET /parts`, `/parts/:id` | all | A part shows its `stock`, what's `reserved` for open runs, and the rest as `available`. The list can be narrowed by `sku` or `max_stock` |
 | `GET /parts/:id/substitutes` | all | Searches, as described below |
 | `POST /kits` | engineer | Takes `name`, as described below |
@@ -104,13 +104,13 @@ A list has up to 100 `items`. Pass `limit` for fewer, and its `next` as `after` 
 
 **Quantities** are text, such as `4.7 kΩ`, `4k7`, `470`, `100nF`, `0.1uF`, `0.25W`, `50V`, `2.54mm`, `0.1in` or `100mil`. A tolerance is like `5%` or `-20/+80%`. A `kind` is `resistor`, `capacitor` or `polarized_capacitor`, and a position of the last kind takes either kind of capacitor.
 
-**A kit's name** is unique whatever its case, and can't be changed. A new one gets 400 if it has any of Unicode's default ignorable code points, such as a zero-width space, a soft hyphen, a joiner or a variation selector. Letters that merely look alike, such as a Latin A and a Cyrillic А, aren't caught, and nor is a blank that Unicode doesn't count as ignorable, such as the Braille one. Kits that are already stored keep their names.
+**A kit's name** is unique whatever its case, and can't be changed. A new one gets 400 if it has any of Unicode's default ignorable code points, such as a zero-width space, a soft hyphen, a joiner or a variation selector. Letters that merely look alike, such as a Latin A and a Cyrillic А, aren't caught, and nor is a blank that Unicode doesn't count as ignorable, such as the Braille one. Kits that are already stored keep their names, and a stored name that has an invisible character doesn't block the same name without it. An account's name and a part's description may have such characters.
 
 **A search** lists each position where this part is the usual one or has an active approval, and its `used_as` is `usual` or `substitute`. Each comes with the other parts that fit there and have enough available for `boxes` (1 by default), which may include its usual part. `everywhere` has those that fit all the positions, with enough for them all. Each `found` is a full count, and `parts` has the 10 with the most available, or up to 100 if you pass `show`. Pass `kit_id`, `used_as` or both to narrow the positions, and so `everywhere`.
 
 **A packing list** is the same for every box, and uses as few substitutes as the available stock allows. So the usual part returns by itself once it's back in stock. If some position can't be filled, the reply is a 409 that lists those in `unfilled`.
 
-**A run** is `open` until it's `packed`, `canceled` or `stopped`. After that, reporting or canceling it is a 409 with `run_ended`. A run never blocks an engineer's or a buyer's change, which stops the open runs that it spoils. `stopped_because` says why:
+**A run** is `open` until it's `packed`, `canceled` or `stopped`. After that, any report or cancellation is a 409 with `run_ended`, even one that repeats its last total. A run never blocks an engineer's or a buyer's change, which stops the open runs that it spoils. `stopped_because` says why:
 
 | Reason | What happened |
 |-|-|
