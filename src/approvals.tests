@@ -2,8 +2,8 @@ import keys { KeyChecks }
 import tasks
 import server/scenarios { Reply, set_peer, wait }
 import ./scenes {
-  Team, capacitor, database_accepts, farads, hire_team, ohms, post_approval, put_part, put_position,
-  resistor, with_server,
+  Team, capacitor, database_accepts, farads, hire_team, ohms, post_approval, put_position,
+  read_and_put_part, resistor, with_server,
 }
 import ./written { WrittenRequirements, WrittenSpec }
 
@@ -32,10 +32,7 @@ fn set_up_capacitor_bench() -> Bench {
 fn film() -> WrittenSpec { capacitor(:capacitor, "1uF") }
 fn either_capacitor() -> WrittenRequirements { farads(:polarized_capacitor, "800n", "1u2") }
 
-fn Bench.statuses(self) -> Text {
-  reply = @team.packer.get("/positions/{@position}/approvals")
-  List.filled_by(reply.int_at("items.size"), at => reply.text_at("items.{at}.status")).join(" ")
-}
+fn Bench.statuses(self) -> Text { @team.approval_statuses(@position) }
 
 test "only an engineer approves a substitute, or withdraws the approval" {
   with_server(() => {
@@ -192,7 +189,7 @@ test "a new usual part cancels that position's approvals, and no other's" {
     other = team.add_position(team.add_kit("Radio"), "R1", bench.usual, needs)
     for position in [bench.position, other] { _ = team.approve(position, bench.spare) }
     expect put_position(team.engineer, other, 1, bench.spare, needs).status() == 200
-    expect Bench { ..copy bench, position: other }.statuses() == "canceled"
+    expect team.approval_statuses(other) == "canceled"
     expect bench.statuses() == "active"
   })
 }
@@ -246,10 +243,11 @@ test "correcting a part's spec cancels its approvals, but its stock or other uni
     }
 
     team.set_stock(bench.spare, 0)
-    expect put_part(team.buyer, bench.spare, resistor("1000", "1%")).status() == 200
+    expect read_and_put_part(team.buyer, bench.spare, resistor("1000", "1%")).status() == 200
     expect bench.statuses() == "active active"
 
-    expect put_part(team.buyer, bench.spare, resistor("1k", each("2%", "20%"))).status() == 200
+    expect read_and_put_part(team.buyer, bench.spare, resistor("1k", each("2%", "20%"))).status()
+      == 200
     expect bench.statuses() == "canceled active"
   })
 }
@@ -269,7 +267,7 @@ test "correcting any one field of a spec cancels the approval, even if the part 
       _ = bench.team.approve(bench.position, bench.spare)
       history.push("canceled")
       for part in [corrected, film()] {
-        expect put_part(bench.team.buyer, bench.spare, part).status() == 200
+        expect read_and_put_part(bench.team.buyer, bench.spare, part).status() == 200
         expect bench.statuses() == history.join(" ")
       }
     }
@@ -322,7 +320,7 @@ test "an approval that races a correction never stays active" {
       if at == approver {
         post_approval(bench.team.engineer, bench.position, bench.spare).status()
       } else {
-        scenes.put_correction(bench.team.buyer, bench.spare, 1, capacitor(:capacitor, "2uF"))
+        scenes.put_part_at_revision(bench.team.buyer, bench.spare, 1, capacitor(:capacitor, "2uF"))
           .status()
       }
     })
@@ -348,7 +346,13 @@ test "whichever of an approval and a correction overtakes the other, it never st
       if at == approver {
         post_approval(bench.team.engineer, bench.position, bench.spare)
       } else {
-        scenes.put_correction(bench.team.buyer, bench.spare, 1, resistor("1k", "1%"), "wirewound")
+        scenes.put_part_at_revision(
+          bench.team.buyer,
+          bench.spare,
+          1,
+          resistor("1k", "1%"),
+          "wirewound",
+        )
       }
     })
 
@@ -370,7 +374,7 @@ test "changing only a position's kind or lead spacing cancels its approvals" {
     // The usual part has to fit the new spacing.
     _ = bench.team.approve(bench.position, bench.spare, 2)
     narrower = WrittenSpec { ..film(), lead_spacing: "5mm" }
-    expect put_part(bench.team.buyer, bench.usual, narrower).status() == 200
+    expect read_and_put_part(bench.team.buyer, bench.usual, narrower).status() == 200
     expect bench.statuses() == "canceled active"
     expect bench.revise(2, WrittenRequirements { ..plain, lead_spacing: "5mm" }).status() == 200
     expect bench.statuses() == "canceled canceled"

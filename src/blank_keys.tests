@@ -46,7 +46,7 @@ test "every write that keeps a key refuses a blank one, just as setting stock do
     for (method, pattern) in writes {
       client = if pattern.starts_with("/accounts") { scenes.admin() } else { shop.team.packer }
       reply = client.with_header("idempotency-key", key)
-        .call(method, scenes.first_row_of(pattern), `{"boxes":1}`)
+        .call(method, scenarios.fill_in_path(pattern, ["1"])[0], `{"boxes":1}`)
       expect reply.status() == 400 and reply.body == usual.body
     }
   })

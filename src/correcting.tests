@@ -3,8 +3,8 @@ import json
 import keys { KeyChecks }
 import tasks
 import server/scenarios { set_peer, wait }
-import ./scenes { conflict, post_run, put_correction, with_server }
-import ./workshop { ceramic, joined, set_up_polarized_workshop }
+import ./scenes { conflict, post_run, put_part_at_revision, with_server }
+import ./workshop { ceramic, set_up_polarized_workshop }
 import ./written { WrittenSpec }
 
 with scenarios
@@ -15,13 +15,13 @@ test "a buyer can't undo a correction that they haven't read" {
     shop = set_up_polarized_workshop()
     (bo, al) = (shop.team.buyer, scenes.hire("Al", :buyer))
     weaker = WrittenSpec { ..ceramic(), rating: "16V" }
-    corrected = put_correction(al, shop.s, 1, weaker)
+    corrected = put_part_at_revision(al, shop.s, 1, weaker)
 
     unsaid = json.object().put("description", "blue").put("spec", ceramic()).finish()
     expect bo.put("/parts/{shop.s}", unsaid).status() == 400
     expect corrected.status() == 200 and corrected.int_at("revision") == 2
     for revision in [1, 3] {
-      expect conflict(put_correction(bo, shop.s, revision, ceramic(), "blue"))
+      expect conflict(put_part_at_revision(bo, shop.s, revision, ceramic(), "blue"))
         == "stale_part_revision"
     }
 
@@ -29,8 +29,8 @@ test "a buyer can't undo a correction that they haven't read" {
     expect stored.text_at("spec.rating") == "16 V" and stored.body == corrected.body
     expect conflict(post_run(shop.team.packer, shop.siren, 1)) == "shortage"
 
-    expect conflict(put_correction(bo, shop.s, 1, weaker)) == "stale_part_revision"
-    same = put_correction(bo, shop.s, 2, weaker)
+    expect conflict(put_part_at_revision(bo, shop.s, 1, weaker)) == "stale_part_revision"
+    same = put_part_at_revision(bo, shop.s, 2, weaker)
     expect same.status() == 200 and same.body == corrected.body
   })
 }
@@ -39,18 +39,17 @@ test "a refused correction changes nothing, and just one of five that arrive tog
   with_server(() => {
     shop = set_up_polarized_workshop()
     (bo, run) = (shop.team.buyer, shop.team.start_run(shop.siren, 10))
-    expect conflict(put_correction(bo, shop.s, 2, ceramic(), "blue")) == "stale_part_revision"
+    expect conflict(put_part_at_revision(bo, shop.s, 2, ceramic(), "blue")) == "stale_part_revision"
     expect shop.state(run) == "open"
-    for position in [shop.c1, shop.c2] {
-      expect joined(bo.get("/positions/{position}/approvals"), "items", "status") == "active"
-    }
+    for position in [shop.c1, shop.c2] { expect shop.team.approval_statuses(position) == "active" }
 
     shop.team.set_stock(shop.s, 400)
     buyers = List.filled_by(5, at => {
       scenes.hire("Buyer {at}", :buyer).with_header("idempotency-key", "k{at}")
     })
 
-    replies = tasks.map_index(5, at => put_correction(buyers[at], shop.s, 1, ceramic(), "lot {at}"))
+    replies =
+      tasks.map_index(5, at => put_part_at_revision(buyers[at], shop.s, 1, ceramic(), "lot {at}"))
     winner = replies.find_where(reply => reply.status() == 200) else panic("one is saved")
     for at, reply in replies {
       if at != winner { expect conflict(reply) == "stale_part_revision" }
@@ -58,7 +57,7 @@ test "a refused correction changes nothing, and just one of five that arrive tog
 
     stored = bo.get("/parts/{shop.s}")
     expect stored.int_at("revision") == 2 and stored.text_at("description") == "lot {winner}"
-    again = put_correction(buyers[winner], shop.s, 1, ceramic(), "lot {winner}")
+    again = put_part_at_revision(buyers[winner], shop.s, 1, ceramic(), "lot {winner}")
     expect again.status() == 200 and again.body == replies[winner].body
   })
 }
@@ -81,7 +80,13 @@ test "no correction is saved over one that its buyer hasn't read" (rounds: [[Mov
       before = team.packer.get(path).body
       senders = [0, 1, 2].filter(at => moves[at] is :correct | :read_and_correct)
       replies = tasks.map(senders, at => {
-        put_correction(buyers[at], id, seen[at].int_at("revision"), ceramic(), "{round} by {at}")
+        put_part_at_revision(
+          buyers[at],
+          id,
+          seen[at].int_at("revision"),
+          ceramic(),
+          "{round} by {at}",
+        )
       })
 
       // Each correction is a change, so whoever is saved first leaves the rest out of date.
@@ -110,10 +115,13 @@ test "whichever of two corrections overtakes the other, just one is saved" {
     head_start = 100ms + 200ms * each(0..12)
     set_peer("sql", :slow(200ms))
     replies = tasks.map_index(2, at => {
-      if at == 0 { return put_correction(buyers[at], id, 1, ceramic(), "blue") }
+      if at == 0 {
+        return put_part_at_revision(buyers[at], id, 1, ceramic(), "blue")
+      }
+
       wait(head_start)
       set_peer("sql", :ok)
-      put_correction(buyers[at], id, 1, ceramic("1uF"))
+      put_part_at_revision(buyers[at], id, 1, ceramic("1uF"))
     })
 
     winner = if replies[0].status() == 200 { 0 } else { 1 }

@@ -8,7 +8,7 @@ import server/scenarios { Reply }
 import ./fit { Kind }
 import ./scenes {
   Team, conflict, hire_team, post_approval, post_cancel, post_repeat, post_run, put_packed,
-  put_correction, put_position, with_server,
+  put_part_at_revision, put_position, texts, with_server,
 }
 import ./written { WrittenRequirements, WrittenSpec }
 
@@ -237,7 +237,7 @@ fn Shop.take(edit self, step: Step) {
     :describe(part, wording) => @correct(part, @bins[part].variety, wording)
     :correct_unread(part, variety) => {
       Bin { id, revision, .. } = @bins[part]
-      reply = put_correction(@team.buyer, id, revision - 1, variety.spec())
+      reply = put_part_at_revision(@team.buyer, id, revision - 1, variety.spec())
       expect conflict(reply) == "stale_part_revision"
     }
     :revise(at, usual, need) => {
@@ -291,16 +291,16 @@ fn Shop.start(edit self, kit: Int, boxes: Int) {
   }
 
   expect reply.status() == 201
-  for field in [".part.id", ".part.description", ".part.revision", ".per_box", ".total"] {
+  for field in ["part.id", "part.description", "part.revision", "per_box", "total"] {
     expect texts(reply, "lines", field) == texts(list, "lines", field)
   }
 
-  for field in [".position", ".use.id", ".in_place_of.id"] {
+  for field in ["position", "use.id", "in_place_of.id"] {
     expect texts(reply, "corrections", field) == texts(list, "corrections", field)
   }
 
   var takes = Map<Text, Int>()
-  for at, id in texts(reply, "lines", ".part.id") {
+  for at, id in texts(reply, "lines", "part.id") {
     labels = texts(reply, "lines.{at}.positions")
     expect labels == texts(list, "lines.{at}.positions")
     part = @bins.find_where(bin => "{bin.id}" == id) else panic("it's a known part")
@@ -326,14 +326,14 @@ fn Shop.repeat(edit self, at: Int, boxes: Int) {
   reply = post_repeat(@team.packer, earlier.id, boxes)
   expect @team.packer.get("/runs/{earlier.id}").body == before.body
 
-  by_line = texts(before, "lines", ".positions.0").map(label => earlier.takes[label])
+  by_line = texts(before, "lines", "positions.0").map(label => earlier.takes[label])
   if by_line.first_where(part => earlier.per_box(part) * boxes > @available(part)) is some(short) {
     expect conflict(reply) == "not_available" and reply.text_at("error").contains("P{short}")
     return
   }
 
   places = @places_where(place => place.kit == earlier.kit)
-  on_slip = texts(before, "corrections", ".position")
+  on_slip = texts(before, "corrections", "position")
   is_right = places.size == earlier.takes.size and places.all(place => {
     part = earlier.takes[place.label]
     (then, now) = (earlier.bins[part], @bins[part])
@@ -410,7 +410,8 @@ fn Shop.report(edit self, at: Int, total: Int) {
 
 fn Shop.correct(edit self, part: Index, variety: Variety, wording: Wording) {
   edit bin = @bins[part]
-  expect put_correction(@team.buyer, bin.id, bin.revision, variety.spec(), wording.text).status()
+  expect put_part_at_revision(@team.buyer, bin.id, bin.revision, variety.spec(), wording.text)
+      .status()
     == 200
   if (variety, wording) == (bin.variety, bin.wording) { return }
   (bin.variety, bin.wording, bin.revision) = (variety, wording, bin.revision + 1)
@@ -425,10 +426,6 @@ fn Place.cancel(edit self, is_affected: fn(Int) -> Bool) {
 }
 
 // ## Comparing
-
-fn texts(reply: Reply, list: Str, field: Str = "") -> List<Text> {
-  List.filled_by(reply.int_at("{list}.size"), at => reply.text_at("{list}.{at}{field}"))
-}
 
 fn Shop.places_where(self, is_wanted: fn(Place) -> Bool) -> List<Place> {
   @places.filter(place => is_wanted(place)).sorted_by(place => place.id)
@@ -471,7 +468,7 @@ fn Shop.compare_pages(
   var reply = @team.buyer.get(path), done = 0
   loop {
     page = places[done..].first_items(page_size)
-    expect texts(reply, "positions.items", ".position.id") == page.map(place => "{place.id}")
+    expect texts(reply, "positions.items", "position.id") == page.map(place => "{place.id}")
     for at, place in page {
       expect place.use_of(missing) == reply.text_at("positions.items.{at}.used_as")
       @compare_offers(reply, "positions.items.{at}.substitutes", missing, [place], boxes)
@@ -494,7 +491,7 @@ fn Shop.compare_offers(self, reply: Reply, path: Str, missing: Int, places: [Pla
       and places.all(place => bin.variety.suits(place.need))
   })
 
-  expect texts(reply, "{path}.parts", ".id")
+  expect texts(reply, "{path}.parts", "id")
     == offers.sorted_by(bin => -bin.stock).map(bin => "{bin.id}")
   expect reply.int_at("{path}.found") == offers.size
 }
@@ -508,7 +505,7 @@ fn Shop.compare_list(self, kit: Int, boxes: Int) {
   (empty, substitutes) = @best(places, stock, boxes)
   if empty > 0 {
     expect reply.status() == 409 and printed.status() == 409 and printed.body == reply.body
-    unfilled = texts(reply, "unfilled", ".position.label")
+    unfilled = texts(reply, "unfilled", "position.label")
     others = places.filter(place => not unfilled.has(place.label))
     expect unfilled.size == empty and others.size == places.size - empty
     expect @best(others, stock, boxes).0 == 0
@@ -538,9 +535,9 @@ fn Shop.compare_list(self, kit: Int, boxes: Int) {
 
   changed = places.filter(place => packed[place.label] != place.usual)
   expect changed.size == substitutes
-  expect texts(reply, "corrections", ".position") == changed.map(place => place.label)
-  expect texts(reply, "corrections", ".use.sku") == changed.map(place => "P{packed[place.label]}")
-  expect texts(reply, "corrections", ".in_place_of.sku") == changed.map(place => "P{place.usual}")
+  expect texts(reply, "corrections", "position") == changed.map(place => place.label)
+  expect texts(reply, "corrections", "use.sku") == changed.map(place => "P{packed[place.label]}")
+  expect texts(reply, "corrections", "in_place_of.sku") == changed.map(place => "P{place.usual}")
 
   expect (slip is none) == changed.is_empty()
   page = slip else return
@@ -558,9 +555,9 @@ fn Shop.compare_runs(self) {
   }
 
   listed = @team.packer.get("/runs")
-  expect texts(listed, "items", ".id") == @batches.map(batch => "{batch.id}")
-  expect texts(listed, "items", ".status") == @batches.map(batch => batch.status)
-  expect texts(listed, "items", ".packed_boxes") == @batches.map(batch => "{batch.packed}")
+  expect texts(listed, "items", "id") == @batches.map(batch => "{batch.id}")
+  expect texts(listed, "items", "status") == @batches.map(batch => batch.status)
+  expect texts(listed, "items", "packed_boxes") == @batches.map(batch => "{batch.packed}")
   for at, batch in @batches {
     expect listed.json_at("items.{at}.stopped_because") == json.encode(batch.reason)
   }
@@ -574,7 +571,7 @@ fn Shop.look_back(self) {
   }
 
   for part, bin in @bins {
-    expect texts(@team.packer.get("/runs?part_id={bin.id}"), "items", ".id")
+    expect texts(@team.packer.get("/runs?part_id={bin.id}"), "items", "id")
       == @batches.filter(batch => batch.per_box(part) > 0).map(batch => "{batch.id}")
   }
 }
@@ -583,7 +580,7 @@ fn Shop.compare(self, boxes: Int) {
   shown = List.filled_by(4, part => @read_part(part))
   expect shown.map(reading => reading.revision) == @bins.map(bin => bin.revision)
   for place in @places {
-    statuses = texts(@team.packer.get("/positions/{place.id}/approvals"), "items", ".status")
+    statuses = texts(@team.packer.get("/positions/{place.id}/approvals"), "items", "status")
 
     // Whatever the model thinks is canceled, an active approval is for the part as it was read.
     for at, consent in place.history {

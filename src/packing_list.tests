@@ -1,7 +1,9 @@
 import keys { KeyChecks }
 import tasks
 import server/scenarios { Reply, kill, start }
-import ./scenes { Team, hire_team, ohms, put_part, put_position, resistor, with_server }
+import ./scenes {
+  Team, hire_team, joined, ohms, put_position, read_and_put_part, resistor, with_server,
+}
 import ./written { WrittenRequirements, WrittenSpec }
 
 with scenarios
@@ -27,10 +29,6 @@ fn Blinky.approve_both(self) {
 
 fn Blinky.list(self, boxes: Int = 100) -> Reply {
   @team.packer.get("/kits/{@kit}/packing-list?boxes={boxes}")
-}
-
-fn joined(reply: Reply, list: Str, field: Str) -> Text {
-  List.filled_by(reply.int_at("{list}.size"), at => reply.text_at("{list}.{at}.{field}")).join(" ")
 }
 
 fn unfilled(reply: Reply) -> Text {
@@ -88,7 +86,8 @@ test "a usual part that turns out not to fit is no longer packed" {
   with_server(() => {
     blinky = set_up_blinky()
     blinky.team.set_stock(blinky.missing, 200)
-    expect put_part(blinky.team.buyer, blinky.missing, resistor("1k", "10%")).status() == 200
+    expect read_and_put_part(blinky.team.buyer, blinky.missing, resistor("1k", "10%")).status()
+      == 200
     expect unfilled(blinky.list()) == "R2"
     expect blinky.list().json_at("unfilled.0.usual_part_fits") == "false"
   })
@@ -114,7 +113,7 @@ test "a list that races a correction is from before it or after it" {
       if at == packer {
         blinky.list()
       } else {
-        scenes.put_correction(blinky.team.buyer, blinky.spare, 1, resistor("1k"))
+        scenes.put_part_at_revision(blinky.team.buyer, blinky.spare, 1, resistor("1k"))
       }
     })
 
@@ -129,9 +128,12 @@ test "the printed list comes with a slip that names just the substitutes" {
   with_server(() => {
     blinky = set_up_blinky()
     expect unfilled(blinky.print()) == "R1 R2"
-    expect put_part(blinky.team.buyer, blinky.spare, resistor("1020", "1%", "0.5W"), "blue")
-        .status()
-      == 200
+    expect read_and_put_part(
+      blinky.team.buyer,
+      blinky.spare,
+      resistor("1020", "1%", "0.5W"),
+      "blue",
+    ).status() == 200
     _ = blinky.team.approve(blinky.r2, blinky.spare)
     blinky.team.set_stock(blinky.missing, 150)
 

@@ -61,7 +61,7 @@ test "only buyers change parts" {
     id = team.add_part("A", resistor("1k"), 5)
     for other in [team.engineer, team.packer, scenes.admin()] {
       expect post_part(other, "B", resistor("1k"), 5).status() == 403
-      expect scenes.put_part(other, id, resistor("2k")).status() == 403
+      expect scenes.read_and_put_part(other, id, resistor("2k")).status() == 403
       expect other.put("/parts/{id}/stock", `{"stock":1}`).status() == 403
     }
   })
@@ -73,11 +73,11 @@ test "corrections that arrive together each get a revision of their own, once th
     id = team.add_part("A", resistor("1k"), 5)
     buyers = [team.buyer, scenes.hire("Bea", :buyer), scenes.hire("Ben", :buyer)]
     replies = tasks.map_index(3, at => {
-      var reply = scenes.put_correction(buyers[at], id, 1, resistor("2k"), "{at}")
+      var reply = scenes.put_part_at_revision(buyers[at], id, 1, resistor("2k"), "{at}")
       for _ in 0..2 {
         if reply.status() == 200 { break }
         expect scenes.conflict(reply) == "stale_part_revision"
-        reply = scenes.put_part(buyers[at], id, resistor("2k"), "{at}")
+        reply = scenes.read_and_put_part(buyers[at], id, resistor("2k"), "{at}")
       }
 
       reply

@@ -1,17 +1,11 @@
 // No query name or value is silently ignored.
 import keys { KeyChecks }
 import server/scenarios { Reply, anonymous }
-import ./scenes { with_server }
+import ./scenes { bad_field, with_server }
 import ./workshop { set_up_polarized_workshop }
 
 with scenarios
 with Keys, KeyChecks = scenes.server_keys()
-
-// The field of a 400.
-fn bad_field(reply: Reply) -> Text {
-  expect reply.status() == 400
-  reply.text_at("field")
-}
 
 test "a mistyped or empty query is refused, and not answered as another question" {
   with_server(() => {
@@ -54,7 +48,7 @@ test "every route refuses each name that it doesn't read, and each empty value" 
     routes = scenarios.served_routes().filter(((_, pattern)) => pattern != "/healthz")
     expect routes.size >= 30
     for (method, pattern) in routes {
-      path = scenes.first_row_of(pattern)
+      path = scenarios.fill_in_path(pattern, ["1"])[0]
       caller = if path.starts_with("/accounts") { scenes.admin() } else { shop.team.packer }
       for name in names {
         needed = if pattern.starts_with("/kits/:id/packing-list") and name != "boxes" {

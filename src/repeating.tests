@@ -3,9 +3,10 @@ import keys { KeyChecks }
 import tasks
 import server/scenarios { Reply }
 import ./scenes {
-  conflict, post_cancel, post_repeat, post_run, put_packed, put_part, put_position, with_server,
+  conflict, joined, post_cancel, post_repeat, post_run, put_packed, put_position, read_and_put_part,
+  with_server,
 }
-import ./workshop { Workshop, ceramic, joined, needs, set_up_polarized_workshop, set_up_workshop }
+import ./workshop { Workshop, ceramic, needs, set_up_polarized_workshop, set_up_workshop }
 import ./written { WrittenSpec }
 
 with scenarios
@@ -80,7 +81,7 @@ test "a repeat of a repeat has the first slip, though the usual part has been co
     shop = set_up_workshop()
     pat = shop.team.packer
     first = post_cancel(pat, shop.team.start_run(shop.timer, 100))
-    expect put_part(shop.team.buyer, shop.u, ceramic(), "disc").status() == 200
+    expect read_and_put_part(shop.team.buyer, shop.u, ceramic(), "disc").status() == 200
     for (run, boxes) in [(1, 10), (2, 5)] {
       again = post_repeat(pat, run, boxes)
       expect again.status() == 201 and has_same_slip(again, first) and not again.contains("disc")
@@ -208,7 +209,7 @@ test "a substitute whose approval has ended isn't repeated until it's approved a
       1 => expect put_position(team.engineer, shop.c2, 1, shop.u, needs("70nF")).status() == 200
       else => {
         for description in ["Y5V", ""] {
-          expect put_part(team.buyer, shop.s, ceramic(), description).status() == 200
+          expect read_and_put_part(team.buyer, shop.s, ceramic(), description).status() == 200
         }
 
         _ = team.approve(shop.c1, shop.s)
@@ -233,11 +234,11 @@ test "a usual part that's been corrected in any way is only repeated once it's c
       WrittenSpec { ..ceramic(), rating: "63V" },
       WrittenSpec { ..ceramic(), lead_spacing: "5.08mm" },
     ] {
-      expect put_part(shop.team.buyer, shop.s, corrected).status() == 200
+      expect read_and_put_part(shop.team.buyer, shop.s, corrected).status() == 200
       shop.expect_outdated(run)
     }
 
-    expect put_part(shop.team.buyer, shop.s, ceramic()).status() == 200
+    expect read_and_put_part(shop.team.buyer, shop.s, ceramic()).status() == 200
     shop.expect_repeatable(run)
   })
 }
@@ -296,7 +297,7 @@ test "a run isn't repeated if a new usual part leaves its slip naming the wrong 
 // ## Wording that's no longer true
 
 fn Workshop.correct_and_approve_s(self, corrected: WrittenSpec) {
-  expect put_part(@team.buyer, @s, corrected).status() == 200
+  expect read_and_put_part(@team.buyer, @s, corrected).status() == 200
   for position in [@c1, @c2] { _ = @team.approve(position, @s) }
 }
 
@@ -331,11 +332,11 @@ test "a list is only repeated while its part has the spec and description that i
       (ceramic(), "blue"),
       (WrittenSpec { ..ceramic("110nF"), tolerance: "5%" }, ""),
     ] {
-      expect put_part(bo, shop.s, corrected, description).status() == 200
+      expect read_and_put_part(bo, shop.s, corrected, description).status() == 200
       expect conflict(post_repeat(pat, 1, 5)) == "list_outdated"
     }
 
-    expect put_part(bo, shop.s, ceramic("0.1 µF")).status() == 200
+    expect read_and_put_part(bo, shop.s, ceramic("0.1 µF")).status() == 200
     expect post_repeat(pat, 1, 5).status() == 201
   })
 }
@@ -345,7 +346,7 @@ test "a slip is only repeated while it names each position's usual part" {
     shop = set_up_polarized_workshop()
     (team, pat) = (shop.team, shop.team.packer)
     expect put_packed(pat, team.start_run(shop.timer, 10), 10).status() == 200
-    expect put_part(team.buyer, shop.u, ceramic(), "disc").status() == 200
+    expect read_and_put_part(team.buyer, shop.u, ceramic(), "disc").status() == 200
     again = post_repeat(pat, 1, 5)
     expect again.status() == 201 and not again.contains("disc")
 

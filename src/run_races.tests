@@ -36,7 +36,7 @@ table Change | status: Int | reason: Str {
 fn Change.send(self, shop: Workshop) -> Reply {
   match self {
     :withdraw => shop.team.engineer.delete("/approvals/2")
-    :correct => scenes.put_correction(shop.team.buyer, shop.s, 1, ceramic(), "Y5V")
+    :correct => scenes.put_part_at_revision(shop.team.buyer, shop.s, 1, ceramic(), "Y5V")
     :add => scenes.post_position(shop.team.engineer, shop.timer, "C3", shop.t, needs())
     :run_out => shop.team.buyer.put("/parts/{shop.s}/stock", `{"stock":9}`)
   }

@@ -6,8 +6,10 @@ import server/scenarios { kill }
 import server/test_db
 import ./database
 import ./main
-import ./scenes { conflict, database_accepts, post_cancel, post_run, put_packed, with_server }
-import ./workshop { Workshop, joined, set_up_workshop }
+import ./scenes {
+  conflict, database_accepts, joined, post_cancel, post_run, put_packed, with_server,
+}
+import ./workshop { Workshop, set_up_workshop }
 
 with scenarios
 with Keys, KeyChecks = scenes.server_keys()
@@ -190,7 +192,8 @@ test "a run keeps its list when the usual part comes back, and frees the rest wh
     expect pat.get(text).body == "Run 1: open, 50 of 200 boxes packed\n\n{printed}"
 
     shop.team.set_stock(shop.u, 1000)
-    expect scenes.put_part(shop.team.buyer, shop.u, workshop.ceramic(), "disc").status() == 200
+    expect scenes.read_and_put_part(shop.team.buyer, shop.u, workshop.ceramic(), "disc").status()
+      == 200
     expect joined(pat.get("/kits/{shop.timer}/packing-list?boxes=200"), "lines", "part.sku") == "U"
     expect pat.get("/runs/{run}").body == before.body and not before.contains("disc")
 

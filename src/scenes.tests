@@ -57,6 +57,8 @@ pub fn hire_team() -> Team {
   Team { engineer: hire("Eve", :engineer), buyer: hire("Bo", :buyer), packer: hire("Pat", :packer) }
 }
 
+// ## Making requests
+
 pub fn resistor(value: Str, tolerance: Str = "5%", rating: Str = "0.25W") -> WrittenSpec {
   WrittenSpec { kind: :resistor, value, tolerance, rating, lead_spacing: "0.4in" }
 }
@@ -130,6 +132,11 @@ pub fn Team.approve(self, position: Int, part: Int, revision: Int = 1) -> Int {
   post_approval(@engineer, position, part, revision, part_revision).int_at("id")
 }
 
+// The oldest comes first.
+pub fn Team.approval_statuses(self, position: Int) -> Text {
+  joined(@packer.get("/positions/{position}/approvals"), "items", "status")
+}
+
 pub fn put_position(
   client: TestClient,
   id: Int,
@@ -141,7 +148,7 @@ pub fn put_position(
   client.put("/positions/{id}", body.put("requirements", needs).finish())
 }
 
-pub fn put_correction(
+pub fn put_part_at_revision(
   client: TestClient,
   id: Int,
   revision: Int,
@@ -152,9 +159,13 @@ pub fn put_correction(
   client.put("/parts/{id}", body.put("spec", part).finish())
 }
 
-// The client reads the part, and corrects it as it is.
-pub fn put_part(client: TestClient, id: Int, part: WrittenSpec, description: Str = "") -> Reply {
-  put_correction(client, id, client.get("/parts/{id}").int_at("revision"), part, description)
+pub fn read_and_put_part(
+  client: TestClient,
+  id: Int,
+  part: WrittenSpec,
+  description: Str = "",
+) -> Reply {
+  put_part_at_revision(client, id, client.get("/parts/{id}").int_at("revision"), part, description)
 }
 
 pub fn post_run(client: TestClient, kit: Int, boxes: Int) -> Reply {
@@ -177,13 +188,24 @@ pub fn put_packed(client: TestClient, run: Int, total: Int) -> Reply {
 
 pub fn post_cancel(client: TestClient, run: Int) -> Reply { client.post("/runs/{run}/cancel", "") }
 
+// ## Reading replies
+
 // The code of a 409.
 pub fn conflict(reply: Reply) -> Text {
   expect reply.status() == 409
   reply.text_at("code")
 }
 
-// A route's path, with 1 for each id.
-pub fn first_row_of(pattern: Str) -> Text {
-  pattern.split('/').map(step => if step.starts_with(":") { "1" } else { step }).join("/")
+// The field of a 400.
+pub fn bad_field(reply: Reply) -> Text {
+  expect reply.status() == 400
+  reply.text_at("field")
 }
+
+// That field of each item in a list, or the item itself if no field is given.
+pub fn texts(reply: Reply, list: Str, field: Str = "") -> List<Text> {
+  inside = if field.is_empty() { "" } else { ".{field}" }
+  List.filled_by(reply.int_at("{list}.size"), at => reply.text_at("{list}.{at}{inside}"))
+}
+
+pub fn joined(reply: Reply, list: Str, field: Str) -> Text { texts(reply, list, field).join(" ") }

@@ -1,16 +1,10 @@
 import keys { KeyChecks }
 import server/scenarios { Reply }
-import ./scenes { Team, capacitor, farads, hire_team, ohms, resistor, with_server }
+import ./scenes { Team, capacitor, farads, hire_team, joined, ohms, resistor, with_server }
 import ./written
 
 with scenarios
 with Keys, KeyChecks = scenes.server_keys()
-
-fn skus(reply: Reply, path: Str) -> Text {
-  List
-    .filled_by(reply.int_at("{path}.parts.size"), at => reply.text_at("{path}.parts.{at}.sku"))
-    .join(" ")
-}
 
 // The missing part has a loose position in the first kit, and a tight one in the second.
 fn stock_shelves(team: Team) -> (Int, Int) {
@@ -34,13 +28,14 @@ test "each position gets the stocked parts that fit it, and some fit everywhere"
     team = hire_team()
     (missing, blinky) = stock_shelves(team)
     reply = team.buyer.get("/parts/{missing}/substitutes")
-    expect skus(reply, "positions.items.0.substitutes") == "SLOPPY HIGH PRECISE"
+    expect joined(reply, "positions.items.0.substitutes.parts", "sku") == "SLOPPY HIGH PRECISE"
     expect reply.text_at("positions.items.1.position.label") == "R7"
-    expect skus(reply, "positions.items.1.substitutes") == "PRECISE"
-    expect skus(reply, "everywhere") == "PRECISE"
+    expect joined(reply, "positions.items.1.substitutes.parts", "sku") == "PRECISE"
+    expect joined(reply, "everywhere.parts", "sku") == "PRECISE"
 
     in_kit = team.buyer.get("/parts/{missing}/substitutes?kit_id={blinky}&show=2")
-    expect skus(in_kit, "everywhere") == "SLOPPY HIGH" and in_kit.int_at("everywhere.found") == 3
+    expect joined(in_kit, "everywhere.parts", "sku") == "SLOPPY HIGH"
+      and in_kit.int_at("everywhere.found") == 3
     expect team.buyer.get("/parts/{missing}/substitutes?kit_id=99").status() == 404
   })
 }
@@ -50,9 +45,9 @@ test "a part only covers every position if there's enough for all of them, on an
     team = hire_team()
     (missing, _) = stock_shelves(team)
     path = "/parts/{missing}/substitutes?limit=1"
-    expect skus(team.buyer.get("{path}&boxes=50"), "everywhere") == "PRECISE"
-    expect skus(team.buyer.get("{path}&boxes=51"), "everywhere") == ""
-    expect skus(team.buyer.get("{path}&boxes=200"), "positions.items.0.substitutes")
+    expect joined(team.buyer.get("{path}&boxes=50"), "everywhere.parts", "sku") == "PRECISE"
+    expect joined(team.buyer.get("{path}&boxes=51"), "everywhere.parts", "sku") == ""
+    expect joined(team.buyer.get("{path}&boxes=200"), "positions.items.0.substitutes.parts", "sku")
       == "SLOPPY HIGH"
   })
 }
@@ -62,7 +57,7 @@ test "a part at the very end of the range is found, and an unused part has no su
     team = hire_team()
     (missing, twin) = (team.add_part("A", resistor("0"), 0), team.add_part("B", resistor("0R"), 1))
     _ = team.add_position(team.add_kit("Blinky"), "JP1", missing, ohms("0", "0"))
-    expect skus(team.buyer.get("/parts/{missing}/substitutes"), "everywhere") == "B"
+    expect joined(team.buyer.get("/parts/{missing}/substitutes"), "everywhere.parts", "sku") == "B"
 
     team.set_stock(missing, 5)
     expect team.buyer.get("/parts/{twin}/substitutes").int_at("everywhere.found") == 0
@@ -82,10 +77,10 @@ test "a part that only fits one position is found, at either end of that positio
     }
 
     reply = team.buyer.get("/parts/{missing}/substitutes")
-    expect skus(reply, "positions.items.0.substitutes") == ""
-    expect skus(reply, "positions.items.1.substitutes") == "500"
-    expect skus(reply, "positions.items.2.substitutes") == "2k"
-    expect skus(reply, "everywhere") == ""
+    expect joined(reply, "positions.items.0.substitutes.parts", "sku") == ""
+    expect joined(reply, "positions.items.1.substitutes.parts", "sku") == "500"
+    expect joined(reply, "positions.items.2.substitutes.parts", "sku") == "2k"
+    expect joined(reply, "everywhere.parts", "sku") == ""
   })
 }
 
@@ -106,9 +101,9 @@ test "a polarized capacitor is only offered where one is asked for, and a plain 
     _ = team.add_part("OHMS", capacitor(:resistor, "1k", rating: "50W"), 30)
 
     reply = team.buyer.get("/parts/{missing}/substitutes")
-    expect skus(reply, "positions.items.0.substitutes") == "FILM"
-    expect skus(reply, "positions.items.1.substitutes") == "ELEC FILM"
-    expect skus(reply, "everywhere") == "FILM"
+    expect joined(reply, "positions.items.0.substitutes.parts", "sku") == "FILM"
+    expect joined(reply, "positions.items.1.substitutes.parts", "sku") == "ELEC FILM"
+    expect joined(reply, "everywhere.parts", "sku") == "FILM"
   })
 }
 
@@ -120,7 +115,8 @@ test "a missing polarized capacitor can be replaced by either kind" {
     _ = team.add_position(team.add_kit("Radio"), "C1", missing, needs)
     _ = team.add_part("FILM", capacitor(:capacitor, "1uF"), 1)
     _ = team.add_part("ELEC", capacitor(:polarized_capacitor, "1uF"), 1)
-    expect skus(team.buyer.get("/parts/{missing}/substitutes"), "everywhere") == "FILM ELEC"
+    expect joined(team.buyer.get("/parts/{missing}/substitutes"), "everywhere.parts", "sku")
+      == "FILM ELEC"
   })
 }
 
@@ -141,13 +137,13 @@ test "no part covers positions that have come to differ in kind or lead spacing"
         written.WrittenRequirements { ..farads(:capacitor, "900n", "1u1"), lead_spacing: "0.4in" },
       ),
     )
-    expect scenes.put_part(team.buyer, missing, corrected).status() == 200
+    expect scenes.read_and_put_part(team.buyer, missing, corrected).status() == 200
     _ = team.add_position(kit, "X1", missing, needs)
     _ = team.add_part("AFTER", corrected, 5)
 
     reply = team.buyer.get("/parts/{missing}/substitutes")
-    expect skus(reply, "positions.items.0.substitutes") == "BEFORE"
-    expect skus(reply, "positions.items.1.substitutes") == "AFTER"
-    expect skus(reply, "everywhere") == ""
+    expect joined(reply, "positions.items.0.substitutes.parts", "sku") == "BEFORE"
+    expect joined(reply, "positions.items.1.substitutes.parts", "sku") == "AFTER"
+    expect joined(reply, "everywhere.parts", "sku") == ""
   })
 }

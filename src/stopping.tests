@@ -1,7 +1,9 @@
 import keys { KeyChecks }
 import server/scenarios
-import ./scenes { conflict, post_position, put_packed, put_part, put_position, with_server }
-import ./workshop { ceramic, joined, needs, set_up_workshop }
+import ./scenes {
+  conflict, joined, post_position, put_packed, put_position, read_and_put_part, with_server,
+}
+import ./workshop { ceramic, needs, set_up_workshop }
 
 with scenarios
 with Keys, KeyChecks = scenes.server_keys()
@@ -46,12 +48,15 @@ test "a correction stops the runs that take the part, as a usual one or a substi
     shop = set_up_workshop()
     bo = shop.team.buyer
     started = [shop.timer, shop.siren].map(kit => shop.team.start_run(kit, 100))
-    expect put_part(bo, shop.s, ceramic("0.1uF")).status() == 200
-    for other in [shop.u, shop.t] { expect put_part(bo, other, ceramic("1uF")).status() == 200 }
+    expect read_and_put_part(bo, shop.s, ceramic("0.1uF")).status() == 200
+    for other in [shop.u, shop.t] {
+      expect read_and_put_part(bo, other, ceramic("1uF")).status() == 200
+    }
+
     expect started.all(run => shop.state(run) == "open")
 
     (corrected, description) = each((ceramic(), "Y5V"), (ceramic("101nF"), ""))
-    expect put_part(bo, shop.s, corrected, description).int_at("reserved") == 0
+    expect read_and_put_part(bo, shop.s, corrected, description).int_at("reserved") == 0
     expect started.all(run => shop.state(run) == "stopped for part_corrected")
     expect shop.figures(shop.s) == [500, 0, 500]
   })
@@ -72,7 +77,7 @@ test "a withdrawal only stops a run that uses that substitute in that position, 
     _ = team.approve(shop.c2, shop.s)
     expect conflict(put_packed(team.packer, timer, 1)) == "run_ended"
     expect conflict(scenes.post_cancel(team.packer, timer)) == "run_ended"
-    expect put_part(team.buyer, shop.s, ceramic(), "Y5V").status() == 200
+    expect read_and_put_part(team.buyer, shop.s, ceramic(), "Y5V").status() == 200
     expect shop.state(timer) == "stopped for approval_withdrawn"
     expect shop.state(siren) == "stopped for part_corrected"
     expect shop.figures(shop.s) == [500, 0, 500]

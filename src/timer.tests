@@ -8,7 +8,9 @@ import server/scenarios { Reply }
 import server/test_db
 import ./database
 import ./main
-import ./scenes { Team, hire_team, post_approval, put_part, put_position, with_server }
+import ./scenes {
+  Team, hire_team, joined, post_approval, put_position, read_and_put_part, with_server,
+}
 import ./written { WrittenRequirements, WrittenSpec }
 
 with scenarios
@@ -45,12 +47,8 @@ fn set_up_timer() -> Timer {
   Timer { team, kit, u, s, t, c1, c2 }
 }
 
-fn joined(reply: Reply, list: Str, field: Str) -> Text {
-  List.filled_by(reply.int_at("{list}.size"), at => reply.text_at("{list}.{at}.{field}")).join(" ")
-}
-
 fn Timer.correct(self, part: Int, corrected: WrittenSpec, description: Str) {
-  expect put_part(@team.buyer, part, corrected, description).status() == 200
+  expect read_and_put_part(@team.buyer, part, corrected, description).status() == 200
 }
 
 // Those of U, S and T.
@@ -58,7 +56,7 @@ fn Timer.revisions(self) -> Text { joined(@team.packer.get("/parts"), "items", "
 
 // Those of C1's approvals, and of C2's.
 fn Timer.statuses(self) -> List<Text> {
-  [@c1, @c2].map(id => joined(@team.packer.get("/positions/{id}/approvals"), "items", "status"))
+  [@c1, @c2].map(position => @team.approval_statuses(position))
 }
 
 fn Timer.list(self) -> Reply { @team.packer.get("/kits/{@kit}/packing-list?boxes=100") }

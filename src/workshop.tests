@@ -2,7 +2,7 @@
 import json
 import server/scenarios { Reply }
 import ./fit { Kind }
-import ./scenes { Team, hire_team }
+import ./scenes { Team, hire_team, joined }
 import ./written { WrittenRequirements, WrittenSpec }
 
 // U is the usual part of Timer's C1 and C2, and has run out. S is approved for both, and is the
@@ -52,10 +52,6 @@ pub fn set_up_polarized_workshop() -> Workshop { set_up_workshop(:polarized_capa
 pub fn Workshop.figures(self, part: Int) -> List<Int> {
   reply = @team.buyer.get("/parts/{part}")
   ["stock", "reserved", "available"].map(figure => reply.int_at(figure))
-}
-
-pub fn joined(reply: Reply, list: Str, field: Str) -> Text {
-  List.filled_by(reply.int_at("{list}.size"), at => reply.text_at("{list}.{at}.{field}")).join(" ")
 }
 
 // The run's status, and why it was stopped if it was.
