@@ -1,8 +1,8 @@
 import keys { KeyChecks }
 import tasks
-import server/scenarios { Call, anonymous, set_peer, wait }
+import server/scenarios { Call, anonymous, wait }
 import server/test_db
-import ./scenes { admin, hire, hire_team, ohms, resistor, with_server, with_token }
+import ./scenes { admin, hire, hire_team, ohms, race, resistor, with_server, with_token }
 
 with scenarios
 with Keys, KeyChecks = scenes.server_keys()
@@ -83,20 +83,16 @@ test "no route writes for a token that was replaced or revoked after the request
   })
 }
 
-// The database is only slow until the admin calls, so they can overtake the write at any statement.
 test "a write that has begun is never saved after the admin is told that its token is gone" {
   with_server(() => {
     team = hire_team()
     (kit, part) = (team.add_kit("Blinky"), team.add_part("A", resistor("1k"), 5))
-    (token_method, head_start) = (each("POST", "DELETE"), 100ms + 200ms * each(0..10))
-    set_peer("sql", :slow(200ms))
-    seen = tasks.map_index(2, at => {
+    token_method = each("POST", "DELETE")
+    seen = race(pace: 200ms, timings: 10, at => {
       if at == 0 {
         reply = scenes.post_position(team.engineer, kit, "R1", part, ohms("900", "1k1"))
         expect reply.status() is 201 | 401
       } else {
-        wait(head_start)
-        set_peer("sql", :ok)
         expect admin().call(token_method, "/accounts/1/token", "").status() is 201 | 204
       }
 

@@ -1,8 +1,8 @@
 import keys { KeyChecks }
 import tasks
-import server/scenarios { Reply, set_peer, wait }
+import server/scenarios { Reply }
 import ./scenes {
-  Team, capacitor, database_accepts, farads, hire_team, ohms, post_approval, put_position,
+  Team, capacitor, database_accepts, farads, hire_team, ohms, post_approval, put_position, race,
   read_and_put_part, resistor, with_server,
 }
 import ./written { WrittenRequirements, WrittenSpec }
@@ -330,36 +330,25 @@ test "an approval that races a correction never stays active" {
   })
 }
 
-// The database is only slow until the second call begins, so that can overtake the first at any
-// statement. The corrected part still fits.
+// The corrected part still fits.
 test "whichever of an approval and a correction overtakes the other, it never stays active" {
   with_server(() => {
     bench = set_up_bench()
-    (approver, head_start) = (each(0, 1), 100ms + 200ms * each(0..12))
-    set_peer("sql", :slow(200ms))
-    replies = tasks.map_index(2, at => {
-      if at == 1 {
-        wait(head_start)
-        set_peer("sql", :ok)
-      }
-
-      if at == approver {
-        post_approval(bench.team.engineer, bench.position, bench.spare)
-      } else {
-        scenes.put_part_at_revision(
-          bench.team.buyer,
-          bench.spare,
-          1,
-          resistor("1k", "1%"),
-          "wirewound",
-        )
-      }
+    replies = race(pace: 200ms, timings: 12, at => if at == 0 {
+      post_approval(bench.team.engineer, bench.position, bench.spare)
+    } else {
+      scenes.put_part_at_revision(
+        bench.team.buyer,
+        bench.spare,
+        1,
+        resistor("1k", "1%"),
+        "wirewound",
+      )
     })
 
-    expect replies[1 - approver].int_at("revision") == 2
-    expect (replies[approver].status(), bench.statuses()) is (201, "canceled") | (409, "")
-    expect replies[approver].status() == 201
-      or replies[approver].text_at("code") == "stale_part_revision"
+    expect replies[1].int_at("revision") == 2
+    expect (replies[0].status(), bench.statuses()) is (201, "canceled") | (409, "")
+    expect replies[0].status() == 201 or replies[0].text_at("code") == "stale_part_revision"
   })
 }
 

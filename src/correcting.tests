@@ -2,8 +2,8 @@
 import json
 import keys { KeyChecks }
 import tasks
-import server/scenarios { set_peer, wait }
-import ./scenes { conflict, post_run, put_part_at_revision, with_server }
+import server/scenarios
+import ./scenes { conflict, post_run, put_part_at_revision, race, with_server }
 import ./workshop { ceramic, set_up_polarized_workshop }
 import ./written { WrittenSpec }
 
@@ -106,21 +106,13 @@ test "no correction is saved over one that its buyer hasn't read" (rounds: [[Mov
   })
 }
 
-// The database is only slow until the second call begins, so that can overtake the first at any
-// statement.
 test "whichever of two corrections overtakes the other, just one is saved" {
   with_server(() => {
     team = scenes.hire_team()
     (id, buyers) = (team.add_part("S", ceramic(), 5), [team.buyer, scenes.hire("Al", :buyer)])
-    head_start = 100ms + 200ms * each(0..12)
-    set_peer("sql", :slow(200ms))
-    replies = tasks.map_index(2, at => {
-      if at == 0 {
-        return put_part_at_revision(buyers[at], id, 1, ceramic(), "blue")
-      }
-
-      wait(head_start)
-      set_peer("sql", :ok)
+    replies = race(pace: 200ms, timings: 12, at => if at == 0 {
+      put_part_at_revision(buyers[at], id, 1, ceramic(), "blue")
+    } else {
       put_part_at_revision(buyers[at], id, 1, ceramic("1uF"))
     })
 

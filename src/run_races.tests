@@ -1,29 +1,11 @@
-// Packers race each other, and the engineers and buyers whose changes spoil their runs. The
-// database is only slow until the second call begins, so that can overtake the first at any
-// statement.
+// Packers race each other, and the engineers and buyers whose changes spoil their runs.
 import keys { KeyChecks }
-import tasks
-import server/scenarios { Reply, set_peer, wait }
-import ./scenes { conflict, post_cancel, post_repeat, post_run, put_packed, with_server }
+import server/scenarios { Reply }
+import ./scenes { conflict, post_cancel, post_repeat, post_run, put_packed, race, with_server }
 import ./workshop { Workshop, ceramic, needs, set_up_workshop }
 
 with scenarios
 with Keys, KeyChecks = scenes.server_keys()
-
-// Sends calls 0 and 1, in either order, and returns their replies. A longer `pace` gets further
-// into a call that has many statements.
-fn race(call: fn(Int) -> Reply, pace: Duration = 400ms) -> List<Reply> {
-  (late, head_start) = (each(0, 1), 100ms + pace * each(0..8))
-  set_peer("sql", :slow(200ms))
-  tasks.map_index(2, at => {
-    if at == late {
-      wait(head_start)
-      set_peer("sql", :ok)
-    }
-
-    call(at)
-  })
-}
 
 // Each spoils a run of Timer. Only a new position still leaves it a list.
 table Change | status: Int | reason: Str {

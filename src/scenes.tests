@@ -2,8 +2,9 @@
 import json
 import keys { FakeKeys }
 import sql
+import tasks
 import server/db { Schema }
-import server/scenarios { Reply, TestClient, as_user }
+import server/scenarios { Reply, TestClient, as_user, set_peer, wait }
 import server/test_db
 import ./access { Role }
 import ./database
@@ -187,6 +188,22 @@ pub fn put_packed(client: TestClient, run: Int, total: Int) -> Reply {
 }
 
 pub fn post_cancel(client: TestClient, run: Int) -> Reply { client.post("/runs/{run}/cancel", "") }
+
+// Makes calls 0 and 1, and returns their results. The test runs with each of them first, and with
+// each of `timings` head starts, which are `pace` apart. The database is only slow until the later
+// call begins, so that can overtake the other at any statement that the head starts reach.
+pub fn race<R: Owned>(call: fn(Int) -> R, pace: Duration = 400ms, timings: Int = 8) -> List<R> {
+  (late, head_start) = (each(0, 1), 100ms + pace * each(0..timings))
+  set_peer("sql", :slow(200ms))
+  tasks.map_index(2, at => {
+    if at == late {
+      wait(head_start)
+      set_peer("sql", :ok)
+    }
+
+    call(at)
+  })
+}
 
 // ## Reading replies
 
