@@ -3,7 +3,7 @@ import tasks
 import server/scenarios { Reply }
 import ./scenes {
   Team, capacitor, database_accepts, farads, hire_team, ohms, post_approval, put_position, race,
-  read_and_put_part, resistor, with_server,
+  resistor, with_server,
 }
 import ./written { WrittenRequirements, WrittenSpec }
 
@@ -243,11 +243,10 @@ test "correcting a part's spec cancels its approvals, but its stock or other uni
     }
 
     team.set_stock(bench.spare, 0)
-    expect read_and_put_part(team.buyer, bench.spare, resistor("1000", "1%")).status() == 200
+    team.correct(bench.spare, resistor("1000", "1%"))
     expect bench.statuses() == "active active"
 
-    expect read_and_put_part(team.buyer, bench.spare, resistor("1k", each("2%", "20%"))).status()
-      == 200
+    team.correct(bench.spare, resistor("1k", each("2%", "20%")))
     expect bench.statuses() == "canceled active"
   })
 }
@@ -267,7 +266,7 @@ test "correcting any one field of a spec cancels the approval, even if the part 
       _ = bench.team.approve(bench.position, bench.spare)
       history.push("canceled")
       for part in [corrected, film()] {
-        expect read_and_put_part(bench.team.buyer, bench.spare, part).status() == 200
+        bench.team.correct(bench.spare, part)
         expect bench.statuses() == history.join(" ")
       }
     }
@@ -363,7 +362,7 @@ test "changing only a position's kind or lead spacing cancels its approvals" {
     // The usual part has to fit the new spacing.
     _ = bench.team.approve(bench.position, bench.spare, 2)
     narrower = WrittenSpec { ..film(), lead_spacing: "5mm" }
-    expect read_and_put_part(bench.team.buyer, bench.usual, narrower).status() == 200
+    bench.team.correct(bench.usual, narrower)
     expect bench.statuses() == "canceled active"
     expect bench.revise(2, WrittenRequirements { ..plain, lead_spacing: "5mm" }).status() == 200
     expect bench.statuses() == "canceled canceled"

@@ -2,7 +2,7 @@
 import keys { KeyChecks }
 import server/scenarios { Reply }
 import ./scenes { post_cancel, post_repeat, post_run, put_packed, with_server }
-import ./workshop { set_up_polarized_workshop }
+import ./workshop { set_up_workshop }
 
 with scenarios
 with Keys, KeyChecks = scenes.server_keys()
@@ -14,7 +14,7 @@ fn is_odd_key(reply: Reply) -> Bool { reply.status() == 400 and reply.text_at("c
 
 test "an empty key starts, repeats, reports and cancels no run" {
   with_server(() => {
-    shop = set_up_polarized_workshop()
+    shop = set_up_workshop()
     (pat, run) = (shop.team.packer, shop.team.start_run(shop.siren, 100))
     blank = pat.with_header("idempotency-key", empty)
     expect is_odd_key(post_run(blank, shop.siren, 50))
@@ -34,7 +34,7 @@ test "an empty key starts, repeats, reports and cancels no run" {
 // time, whatever its key.
 test "every write that keeps a key refuses a blank one, just as setting stock does" {
   with_server(() => {
-    shop = set_up_polarized_workshop()
+    shop = set_up_workshop()
     _ = shop.team.start_run(shop.siren, 100)
     key = each(empty, `""`)
     usual = shop.team.buyer.with_header("idempotency-key", key).put("/parts/1/stock", `{"stock":1}`)

@@ -4,7 +4,7 @@ import keys { KeyChecks }
 import tasks
 import server/scenarios
 import ./scenes { conflict, post_run, put_part_at_revision, race, with_server }
-import ./workshop { ceramic, set_up_polarized_workshop }
+import ./workshop { ceramic, set_up_workshop }
 import ./written { WrittenSpec }
 
 with scenarios
@@ -12,7 +12,7 @@ with Keys, KeyChecks = scenes.server_keys()
 
 test "a buyer can't undo a correction that they haven't read" {
   with_server(() => {
-    shop = set_up_polarized_workshop()
+    shop = set_up_workshop()
     (bo, al) = (shop.team.buyer, scenes.hire("Al", :buyer))
     weaker = WrittenSpec { ..ceramic(), rating: "16V" }
     corrected = put_part_at_revision(al, shop.s, 1, weaker)
@@ -37,7 +37,7 @@ test "a buyer can't undo a correction that they haven't read" {
 
 test "a refused correction changes nothing, and just one of five that arrive together is saved" {
   with_server(() => {
-    shop = set_up_polarized_workshop()
+    shop = set_up_workshop()
     (bo, run) = (shop.team.buyer, shop.team.start_run(shop.siren, 10))
     expect conflict(put_part_at_revision(bo, shop.s, 2, ceramic(), "blue")) == "stale_part_revision"
     expect shop.state(run) == "open"

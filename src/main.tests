@@ -22,7 +22,7 @@ fn add_capacitor(team: Team, kit: Int, name: Str, kind: Kind) {
 
   id = team.add_part("{name}-{kind}", part, 5)
   position = team.add_position(kit, kind.name, id, needs)
-  expect scenes.read_and_put_part(team.buyer, id, part, name).status() == 200
+  team.correct(id, part, name)
   expect scenes.put_position(team.engineer, position, 1, id, needs).status() == 200
 }
 
@@ -34,7 +34,7 @@ fn set_up_team(name: Str) -> Customer {
   r1 = team.add_position(kit, "R1", usual, ohms("900", "1k1"))
   _ = team.add_position(kit, "R2", spare, ohms("900", "1k1"))
   expect scenes.put_position(team.engineer, r1, 1, usual, ohms("800", "1k2")).status() == 200
-  expect scenes.read_and_put_part(team.buyer, spare, resistor("1k", "2%"), name).status() == 200
+  team.correct(spare, resistor("1k", "2%"), name)
   _ = team.approve(r1, spare, 2)
   for kind in [Kind.capacitor, :polarized_capacitor] { add_capacitor(team, kit, name, kind) }
   expect team.packer.get("/kits/{kit}/packing-list?boxes=1").status() == 200

@@ -1,9 +1,7 @@
 import keys { KeyChecks }
 import tasks
 import server/scenarios { Reply, kill, start }
-import ./scenes {
-  Team, hire_team, joined, ohms, put_position, read_and_put_part, resistor, with_server,
-}
+import ./scenes { Team, hire_team, joined, ohms, put_position, resistor, with_server }
 import ./written { WrittenRequirements, WrittenSpec }
 
 with scenarios
@@ -86,8 +84,7 @@ test "a usual part that turns out not to fit is no longer packed" {
   with_server(() => {
     blinky = set_up_blinky()
     blinky.team.set_stock(blinky.missing, 200)
-    expect read_and_put_part(blinky.team.buyer, blinky.missing, resistor("1k", "10%")).status()
-      == 200
+    blinky.team.correct(blinky.missing, resistor("1k", "10%"))
     expect unfilled(blinky.list()) == "R2"
     expect blinky.list().json_at("unfilled.0.usual_part_fits") == "false"
   })
@@ -128,12 +125,7 @@ test "the printed list comes with a slip that names just the substitutes" {
   with_server(() => {
     blinky = set_up_blinky()
     expect unfilled(blinky.print()) == "R1 R2"
-    expect read_and_put_part(
-      blinky.team.buyer,
-      blinky.spare,
-      resistor("1020", "1%", "0.5W"),
-      "blue",
-    ).status() == 200
+    blinky.team.correct(blinky.spare, resistor("1020", "1%", "0.5W"), "blue")
     _ = blinky.team.approve(blinky.r2, blinky.spare)
     blinky.team.set_stock(blinky.missing, 150)
 

@@ -2,14 +2,14 @@
 import keys { KeyChecks }
 import server/scenarios { Reply, anonymous }
 import ./scenes { bad_field, with_server }
-import ./workshop { set_up_polarized_workshop }
+import ./workshop { set_up_workshop }
 
 with scenarios
 with Keys, KeyChecks = scenes.server_keys()
 
 test "a mistyped or empty query is refused, and not answered as another question" {
   with_server(() => {
-    shop = set_up_polarized_workshop()
+    shop = set_up_workshop()
     (pat, run) = (shop.team.packer, shop.team.start_run(shop.siren, 10))
     for (path, field) in [
       ("/runs?partid=3", "partid"),
@@ -43,7 +43,7 @@ const names: [Str] = [
 // so a route has to refuse them whether or not it takes the name. One that doesn't has ignored it.
 test "every route refuses each name that it doesn't read, and each empty value" {
   with_server(() => {
-    shop = set_up_polarized_workshop()
+    shop = set_up_workshop()
     _ = shop.team.start_run(shop.siren, 10)
     routes = scenarios.served_routes().filter(((_, pattern)) => pattern != "/healthz")
     expect routes.size >= 30
@@ -99,7 +99,7 @@ test "a name is judged as it's decoded, wherever it is in the query" {
 
 test "each list takes a limit, and the cursor of its next page" {
   with_server(() => {
-    shop = set_up_polarized_workshop()
+    shop = set_up_workshop()
     _ = shop.team.approve(shop.c1, shop.t)
     for _ in 0..2 { _ = shop.team.start_run(shop.siren, 10) }
     for path in [

@@ -3,10 +3,9 @@ import keys { KeyChecks }
 import tasks
 import server/scenarios { Reply }
 import ./scenes {
-  conflict, joined, post_cancel, post_repeat, post_run, put_packed, put_position, read_and_put_part,
-  with_server,
+  conflict, joined, post_cancel, post_repeat, post_run, put_packed, put_position, with_server,
 }
-import ./workshop { Workshop, ceramic, needs, set_up_polarized_workshop, set_up_workshop }
+import ./workshop { Workshop, ceramic, needs, set_up_workshop }
 import ./written { WrittenSpec }
 
 with scenarios
@@ -81,7 +80,7 @@ test "a repeat of a repeat has the first slip, though the usual part has been co
     shop = set_up_workshop()
     pat = shop.team.packer
     first = post_cancel(pat, shop.team.start_run(shop.timer, 100))
-    expect read_and_put_part(shop.team.buyer, shop.u, ceramic(), "disc").status() == 200
+    shop.team.correct(shop.u, ceramic(), "disc")
     for (run, boxes) in [(1, 10), (2, 5)] {
       again = post_repeat(pat, run, boxes)
       expect again.status() == 201 and has_same_slip(again, first) and not again.contains("disc")
@@ -208,9 +207,7 @@ test "a substitute whose approval has ended isn't repeated until it's approved a
       0 => shop.withdraw_first(shop.c2)
       1 => expect put_position(team.engineer, shop.c2, 1, shop.u, needs("70nF")).status() == 200
       else => {
-        for description in ["Y5V", ""] {
-          expect read_and_put_part(team.buyer, shop.s, ceramic(), description).status() == 200
-        }
+        for description in ["Y5V", ""] { team.correct(shop.s, ceramic(), description) }
 
         _ = team.approve(shop.c1, shop.s)
       }
@@ -234,11 +231,11 @@ test "a usual part that's been corrected in any way is only repeated once it's c
       WrittenSpec { ..ceramic(), rating: "63V" },
       WrittenSpec { ..ceramic(), lead_spacing: "5.08mm" },
     ] {
-      expect read_and_put_part(shop.team.buyer, shop.s, corrected).status() == 200
+      shop.team.correct(shop.s, corrected)
       shop.expect_outdated(run)
     }
 
-    expect read_and_put_part(shop.team.buyer, shop.s, ceramic()).status() == 200
+    shop.team.correct(shop.s, ceramic())
     shop.expect_repeatable(run)
   })
 }
@@ -297,13 +294,13 @@ test "a run isn't repeated if a new usual part leaves its slip naming the wrong 
 // ## Wording that's no longer true
 
 fn Workshop.correct_and_approve_s(self, corrected: WrittenSpec) {
-  expect read_and_put_part(@team.buyer, @s, corrected).status() == 200
+  @team.correct(@s, corrected)
   for position in [@c1, @c2] { _ = @team.approve(position, @s) }
 }
 
 test "a slip isn't repeated if it's wrong about whether its part is polarized" {
   with_server(() => {
-    shop = set_up_polarized_workshop()
+    shop = set_up_workshop(positions_ask_for: :polarized_capacitor)
     pat = shop.team.packer
     first = post_run(pat, shop.timer, 10)
     shop.correct_and_approve_s(WrittenSpec { ..ceramic(), kind: :polarized_capacitor })
@@ -325,37 +322,36 @@ test "a slip isn't repeated if it's wrong about whether its part is polarized" {
 
 test "a list is only repeated while its part has the spec and description that it shows" {
   with_server(() => {
-    shop = set_up_polarized_workshop()
-    (bo, pat) = (shop.team.buyer, shop.team.packer)
+    shop = set_up_workshop()
+    pat = shop.team.packer
     expect put_packed(pat, shop.team.start_run(shop.siren, 10), 10).status() == 200
     for (corrected, description) in [
       (ceramic(), "blue"),
       (WrittenSpec { ..ceramic("110nF"), tolerance: "5%" }, ""),
     ] {
-      expect read_and_put_part(bo, shop.s, corrected, description).status() == 200
+      shop.team.correct(shop.s, corrected, description)
       expect conflict(post_repeat(pat, 1, 5)) == "list_outdated"
     }
 
-    expect read_and_put_part(bo, shop.s, ceramic("0.1 µF")).status() == 200
+    shop.team.correct(shop.s, ceramic("0.1 µF"))
     expect post_repeat(pat, 1, 5).status() == 201
   })
 }
 
 test "a slip is only repeated while it names each position's usual part" {
   with_server(() => {
-    shop = set_up_polarized_workshop()
+    shop = set_up_workshop()
     (team, pat) = (shop.team, shop.team.packer)
     expect put_packed(pat, team.start_run(shop.timer, 10), 10).status() == 200
-    expect read_and_put_part(team.buyer, shop.u, ceramic(), "disc").status() == 200
+    team.correct(shop.u, ceramic(), "disc")
     again = post_repeat(pat, 1, 5)
     expect again.status() == 201 and not again.contains("disc")
 
-    same_needs = needs(kind: :polarized_capacitor)
-    expect put_position(team.engineer, shop.c1, 1, shop.t, same_needs).status() == 200
+    expect put_position(team.engineer, shop.c1, 1, shop.t, needs()).status() == 200
     _ = team.approve(shop.c1, shop.s, 2)
     expect conflict(post_repeat(pat, 1, 5)) == "list_outdated"
 
-    expect put_position(team.engineer, shop.c1, 2, shop.u, same_needs).status() == 200
+    expect put_position(team.engineer, shop.c1, 2, shop.u, needs()).status() == 200
     _ = team.approve(shop.c1, shop.s, 3)
     expect post_repeat(pat, 1, 5).status() == 201
   })

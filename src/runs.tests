@@ -192,8 +192,7 @@ test "a run keeps its list when the usual part comes back, and frees the rest wh
     expect pat.get(text).body == "Run 1: open, 50 of 200 boxes packed\n\n{printed}"
 
     shop.team.set_stock(shop.u, 1000)
-    expect scenes.read_and_put_part(shop.team.buyer, shop.u, workshop.ceramic(), "disc").status()
-      == 200
+    shop.team.correct(shop.u, workshop.ceramic(), "disc")
     expect joined(pat.get("/kits/{shop.timer}/packing-list?boxes=200"), "lines", "part.sku") == "U"
     expect pat.get("/runs/{run}").body == before.body and not before.contains("disc")
 

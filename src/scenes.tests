@@ -73,15 +73,20 @@ pub fn capacitor(
   WrittenSpec { kind, value, tolerance, rating, lead_spacing: "0.2in" }
 }
 
-pub fn post_part(client: TestClient, sku: Str, part: WrittenSpec, stock: Int) -> Reply {
-  client.post(
-    "/parts",
-    json.object().put("sku", sku).put("spec", part).put("stock", stock).finish(),
-  )
+pub fn post_part(
+  client: TestClient,
+  sku: Str,
+  part: WrittenSpec,
+  stock: Int,
+  description: Str = "",
+) -> Reply {
+  var body = json.object().put("sku", sku).put("spec", part).put("stock", stock)
+  if not description.is_empty() { body = body.put("description", description) }
+  client.post("/parts", body.finish())
 }
 
-pub fn Team.add_part(self, sku: Str, part: WrittenSpec, stock: Int) -> Int {
-  post_part(@buyer, sku, part, stock).int_at("id")
+pub fn Team.add_part(self, sku: Str, part: WrittenSpec, stock: Int, description: Str = "") -> Int {
+  post_part(@buyer, sku, part, stock, description).int_at("id")
 }
 
 pub fn Team.set_stock(self, part: Int, stock: Int) {
@@ -167,6 +172,11 @@ pub fn read_and_put_part(
   description: Str = "",
 ) -> Reply {
   put_part_at_revision(client, id, client.get("/parts/{id}").int_at("revision"), part, description)
+}
+
+// The buyer reads the part, and corrects it as it is.
+pub fn Team.correct(self, id: Int, part: WrittenSpec, description: Str = "") {
+  expect read_and_put_part(@buyer, id, part, description).status() == 200
 }
 
 pub fn post_run(client: TestClient, kit: Int, boxes: Int) -> Reply {

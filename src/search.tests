@@ -137,7 +137,7 @@ test "no part covers positions that have come to differ in kind or lead spacing"
         written.WrittenRequirements { ..farads(:capacitor, "900n", "1u1"), lead_spacing: "0.4in" },
       ),
     )
-    expect scenes.read_and_put_part(team.buyer, missing, corrected).status() == 200
+    team.correct(missing, corrected)
     _ = team.add_position(kit, "X1", missing, needs)
     _ = team.add_part("AFTER", corrected, 5)
 

@@ -48,10 +48,8 @@ test "a correction stops the runs that take the part, as a usual one or a substi
     shop = set_up_workshop()
     bo = shop.team.buyer
     started = [shop.timer, shop.siren].map(kit => shop.team.start_run(kit, 100))
-    expect read_and_put_part(bo, shop.s, ceramic("0.1uF")).status() == 200
-    for other in [shop.u, shop.t] {
-      expect read_and_put_part(bo, other, ceramic("1uF")).status() == 200
-    }
+    shop.team.correct(shop.s, ceramic("0.1uF"))
+    for other in [shop.u, shop.t] { shop.team.correct(other, ceramic("1uF")) }
 
     expect started.all(run => shop.state(run) == "open")
 
@@ -77,7 +75,7 @@ test "a withdrawal only stops a run that uses that substitute in that position, 
     _ = team.approve(shop.c2, shop.s)
     expect conflict(put_packed(team.packer, timer, 1)) == "run_ended"
     expect conflict(scenes.post_cancel(team.packer, timer)) == "run_ended"
-    expect read_and_put_part(team.buyer, shop.s, ceramic(), "Y5V").status() == 200
+    team.correct(shop.s, ceramic(), "Y5V")
     expect shop.state(timer) == "stopped for approval_withdrawn"
     expect shop.state(siren) == "stopped for part_corrected"
     expect shop.figures(shop.s) == [500, 0, 500]

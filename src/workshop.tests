@@ -1,4 +1,4 @@
-// The starting point of the owner's examples of packing runs.
+// The starting point of the owner's worked examples, and of most tests that need a whole kit.
 import json
 import server/scenarios { Reply }
 import ./fit { Kind }
@@ -19,34 +19,35 @@ pub data Workshop {
   c9: Int,
 }
 
-pub fn ceramic(value: Str = "100nF") -> WrittenSpec {
-  WrittenSpec { kind: :capacitor, value, tolerance: "10%", rating: "50V", lead_spacing: "5mm" }
+pub fn ceramic(value: Str = "100nF", rating: Str = "50V") -> WrittenSpec {
+  WrittenSpec { kind: :capacitor, value, tolerance: "10%", rating, lead_spacing: "5mm" }
 }
 
-pub fn needs(min_value: Str = "80nF", kind: Kind = :capacitor) -> WrittenRequirements {
-  WrittenRequirements {
-    kind,
-    min_value,
-    max_value: "120nF",
-    min_rating: "25V",
-    lead_spacing: "5mm",
-  }
+pub fn needs(
+  min_value: Str = "80nF",
+  kind: Kind = :capacitor,
+  min_rating: Str = "25V",
+) -> WrittenRequirements {
+  WrittenRequirements { kind, min_value, max_value: "120nF", min_rating, lead_spacing: "5mm" }
 }
 
-// The positions ask for `kind`. The parts are all plain capacitors.
-pub fn set_up_workshop(kind: Kind = :capacitor, stock_of_t: Int = 300) -> Workshop {
+// The parts are all plain capacitors, whatever kind the positions ask for.
+pub fn set_up_workshop(
+  positions_ask_for: Kind = :capacitor,
+  stock_of_t: Int = 300,
+  description_of_s_and_t: Str = "",
+) -> Workshop {
   team = hire_team()
   u = team.add_part("U", ceramic(), 0)
-  (s, t) = (team.add_part("S", ceramic(), 500), team.add_part("T", ceramic(), stock_of_t))
+  s = team.add_part("S", ceramic(), 500, description_of_s_and_t)
+  t = team.add_part("T", ceramic(), stock_of_t, description_of_s_and_t)
   (timer, siren) = (team.add_kit("Timer"), team.add_kit("Siren"))
-  c1 = team.add_position(timer, "C1", u, needs(kind: kind))
-  c2 = team.add_position(timer, "C2", u, needs(kind: kind))
-  c9 = team.add_position(siren, "C9", s, needs(kind: kind))
+  c1 = team.add_position(timer, "C1", u, needs(kind: positions_ask_for))
+  c2 = team.add_position(timer, "C2", u, needs(kind: positions_ask_for))
+  c9 = team.add_position(siren, "C9", s, needs(kind: positions_ask_for))
   for position in [c1, c2] { _ = team.approve(position, s) }
   Workshop { team, u, s, t, timer, siren, c1, c2, c9 }
 }
-
-pub fn set_up_polarized_workshop() -> Workshop { set_up_workshop(:polarized_capacitor, 0) }
 
 // The part's stock, what's reserved and what's available.
 pub fn Workshop.figures(self, part: Int) -> List<Int> {
