@@ -1,38 +1,12 @@
 import keys { KeyChecks }
 import tasks
 import server/scenarios { Reply }
-import ./scenes {
-  Team, capacitor, database_accepts, farads, hire_team, ohms, post_approval, put_position, race,
-  resistor, with_server,
-}
+import ./bench { Bench, either_capacitor, film, set_up_bench, set_up_capacitor_bench }
+import ./scenes { capacitor, ohms, post_approval, put_position, race, resistor, with_server }
 import ./written { WrittenRequirements, WrittenSpec }
 
 with scenarios
 with Keys, KeyChecks = scenes.server_keys()
-
-data Bench { team: Team, position: Int, usual: Int, spare: Int }
-
-fn set_up_bench() -> Bench {
-  team = hire_team()
-  usual = team.add_part("USUAL", resistor("1k"), 0)
-  spare = team.add_part("SPARE", resistor("1k", "1%"), 100)
-  position = team.add_position(team.add_kit("Blinky"), "R1", usual, ohms("900", "1k1"))
-  Bench { team, position, usual, spare }
-}
-
-// The position takes either kind of capacitor, so a change of kind can leave both parts fitting.
-fn set_up_capacitor_bench() -> Bench {
-  team = hire_team()
-  usual = team.add_part("USUAL", film(), 0)
-  spare = team.add_part("SPARE", film(), 100)
-  position = team.add_position(team.add_kit("Radio"), "C1", usual, either_capacitor())
-  Bench { team, position, usual, spare }
-}
-
-fn film() -> WrittenSpec { capacitor(:capacitor, "1uF") }
-fn either_capacitor() -> WrittenRequirements { farads(:polarized_capacitor, "800n", "1u2") }
-
-fn Bench.statuses(self) -> Text { @team.approval_statuses(@position) }
 
 test "only an engineer approves a substitute, or withdraws the approval" {
   with_server(() => {
@@ -89,77 +63,6 @@ test "a retry gets the first approval, even if a reply is lost" {
     _ = simulate(only: [:lost_reply], () => post_approval(eve, bench.position, bench.spare))
     expect post_approval(eve, bench.position, bench.spare).status() == 201
     expect bench.statuses() == "active"
-  })
-}
-
-// A new approval is written for each try, so that only the rule about fitting can refuse it.
-test "the database refuses to approve a part that doesn't fit" {
-  with_server(() => {
-    Bench { position, spare, .. } = set_up_bench()
-    tries: List<(sql.Statement, Bool)> = [
-      ("update part set ppm_below = 100001, ppm_above = 100000, revision = 2", false),
-      ("update part set ppm_below = 100000, ppm_above = 100001, revision = 3", false),
-      ("update part set ppm_above = 100000, rating = rating - 1, revision = 4", false),
-      ("update part set rating = rating + 1, lead_spacing = lead_spacing + 1, revision = 5", false),
-      ("update part set lead_spacing = lead_spacing - 1, kind = 'capacitor', revision = 6", false),
-      ("update kit_position set kind = 'polarized_capacitor', revision = 2", true),
-      ("update part set kind = 'polarized_capacitor', revision = 7", true),
-      ("update kit_position set kind = 'capacitor', revision = 3", false),
-      ("update part set kind = 'capacitor', revision = 8", true),
-    ]
-    for (change, fits) in tries {
-      expect database_accepts("delete from approval") and database_accepts(change)
-      expect database_accepts("""
-          insert into approval (position_id, revision, part_id, part_revision, approved_by)
-          select needs.id, needs.revision, part.id, part.revision, 1 from kit_position needs, part
-          where needs.id = {position} and part.id = {spare}
-          """)
-        == fits
-    }
-  })
-}
-
-test "the database only takes an approval that names its part's current revision" {
-  with_server(() => {
-    Bench { position, spare, .. } = set_up_bench()
-    expect not database_accepts("""
-      insert into approval (position_id, revision, part_id, approved_by)
-      values ({position}, 1, {spare}, 1)
-      """)
-
-    expect database_accepts("update part set description = 'blue', revision = 2")
-    for seen in [1, 3, 2] {
-      expect database_accepts("""
-          insert into approval (position_id, revision, part_id, part_revision, approved_by)
-          values ({position}, 1, {spare}, {seen}, 1)
-          """)
-        == (seen == 2)
-    }
-
-    expect not database_accepts("""
-      with corrected as (update part set description = 'red', revision = 3)
-      update approval set part_revision = 3
-      """)
-  })
-}
-
-test "the database refuses to revive an approval, or to move it" {
-  with_server(() => {
-    bench = set_up_bench()
-    team = bench.team
-    id = team.approve(bench.position, bench.spare)
-    other = team.add_position(team.add_kit("Radio"), "R1", bench.usual, ohms("900", "1k1"))
-    twin = team.add_part("TWIN", resistor("1k", "1%"), 100)
-    expect not database_accepts("update approval set position_id = {other}")
-    expect not database_accepts("update approval set part_id = {twin}")
-    expect not database_accepts("update approval set approved_by = approved_by + 1")
-    expect not database_accepts("""
-      with revised as (update kit_position set min_value = 0, revision = 2)
-      update approval set revision = 2
-      """)
-
-    expect team.engineer.delete("/approvals/{id}").status() == 204
-    expect not database_accepts("update approval set status = 'active', ended_at = null")
   })
 }
 
@@ -223,17 +126,6 @@ test "an approval that races a change of requirements never stays active" {
   })
 }
 
-test "the database refuses a change to a position that leaves an approval active" {
-  with_server(() => {
-    bench = set_up_bench()
-    id = bench.team.approve(bench.position, bench.spare)
-    expect not database_accepts("update kit_position set min_value = 0")
-    expect not database_accepts("update kit_position set min_value = 0, revision = 2")
-    expect bench.team.engineer.delete("/approvals/{id}").status() == 204
-    expect database_accepts("update kit_position set min_value = 0, revision = 2")
-  })
-}
-
 test "correcting a part's spec cancels its approvals, but its stock or other units don't" {
   with_server(() => {
     bench = set_up_bench()
@@ -270,44 +162,6 @@ test "correcting any one field of a spec cancels the approval, even if the part 
         expect bench.statuses() == history.join(" ")
       }
     }
-  })
-}
-
-test "the database refuses any correction of an approved part, even if it would still fit" {
-  with_server(() => {
-    bench = set_up_capacitor_bench()
-    id = bench.team.approve(bench.position, bench.spare)
-    changes: List<sql.Statement> = [
-      "update part set kind = 'polarized_capacitor', revision = 2",
-      "update part set value = value + 1, revision = 3",
-      "update part set ppm_below = 0, revision = 4",
-      "update part set ppm_above = 0, revision = 5",
-      "update part set rating = rating + 1, revision = 6",
-      "update part set lead_spacing = lead_spacing + 1, revision = 7",
-      "update part set description = 'blue', revision = 8",
-    ]
-    for change in changes { expect not database_accepts(change) }
-    expect database_accepts("update part set stock = 7")
-
-    expect bench.team.engineer.delete("/approvals/{id}").status() == 204
-    for change in changes { expect database_accepts(change) }
-  })
-}
-
-test "the database refuses to change a part's description or spec within one revision" {
-  with_server(() => {
-    _ = set_up_capacitor_bench()
-    changes: List<sql.Statement> = [
-      "update part set description = ' '",
-      "update part set kind = 'polarized_capacitor'",
-      "update part set value = value + 1",
-      "update part set ppm_below = 0",
-      "update part set ppm_above = 0",
-      "update part set rating = rating + 1",
-      "update part set lead_spacing = lead_spacing + 1",
-      "update part set revision = 0",
-    ]
-    for change in changes { expect not database_accepts(change) }
   })
 }
 
@@ -366,22 +220,6 @@ test "changing only a position's kind or lead spacing cancels its approvals" {
     expect bench.statuses() == "canceled active"
     expect bench.revise(2, WrittenRequirements { ..plain, lead_spacing: "5mm" }).status() == 200
     expect bench.statuses() == "canceled canceled"
-  })
-}
-
-test "the database refuses to change any of a position's requirements within one revision" {
-  with_server(() => {
-    bench = set_up_capacitor_bench()
-    changes: List<sql.Statement> = [
-      "update kit_position set usual_part_id = {bench.spare}",
-      "update kit_position set kind = 'capacitor'",
-      "update kit_position set min_value = 0",
-      "update kit_position set max_value = max_value + 1",
-      "update kit_position set min_rating = 0",
-      "update kit_position set lead_spacing = 0",
-      "update kit_position set revision = 0",
-    ]
-    for change in changes { expect not database_accepts(change) }
   })
 }
 

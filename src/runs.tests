@@ -123,28 +123,6 @@ test "a retry that arrives beside the first request starts no second run" {
   })
 }
 
-test "the database refuses a reserved count that isn't what the open runs need, or isn't in stock" {
-  with_server(() => {
-    shop = set_up_workshop()
-    _ = shop.team.start_run(shop.timer, 100)
-    changes: List<sql.Statement> = [
-      "update part set reserved = 199 where sku = 'S'",
-      "update part set reserved = 1 where sku = 'T'",
-      "update part set stock = 199 where sku = 'S'",
-      "update run set packed_boxes = 1",
-      "update run set status = 'canceled', ended_at = now()",
-      "with freed as (delete from reservation) update part set reserved = 0",
-      "with less as (update reservation set pieces = 199) update part set reserved = 199 where sku = 'S'",
-      """
-        with moved as (update reservation set part_id = {shop.t})
-        update part set reserved = case sku when 'T' then 200 else 0 end
-        """,
-    ]
-    for change in changes { expect not database_accepts(change) }
-    expect database_accepts("update part set stock = 200 where sku = 'S'")
-  })
-}
-
 test "a report takes the newly packed boxes' parts off the shelf, until the run is packed" {
   with_server(() => {
     shop = set_up_workshop()
@@ -329,39 +307,5 @@ test "no box is recorded for a run that's been spoiled but not stopped" {
     expect database_accepts(changes[each(0..6)])
     expect put_packed(shop.team.packer, run, 2).status() == 500
     expect shop.figures(shop.s) == [498, 198, 300]
-  })
-}
-
-const reserve_one_more: Sql = """
-  with more as (update part set reserved = reserved + 1 where sku = 'S'),
-    held as (update reservation set pieces = pieces + 1)
-  """
-
-test "the database refuses to change a run's list, to unpack a box or to revive a run" {
-  with_server(() => {
-    shop = set_up_workshop()
-    run = shop.team.start_run(shop.siren, 100)
-    expect put_packed(shop.team.packer, run, 1).status() == 200
-    while_open: List<sql.Statement> = [
-      "update run set kit_id = {shop.timer}",
-      "{reserve_one_more} update run set boxes = 101",
-      "{reserve_one_more} update run set packed_boxes = 0",
-    ]
-    for change in while_open { expect not database_accepts(change) }
-
-    expect post_cancel(shop.team.packer, run).status() == 200
-    once_ended: List<sql.Statement> = [
-      "update run set status = 'stopped', stopped_because = 'stock_short'",
-      "update run_list set printout = ''",
-      "delete from run_list",
-      "update run_pick set part_id = {shop.t}",
-      "delete from run_pick",
-      """
-        with more as (update part set reserved = 99 where sku = 'S'),
-          held as (insert into reservation values ({run}, {shop.s}, 1, 99))
-        update run set status = 'open', ended_at = null
-        """,
-    ]
-    for change in once_ended { expect not database_accepts(change) }
   })
 }
