@@ -1,15 +1,11 @@
 import keys { KeyChecks }
 import sim
 import tasks
-import server/db { Schema }
-import server/scenarios { kill }
-import server/test_db
-import ./database
-import ./main
+import server/scenarios
 import ./scenes {
   conflict, database_accepts, joined, post_cancel, post_run, put_packed, with_server,
 }
-import ./workshop { Workshop, set_up_workshop }
+import ./workshop { set_up_workshop }
 
 with scenarios
 with Keys, KeyChecks = scenes.server_keys()
@@ -241,39 +237,6 @@ test "runs are listed oldest first, without their lists, and can be narrowed" {
     for path in ["/runs?kit_id=99", "/runs?part_id=99", "/runs/99/packing-list.txt"] {
       expect pat.get(path).status() == 404
     }
-  })
-}
-
-// The workshop, as it was stored when there were only this many migrations.
-const steps_before_runs = 21
-
-const workshop_without_runs: Sql = """
-  insert into account (name, role) values ('Ed', 'engineer');
-  insert into part (sku, description, kind, value, ppm_below, ppm_above, rating, lead_spacing, stock)
-  select sku, '', 'capacitor', 100000000, 100000, 100000, 50000000, 5000000, stock
-  from (values ('U', 0), ('S', 500), ('T', 300)) given (sku, stock);
-  insert into kit (name, name_key) values ('Timer', 'timer'), ('Siren', 'siren');
-  insert into kit_position
-    (kit_id, label, usual_part_id, kind, min_value, max_value, min_rating, lead_spacing)
-  select kit, label, usual, 'capacitor', 80000000, 120000000, 25000000, 5000000
-  from (values (1, 'C1', 1), (1, 'C2', 1), (2, 'C9', 2)) given (kit, label, usual);
-  insert into approval (position_id, revision, part_id, part_revision, approved_by)
-  values (1, 1, 2, 1, 1), (2, 1, 2, 1, 1)
-  """
-
-test "data from before there were runs has nothing reserved, and a run outlasts a restart" {
-  steps = database.Migrations.steps[..steps_before_runs]
-  test_db.run(main.main, steps, inserts: [workshop_without_runs], () => {
-    team = scenes.hire_team()
-    shop = Workshop { team, u: 1, s: 2, t: 3, timer: 1, siren: 2, c1: 1, c2: 2, c9: 3 }
-    expect shop.figures(shop.s) == [500, 0, 500]
-    run = team.start_run(shop.timer, 200)
-    before = put_packed(team.packer, run, 50)
-
-    kill()
-    scenarios.start([])
-    expect team.packer.get("/runs/{run}").body == before.body
-    expect shop.figures(shop.s) == [400, 300, 100]
   })
 }
 

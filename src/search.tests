@@ -1,7 +1,10 @@
 import keys { KeyChecks }
 import server/scenarios { Reply }
-import ./scenes { Team, capacitor, farads, hire_team, joined, ohms, resistor, with_server }
-import ./written
+import ./scenes {
+  Team, capacitor, farads, hire_team, joined, ohms, put_position, resistor, with_server,
+}
+import ./workshop { Workshop, needs, set_up_workshop }
+import ./written { WrittenRequirements, WrittenSpec }
 
 with scenarios
 with Keys, KeyChecks = scenes.server_keys()
@@ -18,7 +21,7 @@ fn stock_shelves(team: Team) -> (Int, Int) {
   _ = team.add_part("HIGH", resistor("1k2"), 200)
   _ = team.add_part("TOO-SLOPPY", resistor("1k2", "10%"), 900)
   _ = team.add_part("WEAK", resistor("1k", "1%", "125mW"), 900)
-  _ = team.add_part("WIDE", written.WrittenSpec { ..resistor("1k"), lead_spacing: "0.5in" }, 900)
+  _ = team.add_part("WIDE", WrittenSpec { ..resistor("1k"), lead_spacing: "0.5in" }, 900)
   _ = team.add_part("GONE", resistor("1k", "1%"), 0)
   (missing, blinky)
 }
@@ -129,12 +132,12 @@ test "no part covers positions that have come to differ in kind or lead spacing"
 
     (corrected, needs) = each(
       (
-        written.WrittenSpec { ..resistor("1k"), lead_spacing: "0.5in" },
-        written.WrittenRequirements { ..ohms("900", "1k1"), lead_spacing: "0.5in" },
+        WrittenSpec { ..resistor("1k"), lead_spacing: "0.5in" },
+        WrittenRequirements { ..ohms("900", "1k1"), lead_spacing: "0.5in" },
       ),
       (
-        written.WrittenSpec { ..capacitor(:capacitor, "1uF"), lead_spacing: "0.4in" },
-        written.WrittenRequirements { ..farads(:capacitor, "900n", "1u1"), lead_spacing: "0.4in" },
+        WrittenSpec { ..capacitor(:capacitor, "1uF"), lead_spacing: "0.4in" },
+        WrittenRequirements { ..farads(:capacitor, "900n", "1u1"), lead_spacing: "0.4in" },
       ),
     )
     team.correct(missing, corrected)
@@ -145,5 +148,75 @@ test "no part covers positions that have come to differ in kind or lead spacing"
     expect joined(reply, "positions.items.0.substitutes.parts", "sku") == "BEFORE"
     expect joined(reply, "positions.items.1.substitutes.parts", "sku") == "AFTER"
     expect joined(reply, "everywhere.parts", "sku") == ""
+  })
+}
+
+// ## Substitutes that run out
+
+fn Workshop.search_for_s(self, query: Str = "") -> Reply {
+  @team.buyer.get("/parts/{@s}/substitutes?{query}")
+}
+
+fn labels(search: Reply) -> Text { joined(search, "positions.items", "position.label") }
+fn uses_of(search: Reply) -> Text { joined(search, "positions.items", "used_as") }
+
+// Those for each position, and then those for everywhere.
+fn offers(search: Reply) -> List<Text> {
+  by_position = List.filled_by(search.int_at("positions.items.size"), at => {
+    joined(search, "positions.items.{at}.substitutes.parts", "sku")
+  })
+
+  by_position + [joined(search, "everywhere.parts", "sku")]
+}
+
+test "a search finds cover for a substitute that has run out" {
+  with_server(() => {
+    shop = set_up_workshop(stock_of_t: 900)
+    expect shop.team.engineer.delete("/positions/{shop.c9}").status() == 204
+    shop.team.set_stock(shop.s, 0)
+    search = shop.search_for_s("boxes=100")
+    expect labels(search) == "C1 C2" and uses_of(search) == "substitute substitute"
+    expect offers(search) == ["T", "T", "T"]
+
+    larger = shop.search_for_s("boxes=500")
+    expect offers(larger) == ["T", "T", ""] and larger.int_at("everywhere.found") == 0
+
+    shop.team.set_stock(shop.u, 1000)
+    expect offers(shop.search_for_s("boxes=100")) == ["U T", "U T", "U T"]
+  })
+}
+
+test "a search doesn't count an approval that's withdrawn or canceled" {
+  with_server(() => {
+    shop = set_up_workshop(stock_of_t: 900)
+    expect shop.team.engineer.delete("/positions/{shop.c9}").status() == 204
+    eve = shop.team.engineer
+    shop.withdraw_first(shop.c2)
+    expect labels(shop.search_for_s()) == "C1"
+
+    expect put_position(eve, shop.c1, 1, shop.u, needs(min_rating: "16V")).status() == 200
+    expect labels(shop.search_for_s()) == ""
+
+    _ = shop.team.approve(shop.c1, shop.s, 2)
+    expect labels(shop.search_for_s()) == "C1"
+  })
+}
+
+test "a search can be narrowed to one use of the part, and to one kit as well" {
+  with_server(() => {
+    shop = set_up_workshop(stock_of_t: 900)
+    whole = shop.search_for_s("boxes=400")
+    expect labels(whole) == "C1 C2 C9" and uses_of(whole) == "substitute substitute usual"
+    expect whole.int_at("everywhere.found") == 0
+
+    usual = shop.search_for_s("boxes=400&used_as=usual")
+    expect labels(usual) == "C9" and offers(usual) == ["T", "T"]
+    substitute = shop.search_for_s("boxes=400&used_as=substitute")
+    expect labels(substitute) == "C1 C2" and offers(substitute) == ["T", "T", "T"]
+    expect labels(shop.search_for_s("used_as=usual&kit_id={shop.timer}")) == ""
+
+    for other in ["spare", "Usual", "usual,substitute", ""] {
+      expect shop.search_for_s("used_as={other}").status() == 400
+    }
   })
 }

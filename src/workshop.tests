@@ -74,3 +74,21 @@ pub fn Workshop.withdraw_first(self, position: Int) {
 pub fn Workshop.listed(self, query: Str) -> Text {
   joined(@team.buyer.get("/runs?{query}"), "items", "id")
 }
+
+// Those of U, S and T.
+pub fn Workshop.revisions(self) -> Text { joined(@team.packer.get("/parts"), "items", "revision") }
+
+// Those of C1's approvals, and of C2's.
+pub fn Workshop.statuses(self) -> List<Text> {
+  [@c1, @c2].map(position => @team.approval_statuses(position))
+}
+
+// For 100 boxes.
+pub fn Workshop.timer_list(self) -> Reply {
+  @team.packer.get("/kits/{@timer}/packing-list?boxes=100")
+}
+
+pub fn Workshop.packs_200_of_s(self) -> Bool {
+  list = @timer_list()
+  joined(list, "lines", "part.sku") == "S" and list.int_at("lines.0.total") == 200
+}
