@@ -1,14 +1,20 @@
-// Buyers correct parts, and say which revision they read.
+// Buyers correct parts. stopping.tests has the runs that a correction stops.
 import json
 import keys { KeyChecks }
 import tasks
 import server/scenarios
-import ./scenes { conflict, post_run, put_part_at_revision, race, with_server }
+import ./bench { film, set_up_bench, set_up_capacitor_bench }
+import ./scenes {
+  capacitor, conflict, hire_team, joined, post_approval, post_run, put_part_at_revision, race,
+  read_and_put_part, resistor, with_server,
+}
 import ./workshop { ceramic, set_up_workshop }
 import ./written { WrittenSpec }
 
 with scenarios
 with Keys, KeyChecks = scenes.server_keys()
+
+// ## Buyers say which revision they read
 
 test "a buyer can't undo a correction that they haven't read" {
   with_server(() => {
@@ -68,7 +74,7 @@ type Move = rest | read_again | correct | read_and_correct
 
 test "no correction is saved over one that its buyer hasn't read" (rounds: [[Move; 3]; 5]) {
   with_server(() => {
-    team = scenes.hire_team()
+    team = hire_team()
     id = team.add_part("S", ceramic(), 5)
     (path, buyers) = ("/parts/{id}", List.filled_by(3, at => scenes.hire("Buyer {at}", :buyer)))
     var seen = buyers.map(buyer => buyer.get(path))
@@ -108,7 +114,7 @@ test "no correction is saved over one that its buyer hasn't read" (rounds: [[Mov
 
 test "whichever of two corrections overtakes the other, just one is saved" {
   with_server(() => {
-    team = scenes.hire_team()
+    team = hire_team()
     (id, buyers) = (team.add_part("S", ceramic(), 5), [team.buyer, scenes.hire("Al", :buyer)])
     replies = race(pace: 200ms, timings: 12, at => if at == 0 {
       put_part_at_revision(buyers[at], id, 1, ceramic(), "blue")
@@ -119,5 +125,126 @@ test "whichever of two corrections overtakes the other, just one is saved" {
     winner = if replies[0].status() == 200 { 0 } else { 1 }
     expect conflict(replies[1 - winner]) == "stale_part_revision"
     expect team.packer.get("/parts/{id}").body == replies[winner].body
+  })
+}
+
+test "corrections that arrive together each get a revision of their own, once they're sent again" {
+  with_server(() => {
+    team = hire_team()
+    id = team.add_part("A", resistor("1k"), 5)
+    buyers = [team.buyer, scenes.hire("Bea", :buyer), scenes.hire("Ben", :buyer)]
+    replies = tasks.map_index(3, at => {
+      var reply = put_part_at_revision(buyers[at], id, 1, resistor("2k"), "{at}")
+      for _ in 0..2 {
+        if reply.status() == 200 { break }
+        expect conflict(reply) == "stale_part_revision"
+        reply = read_and_put_part(buyers[at], id, resistor("2k"), "{at}")
+      }
+
+      reply
+    })
+
+    in_order = replies.sorted_by(reply => reply.int_at("revision"))
+    expect in_order.map(reply => reply.int_at("revision")) == [2, 3, 4]
+    expect team.packer.get("/parts/{id}").body == in_order[2].body
+  })
+}
+
+// ## A correction cancels the part's approvals
+
+test "a new description cancels a part's approvals, and the old one doesn't restore them" {
+  with_server(() => {
+    shop = set_up_workshop(description_of_s_and_t: "X7R")
+    for (description, revision) in [(each("Y5V", "X7R ", "x7r", ""), 2), ("X7R", 3)] {
+      shop.team.correct(shop.s, ceramic(), description)
+      expect shop.revisions() == "1 {revision} 1"
+      expect shop.timer_list().status() == 409
+      expect joined(shop.timer_list(), "unfilled", "position.label") == "C1 C2"
+      expect shop.statuses() == ["canceled", "canceled"]
+    }
+  })
+}
+
+test "approvals outlast the same part in other units, its stock, and the usual part's description" {
+  with_server(() => {
+    shop = set_up_workshop(description_of_s_and_t: "X7R")
+    shop.team.correct(shop.s, ceramic("0.1uF"), "X7R")
+    shop.team.set_stock(shop.s, 400)
+    shop.team.correct(shop.u, ceramic(), "disc")
+    expect shop.revisions() == "2 1 1"
+    expect shop.statuses() == ["active", "active"] and shop.packs_200_of_s()
+  })
+}
+
+test "correcting a part's spec cancels its approvals, but its stock or other units don't" {
+  with_server(() => {
+    bench = set_up_bench()
+    team = bench.team
+    for part in [bench.spare, team.add_part("OTHER", resistor("1k"), 5)] {
+      _ = team.approve(bench.position, part)
+    }
+
+    team.set_stock(bench.spare, 0)
+    team.correct(bench.spare, resistor("1000", "1%"))
+    expect bench.statuses() == "active active"
+
+    team.correct(bench.spare, resistor("1k", each("2%", "20%")))
+    expect bench.statuses() == "canceled active"
+  })
+}
+
+test "correcting any one field of a spec cancels the approval, even if the part still fits" {
+  with_server(() => {
+    bench = set_up_capacitor_bench()
+    var history = List<Text>()
+    for corrected in [
+      WrittenSpec { ..film(), kind: :polarized_capacitor },
+      WrittenSpec { ..film(), value: "1001nF" },
+      WrittenSpec { ..film(), tolerance: "-9/+10%" },
+      WrittenSpec { ..film(), tolerance: "-10/+9%" },
+      WrittenSpec { ..film(), rating: "63V" },
+      WrittenSpec { ..film(), lead_spacing: "5mm" },
+    ] {
+      _ = bench.team.approve(bench.position, bench.spare)
+      history.push("canceled")
+      for part in [corrected, film()] {
+        bench.team.correct(bench.spare, part)
+        expect bench.statuses() == history.join(" ")
+      }
+    }
+  })
+}
+
+test "an approval that races a correction never stays active" {
+  with_server(() => {
+    bench = set_up_capacitor_bench()
+    approver = each(0, 1)
+    statuses = tasks.map_index(2, at => {
+      if at == approver {
+        post_approval(bench.team.engineer, bench.position, bench.spare).status()
+      } else {
+        put_part_at_revision(bench.team.buyer, bench.spare, 1, capacitor(:capacitor, "2uF"))
+          .status()
+      }
+    })
+
+    expect statuses[1 - approver] == 200
+    expect (statuses[approver], bench.statuses()) is (201, "canceled") | (409, "")
+  })
+}
+
+// The corrected part still fits.
+test "whichever of an approval and a correction overtakes the other, it never stays active" {
+  with_server(() => {
+    bench = set_up_bench()
+    replies = race(pace: 200ms, timings: 12, at => if at == 0 {
+      post_approval(bench.team.engineer, bench.position, bench.spare)
+    } else {
+      put_part_at_revision(bench.team.buyer, bench.spare, 1, resistor("1k", "1%"), "wirewound")
+    })
+
+    expect replies[1].int_at("revision") == 2
+    expect (replies[0].status(), bench.statuses()) is (201, "canceled") | (409, "")
+    expect replies[0].status() == 201 or replies[0].text_at("code") == "stale_part_revision"
   })
 }

@@ -1,5 +1,4 @@
 import keys { KeyChecks }
-import tasks
 import server/scenarios { anonymous }
 import ./scenes { hire_team, post_part, resistor, with_server }
 
@@ -64,27 +63,5 @@ test "only buyers change parts" {
       expect scenes.read_and_put_part(other, id, resistor("2k")).status() == 403
       expect other.put("/parts/{id}/stock", `{"stock":1}`).status() == 403
     }
-  })
-}
-
-test "corrections that arrive together each get a revision of their own, once they're sent again" {
-  with_server(() => {
-    team = hire_team()
-    id = team.add_part("A", resistor("1k"), 5)
-    buyers = [team.buyer, scenes.hire("Bea", :buyer), scenes.hire("Ben", :buyer)]
-    replies = tasks.map_index(3, at => {
-      var reply = scenes.put_part_at_revision(buyers[at], id, 1, resistor("2k"), "{at}")
-      for _ in 0..2 {
-        if reply.status() == 200 { break }
-        expect scenes.conflict(reply) == "stale_part_revision"
-        reply = scenes.read_and_put_part(buyers[at], id, resistor("2k"), "{at}")
-      }
-
-      reply
-    })
-
-    in_order = replies.sorted_by(reply => reply.int_at("revision"))
-    expect in_order.map(reply => reply.int_at("revision")) == [2, 3, 4]
-    expect team.packer.get("/parts/{id}").body == in_order[2].body
   })
 }
