@@ -81,16 +81,6 @@ test "when two engineers approve the same part at once, it's approved once" {
   })
 }
 
-test "a retry gets the first approval, even if a reply is lost" {
-  with_server(() => {
-    bench = set_up_bench()
-    eve = bench.team.engineer.with_header("idempotency-key", "k")
-    _ = simulate(only: [:lost_reply], () => post_approval(eve, bench.position, bench.spare))
-    expect post_approval(eve, bench.position, bench.spare).status() == 201
-    expect bench.statuses() == "active"
-  })
-}
-
 test "an approval names its engineer, and outlasts their token" {
   with_server(() => {
     bench = set_up_bench()

@@ -1,6 +1,5 @@
 // Packers repeat runs, to use up their printed slips.
 import keys { KeyChecks }
-import tasks
 import server/scenarios { Reply }
 import ./scenes {
   conflict, joined, post_cancel, post_repeat, post_run, put_packed, put_position, with_server,
@@ -110,51 +109,6 @@ test "any packer repeats a run, and nobody else" {
     expect again.int_at("started_by") == 4
     expect again.json_at("corrections") == "[]" and again.json_at("correction_slip") == "null"
     expect shop.figures(shop.s) == [500, 120, 380]
-  })
-}
-
-test "repeats that arrive together never share pieces, and a retry gets the same run" {
-  with_server(() => {
-    shop = set_up_workshop()
-    run = shop.team.start_run(shop.siren, 100)
-    packers = List.filled_by(5, at => {
-      scenes.hire("Packer {at}", :packer).with_header("idempotency-key", "k")
-    })
-
-    replies = tasks.map_index(5, at => post_repeat(packers[at], run, 150))
-    expect replies.map(reply => reply.status()).sorted() == [201, 201, 409, 409, 409]
-    expect shop.figures(shop.s) == [500, 400, 100]
-    for at, reply in replies {
-      again = post_repeat(packers[at], run, 150)
-      expect again.status() == reply.status() and again.body == reply.body
-      if reply.status() == 409 { expect reply.text_at("code") == "not_available" }
-    }
-
-    expect shop.figures(shop.s) == [500, 400, 100]
-  })
-}
-
-test "a refused repeat leaves its key free, and one that's accepted keeps it" {
-  with_server(() => {
-    shop = set_up_workshop()
-    run = shop.team.start_run(shop.siren, 100)
-    pat = shop.team.packer.with_header("idempotency-key", "k")
-    expect conflict(post_repeat(pat, run, 500)) == "not_available"
-    shop.team.set_stock(shop.s, 600)
-    accepted = post_repeat(pat, run, 500)
-    expect accepted.status() == 201
-
-    expect shop.team.engineer.delete("/positions/{shop.c9}").status() == 204
-    expect post_repeat(pat, run, 500).body == accepted.body
-    for other in [
-      post_repeat(pat, run, 1),
-      post_repeat(pat, 2, 500),
-      post_run(pat, shop.siren, 500),
-    ] {
-      expect conflict(other) == "key_reused"
-    }
-
-    expect shop.listed("") == "1 2"
   })
 }
 

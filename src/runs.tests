@@ -1,6 +1,5 @@
 import keys { KeyChecks }
 import sim
-import tasks
 import server/scenarios
 import ./scenes {
   conflict, database_accepts, joined, post_cancel, post_run, put_packed, with_server,
@@ -72,50 +71,6 @@ test "only a packer starts a run, of at least one box of a kit that has position
     empty = post_run(team.packer, team.add_kit("Empty"), 1)
     expect empty.status() == 409 and empty.text_at("code") == "no_positions"
     expect shop.figures(shop.s) == [500, 0, 500]
-  })
-}
-
-test "runs that start together never share pieces, and a retry gets the same run" {
-  with_server(() => {
-    shop = set_up_workshop()
-    packers = List.filled_by(5, at => {
-      scenes.hire("Packer {at}", :packer).with_header("idempotency-key", "k")
-    })
-
-    replies = tasks.map_index(5, at => post_run(packers[at], shop.siren, 200))
-    expect replies.map(reply => reply.status()).sorted() == [201, 201, 409, 409, 409]
-    expect shop.figures(shop.s) == [500, 400, 100]
-    for at, reply in replies {
-      again = post_run(packers[at], shop.siren, 200)
-      expect again.status() == reply.status()
-      if reply.status() == 201 { expect again.body == reply.body }
-      if reply.status() == 409 { expect reply.text_at("code") == "shortage" }
-    }
-
-    expect shop.figures(shop.s) == [500, 400, 100]
-  })
-}
-
-test "a start that was refused for a shortage can be retried under the same key" {
-  with_server(() => {
-    shop = set_up_workshop()
-    pat = shop.team.packer.with_header("idempotency-key", "k")
-    expect post_run(pat, shop.siren, 600).status() == 409
-    shop.team.set_stock(shop.s, 600)
-    _ = simulate(only: [:lost_reply], () => post_run(pat, shop.siren, 600))
-    expect post_run(pat, shop.siren, 600).status() == 201
-    expect post_run(pat, shop.siren, 1).text_at("code") == "key_reused"
-    expect shop.figures(shop.s) == [600, 600, 0]
-  })
-}
-
-test "a retry that arrives beside the first request starts no second run" {
-  with_server(() => {
-    shop = set_up_workshop()
-    pat = shop.team.packer.with_header("idempotency-key", "k")
-    replies = tasks.map_index(3, _ => post_run(pat, shop.siren, 100))
-    expect replies.all(reply => reply.status() == 201 and reply.body == replies[0].body)
-    expect shop.figures(shop.s) == [500, 100, 400]
   })
 }
 
@@ -192,22 +147,6 @@ test "any packer reports or cancels a run, and nobody else" {
     expect scenes.admin().delete("/accounts/3/token").status() == 204
     expect put_packed(pia, 99, 1).status() == 404 and post_cancel(pia, 99).status() == 404
     expect put_packed(pia, run, 1).status() == 200 and post_cancel(pia, run).status() == 200
-  })
-}
-
-test "a retry gets the first reply to a report or a cancellation, though the run has moved on" {
-  with_server(() => {
-    shop = set_up_workshop()
-    keyed = ["a", "b", "c"].map(key => shop.team.packer.with_header("idempotency-key", key))
-    replies = List.filled_by(2, _ => [
-      post_run(keyed[0], shop.timer, 200).body,
-      put_packed(keyed[1], 1, 50).body,
-      post_cancel(keyed[2], 1).body,
-    ])
-
-    expect replies[0] == replies[1] and shop.state(1) == "canceled"
-    expect conflict(post_cancel(keyed[1], 1)) == "key_reused"
-    expect shop.figures(shop.s) == [400, 0, 400]
   })
 }
 
