@@ -236,3 +236,7 @@ pub fn texts(reply: Reply, list: Str, field: Str = "") -> List<Text> {
 }
 
 pub fn joined(reply: Reply, list: Str, field: Str) -> Text { texts(reply, list, field).join(" ") }
+
+pub fn has_same_slip(run: Reply, earlier: Reply) -> Bool {
+  ["corrections", "correction_slip"].all(field => run.json_at(field) == earlier.json_at(field))
+}
