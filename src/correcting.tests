@@ -5,8 +5,8 @@ import tasks
 import server/scenarios
 import ./bench { film, set_up_bench, set_up_capacitor_bench }
 import ./scenes {
-  capacitor, conflict, hire_team, joined, post_approval, post_run, put_part_at_revision, race,
-  read_and_put_part, resistor, with_server,
+  bad_field, capacitor, conflict, hire_team, joined, post_approval, post_run, put_part_at_revision,
+  race, read_and_put_part, resistor, with_server,
 }
 import ./workshop { ceramic, set_up_workshop }
 import ./written { WrittenSpec }
@@ -65,6 +65,23 @@ test "a refused correction changes nothing, and just one of five that arrive tog
     expect stored.int_at("revision") == 2 and stored.text_at("description") == "lot {winner}"
     again = put_part_at_revision(buyers[winner], shop.s, 1, ceramic(), "lot {winner}")
     expect again.status() == 200 and again.body == replies[winner].body
+  })
+}
+
+test "a stale correction is refused ahead of its quantities, and a bad one changes nothing" {
+  with_server(() => {
+    shop = set_up_workshop()
+    (bo, s) = (shop.team.buyer, shop.s)
+    expect conflict(put_part_at_revision(bo, s, 2, ceramic("10k"))) == "stale_part_revision"
+    expect bad_field(put_part_at_revision(bo, s, 1, ceramic("10k"))) == "spec.value"
+
+    undescribed = json.object().put("revision", 1).put("spec", ceramic()).finish()
+    expect bad_field(bo.put("/parts/{s}", undescribed)) == "description"
+    expect bad_field(put_part_at_revision(bo, s, 1, ceramic(), "é".repeat(201))) == "description"
+    expect shop.statuses() == ["active", "active"]
+
+    longest = put_part_at_revision(bo, s, 1, ceramic(), "é".repeat(200))
+    expect longest.status() == 200 and longest.int_at("revision") == 2
   })
 }
 

@@ -4,7 +4,8 @@ import tasks
 import server/scenarios { Reply }
 import ./bench { set_up_bench }
 import ./scenes {
-  conflict, post_approval, post_cancel, post_repeat, post_run, put_packed, with_server,
+  admin, conflict, hire, post_approval, post_cancel, post_repeat, post_run, put_packed, with_server,
+  with_token,
 }
 import ./workshop { set_up_workshop }
 
@@ -27,7 +28,7 @@ test "runs that start together never share pieces, and a retry gets the same run
   with_server(() => {
     shop = set_up_workshop()
     packers = List.filled_by(5, at => {
-      scenes.hire("Packer {at}", :packer).with_header("idempotency-key", "k")
+      hire("Packer {at}", :packer).with_header("idempotency-key", "k")
     })
 
     replies = tasks.map_index(5, at => post_run(packers[at], shop.siren, 200))
@@ -72,7 +73,7 @@ test "repeats that arrive together never share pieces, and a retry gets the same
     shop = set_up_workshop()
     run = shop.team.start_run(shop.siren, 100)
     packers = List.filled_by(5, at => {
-      scenes.hire("Packer {at}", :packer).with_header("idempotency-key", "k")
+      hire("Packer {at}", :packer).with_header("idempotency-key", "k")
     })
 
     replies = tasks.map_index(5, at => post_repeat(packers[at], run, 150))
@@ -168,10 +169,23 @@ test "every write that keeps a key refuses a blank one, just as setting stock do
       .filter(route => route.0 != "GET" and route != ("POST", "/accounts/:id/token"))
     expect writes.size >= 15
     for (method, pattern) in writes {
-      client = if pattern.starts_with("/accounts") { scenes.admin() } else { shop.team.packer }
+      client = if pattern.starts_with("/accounts") { admin() } else { shop.team.packer }
       reply = client.with_header("idempotency-key", key)
         .call(method, scenarios.fill_in_path(pattern, ["1"])[0], `{"boxes":1}`)
       expect reply.status() == 400 and reply.body == usual.body
     }
+  })
+}
+
+test "replacing a token runs every time, whatever its key" {
+  with_server(() => {
+    _ = hire("Pat", :packer)
+    replies = ["k", "k", empty].map(key => {
+      admin().with_header("idempotency-key", key).post("/accounts/1/token", "")
+    })
+
+    expect replies.all(reply => reply.status() == 201)
+    expect replies.map(reply => with_token("Pat", reply.text_at("token")).get("/runs").status())
+      == [401, 401, 200]
   })
 }

@@ -53,6 +53,9 @@ test "a kit that was stored with an invisible character keeps its name, and can 
       .contains("Packing list: {name}, 10 boxes")
     again = scenes.post_repeat(team.packer, run, 5)
     expect again.status() == 201 and again.text_at("kit.name") == name
+
+    // It doesn't block the same name without that character.
+    expect team.engineer.post("/kits", `{"name":"Blinky"}`).status() == 201
   })
 }
 

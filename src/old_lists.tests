@@ -89,6 +89,20 @@ test "a run is only repeated while its kit has the same labels" {
   })
 }
 
+test "a position that's put back is only repeated if its label is in the same case" {
+  with_server(() => {
+    shop = set_up_workshop()
+    (team, run) = (shop.team, shop.team.start_run(shop.siren, 10))
+    expect team.engineer.delete("/positions/{shop.c9}").status() == 204
+    lower_case = team.add_position(shop.siren, "c9", shop.s, needs())
+    expect conflict(post_repeat(team.packer, run, 5)) == "list_outdated"
+
+    expect team.engineer.delete("/positions/{lower_case}").status() == 204
+    _ = team.add_position(shop.siren, "C9", shop.s, needs())
+    expect post_repeat(team.packer, run, 5).status() == 201 and shop.figures(shop.s)[1] == 5
+  })
+}
+
 test "a position that's put back is repeated once it's approved again, and can stop the repeat" {
   with_server(() => {
     shop = set_up_workshop()

@@ -33,6 +33,15 @@ test "a mistyped or empty query is refused, and not answered as another question
   })
 }
 
+test "a bad query is refused ahead of a missing row, but after the admin's 403" {
+  with_server(() => {
+    pat = scenes.hire("Pat", :packer)
+    expect bad_field(pat.get("/runs/99?x=1")) == "x"
+    expect pat.get("/accounts?x=1").status() == 403
+    expect bad_field(scenes.admin().get("/accounts?x=1")) == "x"
+  })
+}
+
 // Every name that some route takes, and a few that none does.
 const names: [Str] = [
   "after", "boxes", "kit_id", "limit", "max_stock", "part_id", "show", "sku", "status", "used_as",

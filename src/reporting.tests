@@ -3,7 +3,9 @@ import keys { KeyChecks }
 import sim
 import sql
 import server/scenarios
-import ./scenes { conflict, database_accepts, joined, post_cancel, put_packed, with_server }
+import ./scenes {
+  conflict, database_accepts, hire_team, joined, post_cancel, put_packed, with_server,
+}
 import ./workshop { ceramic, set_up_workshop }
 
 with scenarios
@@ -82,6 +84,15 @@ test "any packer reports or cancels a run, and nobody else" {
     expect scenes.admin().delete("/accounts/3/token").status() == 204
     expect put_packed(pia, 99, 1).status() == 404 and post_cancel(pia, 99).status() == 404
     expect put_packed(pia, run, 1).status() == 200 and post_cancel(pia, run).status() == 200
+  })
+}
+
+test "a report is refused for its role or its body ahead of a missing run" {
+  with_server(() => {
+    team = hire_team()
+    expect team.packer.put("/runs/99/packed", `{"boxes": "5"}`).status() == 400
+    expect put_packed(team.packer, 99, 5).status() == 404
+    expect put_packed(team.engineer, 99, 5).status() == 403
   })
 }
 

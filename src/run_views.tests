@@ -3,7 +3,7 @@ import json
 import keys { KeyChecks }
 import server/scenarios
 import ./scenes { joined, post_cancel, post_run, put_packed, with_server }
-import ./workshop { set_up_workshop }
+import ./workshop { ceramic, set_up_workshop }
 
 with scenarios
 with Keys, KeyChecks = scenes.server_keys()
@@ -20,6 +20,21 @@ test "anyone reads a run as it was started, with no stock figures" {
     expect run.int_at("started_by") == 3 and run.json_at("ended_at") == "null"
     for figure in ["stock", "reserved", "available"] { expect not run.body.contains(figure) }
     expect shop.team.buyer.get("/runs/2").status() == 404
+  })
+}
+
+test "a description of one space is kept in a run's lines, and isn't printed" {
+  with_server(() => {
+    shop = set_up_workshop()
+    shop.team.correct(shop.s, ceramic(), " ")
+    expect shop.revisions() == "1 2 1" and shop.statuses() == ["canceled", "canceled"]
+    for position in [shop.c1, shop.c2] { _ = shop.team.approve(position, shop.s) }
+    expect post_run(shop.team.packer, shop.timer, 1).text_at("lines.0.part.description") == " "
+
+    text = shop.team.packer.get("/runs/1/packing-list.txt").body
+    expect text.starts_with("Run 1: open, 0 of 1 boxes packed\n\nPacking list: Timer, 1 box\n")
+    expect text.count("Use:") == 2
+    expect text.count("Use:         100 nF ±10% 50 V capacitor [S]\n") == 2
   })
 }
 

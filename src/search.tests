@@ -1,9 +1,9 @@
 import keys { KeyChecks }
 import server/scenarios { Reply }
 import ./scenes {
-  Team, capacitor, farads, hire_team, joined, ohms, put_position, resistor, with_server,
+  Team, bad_field, capacitor, farads, hire_team, joined, ohms, put_position, resistor, with_server,
 }
-import ./workshop { Workshop, needs, set_up_workshop }
+import ./workshop { Workshop, ceramic, needs, set_up_workshop }
 import ./written { WrittenRequirements, WrittenSpec }
 
 with scenarios
@@ -148,6 +148,27 @@ test "no part covers positions that have come to differ in kind or lead spacing"
     expect joined(reply, "positions.items.0.substitutes.parts", "sku") == "BEFORE"
     expect joined(reply, "positions.items.1.substitutes.parts", "sku") == "AFTER"
     expect joined(reply, "everywhere.parts", "sku") == ""
+  })
+}
+
+test "a search shows the ten parts with the most available, or as many as it's asked for" {
+  with_server(() => {
+    shop = set_up_workshop(positions_ask_for: :polarized_capacitor, stock_of_t: 0)
+    for stock in 1..=11 { _ = shop.team.add_part("S{stock}", ceramic(), stock) }
+    path = "/parts/{shop.u}/substitutes"
+    (usual, all) = (shop.team.buyer.get(path), shop.team.buyer.get("{path}?show=100"))
+    for (list, found) in [
+      ("positions.items.0.substitutes", 12),
+      ("positions.items.1.substitutes", 12),
+      ("everywhere", 11),
+    ] {
+      expect usual.int_at("{list}.found") == found and all.int_at("{list}.parts.size") == found
+      expect joined(usual, "{list}.parts", "stock") == "500 11 10 9 8 7 6 5 4 3"
+    }
+
+    for show in [0, 101] {
+      expect bad_field(shop.team.buyer.get("{path}?show={show}")) == "show"
+    }
   })
 }
 
