@@ -7,13 +7,12 @@ import server/http { SignedIn }
 import server/row_ids { Id }
 import server/verbs { Verbs }
 import ./access { Kits, User }
-import ./fit
 import ./kit_records
 import ./kits { Boxes, Kit }
-import ./packing { Plan, Shortage }
+import ./packing { Plan }
 import ./parts { Part, PartView }
-import ./positions { PositionView }
 import ./printout
+import ./refusal { Refusal }
 
 pub fn add_routes(edit router: http.Router<User>) {
   router.with(http.Options { cpu: 5s }, group => {
@@ -42,14 +41,14 @@ data ListView is Json {
 fn show_list(_: SignedIn<User>, edit tx: Tx, id: Id<Kits>, wanted: Wanted) -> http.Response {
   kit = kits.find(edit tx, id)
   records = kit_records.load(edit tx, id)
-  plan = records.plan(wanted.boxes) catch shortage { return refusal(shortage) }
+  plan = records.plan(wanted.boxes) catch shortage { return Refusal.shortage(shortage).reply() }
   http.json(200, json.encode(list_view(kit, wanted.boxes, plan)))
 }
 
 fn print_list(_: SignedIn<User>, edit tx: Tx, id: Id<Kits>, wanted: Wanted) -> http.Response {
   kit = kits.find(edit tx, id)
   records = kit_records.load(edit tx, id)
-  plan = records.plan(wanted.boxes) catch shortage { return refusal(shortage) }
+  plan = records.plan(wanted.boxes) catch shortage { return Refusal.shortage(shortage).reply() }
   lines = line_views(plan, wanted.boxes, part => part.facts())
   http.text(200, printout.pages(kit.name, wanted.boxes, lines, printout.slip(kit.name, plan)))
 }
@@ -79,18 +78,4 @@ pub fn correction_views<P: Owned>(plan: Plan, show: fn(Part) -> P) -> List<Corre
     use: show(pick.part),
     in_place_of: show(pick.usual),
   })
-}
-
-data Unfilled is Json { position: PositionView, usual_part: PartView, usual_part_fits: Bool }
-data Refusal is Json { error: Text, code: Text, unfilled: List<Unfilled> }
-
-pub fn refusal(shortage: Shortage) -> http.Response {
-  unfilled = shortage.unfilled.map(slot => Unfilled {
-    position: slot.position.view(),
-    usual_part: slot.usual.view(),
-    usual_part_fits: fit.fits(slot.usual.spec, slot.position.requirements),
-  })
-
-  message = "there aren't enough usual or approved parts for every position"
-  http.json(409, json.encode(Refusal { error: message, code: "shortage", unfilled }))
 }

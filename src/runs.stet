@@ -16,10 +16,11 @@ import server/verbs { Verbs }
 import ./access { Kits, Packer, Parts, Runs, User }
 import ./kit_records { KitRecords, Placement }
 import ./kits { Boxes, Kit }
-import ./packing { Plan, Shortage }
+import ./packing
 import ./packing_list { CorrectionView, LineView }
 import ./parts { Part, PartFacts }
 import ./printout
+import ./refusal { Refusal }
 
 pub fn add_routes(edit router: http.Router<User>) {
   router.with(http.Options { cpu: 5s }, group => {
@@ -152,23 +153,25 @@ fn find(edit tx: Tx, id: Id<Runs>) -> Run {
   tx.find<Run>(access.runs(), id) else fail error.not_found("there's no such run")
 }
 
-// Makes a change once for each idempotency key. The library would keep the whole reply for a retry,
-// but only up to 1 MiB, and a large kit's is more. So this keeps the run without its list, which
-// can be read again because it never changes.
-fn once<B: Json, E>(
+// Makes a change once for each idempotency key, and replies with its run. The library would keep
+// the whole reply for a retry, but only up to 1 MiB, and a large kit's is more. So this keeps the
+// run without its list, which can be read again because it never changes.
+fn once<B: Json>(
   packer: Packer,
   edit tx: Tx,
   request: http.Request,
   body: B,
-  change: fn(edit Tx) -> Run fails E | error.Error,
-) -> RunView {
+  status: http.Success,
+  change: fn(edit Tx) -> Run fails Refusal | error.Error,
+) -> http.Response {
   key = request.header("idempotency-key").map(text => {
     repeats.require_key(request)  // This refuses a blank one, as the library's own routes do.
     repeats.key(request, whose: "{packer.account_id}", text, compared: body)
   })
 
-  match tx.once(key, change) {
-    :first(run) | :repeat(run) => with_list(edit tx, run)
+  outcome = tx.once(key, change) catch Refusal(refused) { return refused.reply() }
+  match outcome {
+    :first(run) | :repeat(run) => http.json(status, json.encode(with_list(edit tx, run)))
     :different => fail error.conflict("that key was for another request", code: "key_reused")
     :running => fail repeats.still_running()
   }
@@ -183,23 +186,13 @@ fn start_run(
   id: Id<Kits>,
   new: NewRun,
 ) -> http.Response {
-  run = once(
-    packer,
-    edit tx,
-    request,
-    new,
-    same => start(packer, edit same, id, new.boxes),
-  ) catch Shortage(shortage) {
-    return packing_list.refusal(shortage)
-  }
-
-  http.json(201, json.encode(run))
+  once(packer, edit tx, request, new, 201, same => start(packer, edit same, id, new.boxes))
 }
 
 fn start(packer: Packer, edit tx: Tx, kit_id: Id<Kits>, boxes: Boxes) -> Run {
   kit = kits.find(edit tx, kit_id)
   records = kit_records.load(edit tx, kit_id)
-  plan = records.plan(boxes)
+  plan = records.plan(boxes) catch shortage { fail Refusal.shortage(shortage) }
   if plan.picks.is_empty() {
     fail error.conflict("the kit has no positions", code: "no_positions")
   }
@@ -215,9 +208,6 @@ fn start(packer: Packer, edit tx: Tx, kit_id: Id<Kits>, boxes: Boxes) -> Run {
   open_run(packer, edit tx, kit, boxes, list, placements, proof_only(records))
 }
 
-data NotAvailable { sku: Text }
-data Refusal is Json { error: Text, code: Text }
-
 fn repeat_run(
   packer: Packer,
   edit tx: Tx,
@@ -225,19 +215,7 @@ fn repeat_run(
   id: Id<Runs>,
   new: NewRun,
 ) -> http.Response {
-  run = once(
-    packer,
-    edit tx,
-    request,
-    new,
-    same => repeat(packer, edit same, id, new.boxes),
-  ) catch NotAvailable(short) {
-    // An error.Error's message can't hold text that someone typed.
-    message = "not enough of {short.sku} is available"
-    return http.json(409, json.encode(Refusal { error: message, code: "not_available" }))
-  }
-
-  http.json(201, json.encode(run))
+  once(packer, edit tx, request, new, 201, same => repeat(packer, edit same, id, new.boxes))
 }
 
 fn repeat(packer: Packer, edit tx: Tx, id: Id<Runs>, boxes: Boxes) -> Run {
@@ -288,7 +266,7 @@ fn check_available(edit tx: Tx, lines: [LineView<PartFacts>]) {
     tx.all<Part>("select * from {access.parts()} where id = any({lines.map(line => line.part.id)})")
   available = Map.of(named, part => (part.id, part.available()))
   for line in lines {
-    if line.total > available[line.part.id] { fail NotAvailable { sku: line.part.sku } }
+    if line.total > available[line.part.id] { fail Refusal.not_available(line.part.sku) }
   }
 }
 
@@ -335,8 +313,7 @@ fn report_packed(
     big.Integer.parse_decimal(report.boxes.text()),
     "must be a whole number",
   )
-  run = once(packer, edit tx, request, report, same => record_packed(packer, edit same, id, total))
-  http.json(200, json.encode(run))
+  once(packer, edit tx, request, report, 200, same => record_packed(packer, edit same, id, total))
 }
 
 fn record_packed(packer: Packer, edit tx: Tx, id: Id<Runs>, reported: big.Integer) -> Run {
@@ -363,8 +340,7 @@ fn record_packed(packer: Packer, edit tx: Tx, id: Id<Runs>, reported: big.Intege
 }
 
 fn cancel_run(packer: Packer, edit tx: Tx, request: http.Request, id: Id<Runs>) -> http.Response {
-  run = once(packer, edit tx, request, id, same => cancel(packer, edit same, id))
-  http.json(200, json.encode(run))
+  once(packer, edit tx, request, id, 200, same => cancel(packer, edit same, id))
 }
 
 fn cancel(packer: Packer, edit tx: Tx, id: Id<Runs>) -> Run {
