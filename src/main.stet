@@ -20,6 +20,7 @@ import ./packing_list
 import ./parts
 import ./positions
 import ./queries
+import ./run_views
 import ./runs
 import ./search
 
@@ -35,6 +36,7 @@ fn add_routes(edit router: http.Router<access.User>) {
   approvals.add_routes(edit router)
   packing_list.add_routes(edit router)
   runs.add_routes(edit router)
+  run_views.add_routes(edit router)
   router.health("/healthz", () => true)
 }
 

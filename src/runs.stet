@@ -3,17 +3,15 @@
 // with an earlier one's list.
 import big
 import error
-import format
 import json { AsText, Json }
 import sql { Row }
-import server/db { Page, Tx }
-import server/http { SignedIn }
-import server/owned
-import server/repeats
+import server/db { Tx }
+import server/http
 import server/row
 import server/row_ids { Id }
 import server/verbs { Verbs }
 import ./access { Kits, Packer, Parts, Runs, User }
+import ./idempotency { once }
 import ./kit_records { KitRecords, Placement }
 import ./kits { Boxes, Kit }
 import ./packing
@@ -24,28 +22,23 @@ import ./refusal { Refusal }
 
 pub fn add_routes(edit router: http.Router<User>) {
   router.with(http.Options { cpu: 5s }, group => {
-    // These handle an idempotency key themselves, in `once`.
+    // These handle an idempotency key themselves, in `idempotency.once`.
     group.change("POST /kits/:id/runs", start_run, key: :ignored)
     group.change("POST /runs/:id/repeat", repeat_run, key: :ignored)
     group.change("PUT /runs/:id/packed", report_packed, key: :ignored)
     group.change("POST /runs/:id/cancel", cancel_run, key: :ignored)
-
-    group.query("GET /runs/:id", show_run)
-    group.query("GET /runs/:id/packing-list.txt", print_run)
   })
-
-  router.query("GET /runs", list_runs)
 }
 
 pub type Status = open | packed | canceled | stopped
-Status is Json
-Status is Row
+pub Status is Json
+pub Status is Row
 
 pub type StopReason = approval_withdrawn | part_corrected | position_changed | stock_short
-StopReason is Json
+pub StopReason is Json
 pub StopReason is Row
 
-data Run is Row {
+pub data Run {
   id: Id<Runs>,
   kit_id: Id<Kits>,
   boxes: Boxes,
@@ -57,7 +50,8 @@ data Run is Row {
   ended_at: Moment?,
 }
 
-Run is Json { is_saved = true }  // It's kept under an idempotency key.
+pub Run is Row
+pub Run is Json { is_saved = true }  // It's kept under an idempotency key.
 
 fn Run.check_open(self) {
   claim succeeds == (@status == :open)
@@ -84,50 +78,13 @@ fn Run.bad_count(self) -> error.Error {
 
 data RunPick is Row { run_id: Id<Runs>, placement: Placement }
 
-data RunList is Row {
+pub data RunList is Row {
   lines: AsText<List<LineView<PartFacts>>>,
   corrections: AsText<List<CorrectionView<PartFacts>>>,
   correction_slip: Text?,
 }
 
-data RunSummary {
-  id: Id<Runs>,
-  kit: Kit,
-  boxes: Int,
-  packed_boxes: Int,
-  status: Status,
-  stopped_because: StopReason?,
-  started_by: Int,
-  started_at: Moment,
-  ended_at: Moment?,
-}
-
-RunSummary is Json { writes_null = true }
-
-fn Run.summary(self, kit: Kit) -> RunSummary {
-  RunSummary {
-    id: @id,
-    kit,
-    boxes: @boxes,
-    packed_boxes: @packed_boxes,
-    status: @status,
-    stopped_because: @stopped_because,
-    started_by: @started_by,
-    started_at: @started_at,
-    ended_at: @ended_at,
-  }
-}
-
-data RunView {
-  summary: format.Flat<RunSummary>,
-  lines: List<LineView<PartFacts>>,
-  corrections: List<CorrectionView<PartFacts>>,
-  correction_slip: Text?,
-}
-
-RunView is Json { writes_null = true }
-
-fn list_of(edit tx: Tx, id: Id<Runs>) -> RunList {
+pub fn list_of(edit tx: Tx, id: Id<Runs>) -> RunList {
   row.required(
     tx.one<RunList>(
       "select lines, corrections, correction_slip from {access.run_lists()} where run_id = {id}"
@@ -139,42 +96,8 @@ fn placements_of(edit tx: Tx, id: Id<Runs>) -> List<Placement> {
   tx.all<Placement>("select * from {access.run_picks()} where run_id = {id} order by position_id")
 }
 
-fn with_list(edit tx: Tx, run: Run) -> RunView {
-  list = list_of(edit tx, run.id)
-  RunView {
-    summary: format.Flat(run.summary(kits.find(edit tx, run.kit_id))),
-    lines: list.lines.value,
-    corrections: list.corrections.value,
-    correction_slip: list.correction_slip,
-  }
-}
-
-fn find(edit tx: Tx, id: Id<Runs>) -> Run {
+pub fn find(edit tx: Tx, id: Id<Runs>) -> Run {
   tx.find<Run>(access.runs(), id) else fail error.not_found("there's no such run")
-}
-
-// Makes a change once for each idempotency key, and replies with its run. The library would keep
-// the whole reply for a retry, but only up to 1 MiB, and a large kit's is more. So this keeps the
-// run without its list, which can be read again because it never changes.
-fn once<B: Json>(
-  packer: Packer,
-  edit tx: Tx,
-  request: http.Request,
-  body: B,
-  status: http.Success,
-  change: fn(edit Tx) -> Run fails Refusal | error.Error,
-) -> http.Response {
-  key = request.header("idempotency-key").map(text => {
-    repeats.require_key(request)  // This refuses a blank one, as the library's own routes do.
-    repeats.key(request, whose: "{packer.account_id}", text, compared: body)
-  })
-
-  outcome = tx.once(key, change) catch Refusal(refused) { return refused.reply() }
-  match outcome {
-    :first(run) | :repeat(run) => http.json(status, json.encode(with_list(edit tx, run)))
-    :different => fail error.conflict("that key was for another request", code: "key_reused")
-    :running => fail repeats.still_running()
-  }
 }
 
 data NewRun is Json { boxes: Boxes }
@@ -348,48 +271,4 @@ fn cancel(packer: Packer, edit tx: Tx, id: Id<Runs>) -> Run {
   tx.must_change("update {packer.runs()} set status = 'canceled', ended_at = now() where id = {id}")
   packer.free_parts(edit tx, id)
   find(edit tx, id)
-}
-
-fn show_run(_: SignedIn<User>, edit tx: Tx, id: Id<Runs>) -> RunView {
-  with_list(edit tx, find(edit tx, id))
-}
-
-fn print_run(_: SignedIn<User>, edit tx: Tx, id: Id<Runs>) -> http.Response {
-  run = find(edit tx, id)
-  pages =
-    row.required(tx.one<Text>("select printout from {access.run_lists()} where run_id = {id}"))
-  heading = "Run {id}: {run.status.name}, {run.packed_boxes} of {run.boxes} boxes packed"
-  http.text(200, "{heading}\n\n{pages}")
-}
-
-data Filter is http.Query {
-  kit_id: Id<Kits>? = none,
-  status: Status? = none,
-  part_id: Id<Parts>? = none,
-}
-
-fn list_runs(
-  _: SignedIn<User>,
-  edit tx: Tx,
-  filter: Filter,
-  paging: owned.Wanted<100>,
-) -> Page<RunSummary> {
-  var rows = access.runs()
-  if filter.kit_id is some(kit_id) {
-    rows = rows.where("kit_id = {kits.find(edit tx, kit_id).id}")
-  }
-
-  if filter.status is some(status) { rows = rows.where("status = {status}") }
-  if filter.part_id is some(part_id) {
-    part = parts.find(edit tx, part_id)
-    rows = rows.where(
-      "id in (select run_pick.run_id from {access.run_picks()} where run_pick.part_id = {part.id})"
-    )
-  }
-
-  page = tx.page<Run>(rows, "id", paging.page())
-  named =
-    tx.all<Kit>("select * from {access.kits()} where id = any({page.items.map(run => run.kit_id)})")
-  kits_by_id = Map.of(named, kit => (kit.id, kit))
-  Page { items: page.items.map(run => run.summary(kits_by_id[run.kit_id])), next: page.next }
 }
