@@ -20,9 +20,11 @@ import ./packing_list
 import ./parts
 import ./positions
 import ./queries
+import ./repeating
+import ./reporting
 import ./run_views
-import ./runs
 import ./search
+import ./starting
 
 // Every plan is made from a kit's rows, so what's proved of those covers any route that packs.
 claim never uses packing.plan except [kit_records.KitRecords.plan]
@@ -35,7 +37,9 @@ fn add_routes(edit router: http.Router<access.User>) {
   search.add_routes(edit router)
   approvals.add_routes(edit router)
   packing_list.add_routes(edit router)
-  runs.add_routes(edit router)
+  starting.add_routes(edit router)
+  repeating.add_routes(edit router)
+  reporting.add_routes(edit router)
   run_views.add_routes(edit router)
   router.health("/healthz", () => true)
 }
