@@ -1,6 +1,7 @@
-// The rows that a kit's packing list is worked out from. A proof can't see what a query does, so
-// which approvals count is decided here, from the rows' own columns. A query that read too many
-// couldn't get a part packed.
+// A kit's positions, approvals and parts, as they are now. A new list is worked out from these
+// rows, and a run's parts are checked against them. A proof can't see what a query does, so which
+// approvals count is decided here, from the rows' own columns. A query that read too many couldn't
+// get a part packed.
 import sql { Row }
 import server/db { Tx }
 import server/row_ids { Id }
@@ -9,12 +10,14 @@ import ./approvals { Approval }
 import ./fit
 import ./kits { Boxes }
 import ./packing { Plan, Shortage, Slot }
-import ./packing_list { CorrectionView, LineView }
-import ./parts { Part, PartFacts }
+import ./parts { Part }
 import ./positions { Position }
-import ./written { WrittenSpec }
 
-pub type KitRecords { positions: List<Position>, approvals: List<Approval>, parts: List<Part> }
+pub type KitRecords {
+  pub readonly positions: List<Position>,
+  approvals: List<Approval>,
+  pub readonly parts: List<Part>,
+}
 
 pub fn load(edit tx: Tx, kit_id: Id<Kits>) -> KitRecords {
   in_kit =
@@ -68,27 +71,6 @@ pub fn KitRecords.plan(self, boxes: Boxes) -> Plan {
 pub data Placement { position_id: Id<Positions>, part_id: Id<Parts> }
 pub Placement is Row
 
-// Puts a list's parts in the positions that have their labels now. Returns none if the list and the
-// kit have different labels.
-pub fn KitRecords.place(self, parts_by_label: Map<Text, Id<Parts>>) -> List<Placement>? {
-  claim (result is not none) == every label: Text {
-    parts_by_label.has(label) == any position in @positions { position.label == label }
-  }
-
-  claim if result is some(placements) {
-    placements.size == @positions.size and every at, position in @positions {
-      placements[at].position_id == position.id
-        and parts_by_label.get(position.label) == placements[at].part_id
-    }
-  }
-
-  labels = Set.of(@positions.map(position => position.label))
-  if labels != Set.of(parts_by_label.keys()) { return none }
-  @positions.map(position => {
-    Placement { position_id: position.id, part_id: parts_by_label[position.label] }
-  })
-}
-
 // Whether a box can be packed like this now. The placements are in order of their positions' ids.
 pub fn KitRecords.allows(self, placements: [Placement]) -> Bool {
   // Each position gets one part, which is safe there, and is its usual one or is actively approved.
@@ -115,78 +97,7 @@ pub fn KitRecords.allows(self, placements: [Placement]) -> Bool {
   true
 }
 
-// Whether a box can be packed like this now, with a slip that names the positions with these
-// labels.
-pub fn KitRecords.allows_with_slip(self, placements: [Placement], on_slip: [Text]) -> Bool {
-  // A builder is told of every part that differs from today's instructions, and of no other.
-  claim result
-    == (@allows(placements) and every label: Text {
-      on_slip.has(label) == any at, position in @positions {
-        position.label == label and placements[at].part_id != position.usual_part_id
-      }
-    })
-
-  if not @allows(placements) { return false }
-  var differing = Set<Text>()
-  for at, position in @positions {
-    invariant every label: Text {
-      differing.has(label) == any done in 0..at {
-        @positions[done].label == label
-          and placements[done].part_id != @positions[done].usual_part_id
-      }
-    }
-
-    if placements[at].part_id != position.usual_part_id { differing.add(position.label) }
-  }
-
-  differing == Set.of(on_slip)
-}
-
-// Whether an earlier run's list and slip could be printed again without misleading anyone.
-pub fn KitRecords.agrees_with(
-  self,
-  lines: [LineView<PartFacts>],
-  corrections: [CorrectionView<PartFacts>],
-) -> Bool {
-  claim if result { @is_truly_shown(lines, corrections) }
-
-  parts_by_id = Map.of(@parts, part => (part.id, part))
-  usual_parts = Map.of(@positions, position => (position.label, position.usual_part_id))
-  lines.all(line => is_current(line.part, parts_by_id)) and corrections.all(correction => {
-    is_current(correction.use, parts_by_id)
-      and usual_parts.get(correction.position) == correction.in_place_of.id
-  })
-}
-
-fn is_current(shown: PartFacts, parts_by_id: Map<Id<Parts>, Part>) -> Bool {
-  part = parts_by_id.get(shown.id) else return false
-  part.description == shown.description and WrittenSpec.of(part.spec) == shown.spec
-}
-
-// A list and its slip show each part that's taken as it is now, and "In place of" names the
-// position's usual part.
-pub spec fn KitRecords.is_truly_shown(
-  self,
-  lines: [LineView<PartFacts>],
-  corrections: [CorrectionView<PartFacts>],
-) -> Bool {
-  (every line in lines { @has_part_like(line.part) }) and every correction in corrections {
-    @has_part_like(correction.use) and any position in @positions {
-      position.label == correction.position and position.usual_part_id == correction.in_place_of.id
-    }
-  }
-}
-
-// Revisions aren't compared, since a part that's been changed back is the same again.
-spec fn KitRecords.has_part_like(self, shown: PartFacts) -> Bool {
-  any part in @parts {
-    part.id == shown.id
-      and part.description == shown.description
-      and WrittenSpec.of(part.spec) == shown.spec
-  }
-}
-
-spec fn KitRecords.may_place(self, part_id: Id<Parts>, position: Position) -> Bool {
+pub spec fn KitRecords.may_place(self, part_id: Id<Parts>, position: Position) -> Bool {
   (any part in @parts {
     part.id == part_id and fit.is_safe(part.spec, position.requirements)
   })
@@ -203,7 +114,7 @@ spec fn is_in_force(approval: Approval, position: Position) -> Bool {
 
 fn KitRecords.slots(self) -> List<Slot> {
   claim result.size == @positions.size
-  claim every at, slot in result { slot.position == @positions[at] and @describe(slot) }
+  claim every at, slot in result { slot.position == @positions[at] and @has_right_parts(slot) }
 
   parts_by_id = Map.of(@parts, part => (part.id, part))
   prove every id, part in parts_by_id { part.id == id and @parts.has(part) }
@@ -211,7 +122,9 @@ fn KitRecords.slots(self) -> List<Slot> {
   var slots = List<Slot>()
   for at, position in @positions {
     invariant slots.size == at
-    invariant every done, slot in slots { slot.position == @positions[done] and @describe(slot) }
+    invariant every done, slot in slots {
+      slot.position == @positions[done] and @has_right_parts(slot)
+    }
 
     ids = approved.get((position.id, position.revision)) else []
     slots.push(Slot {
@@ -225,7 +138,7 @@ fn KitRecords.slots(self) -> List<Slot> {
 }
 
 // The slot has its usual part, and each part with an approval in force, and no other.
-spec fn KitRecords.describe(self, slot: Slot) -> Bool {
+spec fn KitRecords.has_right_parts(self, slot: Slot) -> Bool {
   slot.usual.id == slot.position.usual_part_id
     and @parts.has(slot.usual)
     and (every part in slot.approved {

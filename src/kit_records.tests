@@ -18,7 +18,7 @@ fn part(id: Int, stock: Stock) -> Part {
 }
 
 // Position 7 is at revision 2. Its usual part has run out, and part 2 fits it.
-fn records(position: Int, revision: Int, status: Status) -> KitRecords {
+pub fn records(position: Int, revision: Int, status: Status) -> KitRecords {
   r7 = Position {
     id: Id<Positions>(7),
     kit_id: Id<Kits>(1),
@@ -53,26 +53,4 @@ test "an approval that was read only counts if it's active, and for this positio
   expect records(8, 2, :active).plan(1) fails Shortage { .. }
   expect records(7, 1, :active).plan(1) fails Shortage { .. }
   expect records(7, 2, each(:withdrawn, :canceled)).plan(1) fails Shortage { .. }
-}
-
-fn in_r7(part_id: Int) -> List<Placement> {
-  [Placement { position_id: Id<Positions>(7), part_id: Id<Parts>(part_id) }]
-}
-
-test "an old list is only placed if it has just the kit's labels" {
-  (kit, part) = (records(7, 2, :active), Id<Parts>(2))
-  expect kit.place(Map.of_pairs([("R7", part)])) == in_r7(2)
-  expect kit.place(Map.of_pairs([("R8", part)])) is none
-  expect kit.place(Map.of_pairs([("R7", part), ("R8", part)])) is none
-  expect kit.place(Map()) is none
-}
-
-test "an old slip is only allowed if its parts are, and it names just the substituted positions" {
-  kit = records(7, 2, :active)
-  expect kit.allows_with_slip(in_r7(2), ["R7"]) and kit.allows_with_slip(in_r7(1), [])
-  expect not kit.allows_with_slip(in_r7(2), [])
-  expect not kit.allows_with_slip(in_r7(2), ["R7", "R8"])
-  expect not kit.allows_with_slip(in_r7(1), ["R7"])
-  expect not kit.allows_with_slip([], [])
-  expect not records(7, 2, :withdrawn).allows_with_slip(in_r7(2), ["R7"])
 }

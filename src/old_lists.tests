@@ -1,11 +1,12 @@
 // An earlier run's list and slip are only used again while they're still true.
 import keys { KeyChecks }
 import server/scenarios
+import ./access { Positions }
+import ./kit_records { records }
 import ./scenes {
   conflict, has_same_slip, post_repeat, post_run, put_packed, put_position, with_server,
 }
 import ./workshop { Workshop, ceramic, needs, set_up_workshop }
-import ./written { WrittenSpec }
 
 with scenarios
 with Keys, KeyChecks = scenes.server_keys()
@@ -202,4 +203,37 @@ test "a slip is only repeated while it names each position's usual part" {
     _ = team.approve(shop.c1, shop.s, 3)
     expect post_repeat(pat, 1, 5).status() == 201
   })
+}
+
+// ## The checks, without a server
+
+fn in_r7(part_id: Int) -> List<Placement> {
+  [Placement { position_id: Id<Positions>(7), part_id: Id<Parts>(part_id) }]
+}
+
+test "an old list is only placed if it has just the kit's labels" {
+  (kit, part) = (records(7, 2, :active), Id<Parts>(2))
+  expect place_by_label(kit, Map.of_pairs([("R7", part)])) == in_r7(2)
+  expect place_by_label(kit, Map.of_pairs([("R8", part)])) is none
+  expect place_by_label(kit, Map.of_pairs([("R7", part), ("R8", part)])) is none
+  expect place_by_label(kit, Map()) is none
+}
+
+// Whether a list with that part in R7, and a slip with these labels, may be used again.
+fn is_usable(kit: KitRecords, part_id: Int, on_slip: [Text]) -> Bool {
+  (usual, taken) = (kit.parts[0].facts(), kit.parts[part_id - 1].facts())
+  line = LineView { part: taken, positions: ["R7"], per_box: 1, total: 1 }
+  slip = on_slip.map(label => CorrectionView { position: label, use: taken, in_place_of: usual })
+  place_again(kit, [line], slip) == in_r7(part_id)
+}
+
+test "an old slip is only allowed if its parts are, and it names just the substituted positions" {
+  kit = records(7, 2, :active)
+  expect is_usable(kit, 2, ["R7"]) and is_usable(kit, 1, [])
+  expect not is_usable(kit, 2, [])
+  expect not is_usable(kit, 2, ["R7", "R8"])
+  expect not slip_names_the_substitutes(kit, ["R7", "R8"], in_r7(2))
+  expect not is_usable(kit, 1, ["R7"])
+  expect not kit.allows([])
+  expect not is_usable(records(7, 2, :withdrawn), 2, ["R7"])
 }

@@ -6,10 +6,11 @@ import server/db { Tx }
 import server/http
 import server/row_ids { Id }
 import server/verbs { Verbs }
-import ./access { Packer, Parts, Runs, User }
+import ./access { Packer, Runs, User }
 import ./idempotency { once }
-import ./kit_records { KitRecords }
+import ./kit_records
 import ./kits { Boxes }
+import ./old_lists
 import ./packing_list { LineView }
 import ./parts { Part, PartFacts }
 import ./refusal { Refusal }
@@ -32,31 +33,15 @@ fn repeat_run(
 }
 
 fn repeat(packer: Packer, edit tx: Tx, id: Id<Runs>, boxes: Boxes) -> Run {
-  claim before runs.save_new(_, _, _, _, _, saved, _) {
-    KitRecords.allows_with_slip(_, saved, _) returned true
-  }
-
   kit = kits.find(edit tx, runs.find(edit tx, id).kit_id)
   earlier = runs.list_of(edit tx, id)
   lines = with_totals_for(earlier.lines.value, boxes)
   check_available(edit tx, lines)
 
-  // The kit, its parts and its approvals may all have changed since the earlier run ended.
   records = kit_records.load(edit tx, kit.id)
-  placements = records.place(parts_by_label(lines)) else fail outdated()
-  on_slip = earlier.corrections.value.map(correction => correction.position)
-  if not records.allows_with_slip(placements, on_slip) { fail outdated() }
-  if not records.agrees_with(lines, earlier.corrections.value) { fail outdated() }
-
-  runs.save_new(
-    packer,
-    edit tx,
-    kit,
-    boxes,
-    RunList { ..earlier, lines: AsText(lines) },
-    placements,
-    proof_only(records),
-  )
+  placements = old_lists.place_again(records, lines, earlier.corrections.value) else fail outdated()
+  list = RunList { ..earlier, lines: AsText(lines) }
+  runs.save_new(packer, edit tx, kit, boxes, list, placements, proof_only(records))
 }
 
 fn with_totals_for(lines: [LineView<PartFacts>], boxes: Boxes) -> List<LineView<PartFacts>> {
@@ -77,8 +62,4 @@ fn outdated() -> error.Error {
     "that run's list no longer suits the kit's positions, parts or approvals",
     code: "list_outdated",
   )
-}
-
-fn parts_by_label(lines: [LineView<PartFacts>]) -> Map<Text, Id<Parts>> {
-  Map.of_pairs(lines.flat_map(line => line.positions.map(label => (label, line.part.id))))
 }

@@ -10,6 +10,7 @@ import server/row_ids { Id }
 import ./access { Kits, Packer, Runs }
 import ./kit_records { KitRecords, Placement }
 import ./kits { Boxes, Kit }
+import ./old_lists
 import ./packing_list { CorrectionView, LineView }
 import ./parts { PartFacts }
 import ./printout
@@ -90,7 +91,9 @@ pub fn placements_of(edit tx: Tx, id: Id<Runs>) -> List<Placement> {
 pub data NewRun { boxes: Boxes }
 pub NewRun is Json
 
-// Saves a new run with its list, and reserves its parts.
+// Saves a new run with its list, and reserves its parts. `records` are the kit's rows, as this
+// transaction read them. They're only passed so that each caller has to prove its list true of
+// them.
 pub fn save_new(
   packer: Packer,
   edit tx: Tx,
@@ -100,7 +103,9 @@ pub fn save_new(
   placements: [Placement],
   records: ProofOnly<KitRecords>,
 ) -> Run {
-  proved require records.is_truly_shown(list.lines.value, list.corrections.value)
+  proved require old_lists.is_true_now(
+    records, list.lines.value, list.corrections.value, placements,
+  )
 
   run = row.required(tx.execute_one<Run>("""
     insert into {packer.runs()} (kit_id, boxes, started_by)

@@ -9,6 +9,8 @@ import ./access { Kits, Packer, User }
 import ./idempotency { once }
 import ./kit_records { Placement }
 import ./kits { Boxes }
+import ./old_lists
+import ./packing { Pick }
 import ./packing_list
 import ./printout
 import ./refusal { Refusal }
@@ -46,5 +48,22 @@ fn start(packer: Packer, edit tx: Tx, kit_id: Id<Kits>, boxes: Boxes) -> Run {
 
   placements =
     plan.picks.map(pick => Placement { position_id: pick.position.id, part_id: pick.part.id })
+  prove old_lists.is_truly_shown(records, list.lines.value, list.corrections.value)
+
+  // The slip has the plan's corrections, which are the positions that get a substitute.
+  prove every label: Text {
+    (any entry in list.corrections.value { entry.position == label })
+      == any pick in plan.corrections { pick.position.label == label }
+  }
+
+  prove every pick: Pick {
+    plan.corrections.has(pick) == (plan.picks.has(pick) and pick.part.id != pick.usual.id)
+  }
+
+  prove every label: Text {
+    (any pick in plan.corrections { pick.position.label == label })
+      == old_lists.is_substituted(records, label, placements)
+  }
+
   runs.save_new(packer, edit tx, kit, boxes, list, placements, proof_only(records))
 }
