@@ -4,15 +4,18 @@ import sql { Row }
 import server/auth
 import server/db { Page, Tx }
 import server/http { Staff }
-import server/owned
 import server/row
 import server/verbs { Verbs }
 import ./access { Role, User }
 import ./names { Name }
+import ./queries { Paging }
+
+const list_route = "GET /accounts"
+pub const query_records: List<queries.Taken> = [queries.taken<Paging>(list_route)]
 
 pub fn add_routes(edit router: http.Router<User>) {
   router.change("POST /accounts", add_account)
-  router.read("GET /accounts", list_accounts)
+  router.read(list_route, list_accounts)
 
   // A token is never stored, so a retry can't be sent the same one. It gets a new one.
   router.change("POST /accounts/:id/token", replace_token, key: :ignored)
@@ -31,7 +34,7 @@ fn add_account(admin: Staff<User>, edit tx: Tx, new: NewAccount) -> http.Respons
   http.json(201, json.encode(account)).with_token("token", token)
 }
 
-fn list_accounts(admin: Staff<User>, paging: owned.Wanted<100>) -> Page<Account> {
+fn list_accounts(admin: Staff<User>, paging: Paging) -> Page<Account> {
   db.page<Account>(access.accounts(admin), "id", paging.page())
 }
 

@@ -4,17 +4,20 @@ import json { Json }
 import sql { Row }
 import server/db { Page, Tx }
 import server/http { Created, SignedIn }
-import server/owned
 import server/row_ids { Id }
 import server/verbs { Verbs }
 import ./access { Engineer, Parts, Positions, User }
 import ./parts
 import ./positions
+import ./queries { Paging }
 import ./stopping
+
+const list_route = "GET /positions/:position_id/approvals"
+pub const query_records: List<queries.Taken> = [queries.taken<Paging>(list_route)]
 
 pub fn add_routes(edit router: http.Router<User>) {
   router.change("POST /positions/:position_id/approvals", approve)
-  router.query("GET /positions/:position_id/approvals", list_approvals)
+  router.query(list_route, list_approvals)
   router.change("DELETE /approvals/:id", withdraw)
 }
 
@@ -82,7 +85,7 @@ fn list_approvals(
   _: SignedIn<User>,
   edit tx: Tx,
   position_id: Id<Positions>,
-  paging: owned.Wanted<100>,
+  paging: Paging,
 ) -> Page<Approval> {
   position = positions.find(edit tx, position_id)
   tx.page<Approval>(access.approvals().where("position_id = {position.id}"), "id", paging.page())

@@ -5,15 +5,18 @@ import sql { Row }
 import unicode
 import server/db { Page, Tx }
 import server/http { Created, SignedIn }
-import server/owned
 import server/row_ids { Id }
 import server/verbs { Verbs }
 import ./access { Engineer, Kits, User }
 import ./names { KitName }
+import ./queries { Paging }
+
+const list_route = "GET /kits"
+pub const query_records: List<queries.Taken> = [queries.taken<Paging>(list_route)]
 
 pub fn add_routes(edit router: http.Router<User>) {
   router.change("POST /kits", add_kit)
-  router.read("GET /kits", list_kits)
+  router.read(list_route, list_kits)
   router.query("GET /kits/:id", show_kit)
 }
 
@@ -39,7 +42,7 @@ fn add_kit(engineer: Engineer, edit tx: Tx, new: NewKit) -> Created<Kit> {
   Created(kit)
 }
 
-fn list_kits(_: SignedIn<User>, paging: owned.Wanted<100>) -> Page<Kit> {
+fn list_kits(_: SignedIn<User>, paging: Paging) -> Page<Kit> {
   db.page<Kit>(access.kits(), "id", paging.page())
 }
 

@@ -44,6 +44,15 @@ fn add_routes(edit router: http.Router<access.User>) {
   router.health("/healthz", () => true)
 }
 
+const query_records: List<queries.Taken> = accounts.query_records
+  + parts.query_records
+  + kits.query_records
+  + positions.query_records
+  + search.query_records
+  + approvals.query_records
+  + packing_list.query_records
+  + run_views.query_records
+
 // HOSTS lists the names that the server answers to, and DATABASE_URL names the database.
 pub fn main() {
   system.private_file_modes()  // so that this machine's other users can't read what it saves
@@ -75,7 +84,7 @@ pub fn main() {
         request => access.sign_in(request, admin_token),
         http.json_errors,
         add_routes,
-        order: queries.Strict {},
+        order: queries.Strict { records: query_records },
       )
     }
   })

@@ -12,12 +12,21 @@ import ./kits { Boxes, Kit }
 import ./packing { Plan }
 import ./parts { Part, PartView }
 import ./printout
+import ./queries
 import ./refusal { Refusal }
+
+const show_route = "GET /kits/:id/packing-list"
+const print_route = "GET /kits/:id/packing-list.txt"
+
+pub const query_records: List<queries.Taken> = [
+  queries.taken<Wanted>(show_route),
+  queries.taken<Wanted>(print_route),
+]
 
 pub fn add_routes(edit router: http.Router<User>) {
   router.with(http.Options { cpu: 5s }, group => {
-    group.query("GET /kits/:id/packing-list", show_list)
-    group.query("GET /kits/:id/packing-list.txt", print_list)
+    group.query(show_route, show_list)
+    group.query(print_route, print_list)
   })
 }
 

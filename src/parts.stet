@@ -4,18 +4,25 @@ import json { Json }
 import sql { Row }
 import server/db { Page, Tx }
 import server/http { Created, SignedIn }
-import server/owned
 import server/row_ids { Id }
 import server/verbs { Verbs }
 import ./access { Buyer, Parts, User }
 import ./fit { Requirements, Spec }
 import ./names { Code, Description }
+import ./queries { Paging }
 import ./stopping
 import ./written { WrittenSpec }
 
+const list_route = "GET /parts"
+
+pub const query_records: List<queries.Taken> = [
+  queries.taken<Filter>(list_route),
+  queries.taken<Paging>(list_route),
+]
+
 pub fn add_routes(edit router: http.Router<User>) {
   router.change("POST /parts", add_part)
-  router.read("GET /parts", list_parts)
+  router.read(list_route, list_parts)
   router.query("GET /parts/:id", show_part)
   router.change("PUT /parts/:id", correct_part)
   router.change("PUT /parts/:id/stock", set_stock)
@@ -120,7 +127,7 @@ fn add_part(buyer: Buyer, edit tx: Tx, new: NewPart) -> Created<PartView> {
 
 data Filter is http.Query { sku: Code? = none, max_stock: Stock? = none }
 
-fn list_parts(_: SignedIn<User>, filter: Filter, paging: owned.Wanted<100>) -> Page<PartView> {
+fn list_parts(_: SignedIn<User>, filter: Filter, paging: Paging) -> Page<PartView> {
   var rows = access.parts()
   if filter.sku is some(sku) {
     rows = rows.where("lower(sku collate \"C\") = {sku.lower_ascii()}")

@@ -4,7 +4,6 @@ import json { Json }
 import sql { Row }
 import server/db { Page, Tx }
 import server/http { Created, SignedIn }
-import server/owned
 import server/row
 import server/row_ids { Id }
 import server/verbs { Verbs }
@@ -13,12 +12,16 @@ import ./fit { Requirements }
 import ./kits
 import ./names { Code }
 import ./parts
+import ./queries { Paging }
 import ./stopping
 import ./written { WrittenRequirements }
 
+const list_route = "GET /kits/:kit_id/positions"
+pub const query_records: List<queries.Taken> = [queries.taken<Paging>(list_route)]
+
 pub fn add_routes(edit router: http.Router<User>) {
   router.change("POST /kits/:kit_id/positions", add_position)
-  router.query("GET /kits/:kit_id/positions", list_positions)
+  router.query(list_route, list_positions)
   router.query("GET /positions/:id", show_position)
   router.change("PUT /positions/:id", revise_position)
   router.change("DELETE /positions/:id", remove_position)
@@ -110,7 +113,7 @@ fn list_positions(
   _: SignedIn<User>,
   edit tx: Tx,
   kit_id: Id<Kits>,
-  paging: owned.Wanted<100>,
+  paging: Paging,
 ) -> Page<PositionView> {
   kit = kits.find(edit tx, kit_id)
   page = tx.page<Position>(access.positions().where("kit_id = {kit.id}"), "id", paging.page())

@@ -1,27 +1,26 @@
 // Refuses a query that its route would only read in part. The server library skips a name that a
 // handler doesn't take, and reads an empty value as none, so it would answer another question.
 import error
+import format
 import url
 import server/http
+import server/owned
 import ./access { User }
 
-// These are the fields of each handler's query records. A route that isn't here takes no query.
-fn names_taken_by(route: Str) -> List<Str> {
-  match route {
-    "GET /accounts" | "GET /kits" => ["after", "limit"]
-    "GET /kits/:kit_id/positions" | "GET /positions/:position_id/approvals" => ["after", "limit"]
-    "GET /kits/:id/packing-list" | "GET /kits/:id/packing-list.txt" => ["boxes"]
-    "GET /parts" => ["sku", "max_stock", "after", "limit"]
-    "GET /parts/:id/substitutes" => ["kit_id", "used_as", "boxes", "show", "after", "limit"]
-    "GET /runs" => ["kit_id", "status", "part_id", "after", "limit"]
-    else => []
-  }
+// The names in one of a handler's query records. The library doesn't say which records a handler
+// takes, so each module lists them beside its routes. A route that isn't listed takes no query.
+pub type Taken { route: Text, names: List<Text> }
+
+pub fn taken<Q: http.Query>(route: Str) -> Taken {
+  Taken { route, names: format.names_of<Q, http.InQuery>().map(name => copy name) }
 }
 
-fn check_query(route: Str, query: Str) {
-  taken = names_taken_by(route)
+// A list's `after` and `limit`.
+pub type Paging = owned.Wanted<100>
+
+fn check_query(records: [Taken], route: Str, query: Str) {
   for param in url.parse_query(query) {
-    if not taken.has(param.name) {
+    if not records.any(record => record.route == route and record.names.has(param.name)) {
       fail error.with_field(error.bad_request("isn't a name that this route takes"), param.name)
     }
 
@@ -33,7 +32,7 @@ fn check_query(route: Str, query: Str) {
 
 // The library's usual order of refusals, with the query checked once the caller is known. Health
 // checks don't come here.
-pub data Strict {}
+pub data Strict { records: List<Taken> }
 
 pub Strict is http.Order<User> {
   fn answer(self, edit arrived: http.Arrived<User>, steps: http.OrderSteps<User>) -> http.Response {
@@ -42,7 +41,7 @@ pub Strict is http.Order<User> {
     arrived.require_caller()
     if arrived.request().target().cut('?').1 is some(query) {
       method = if route.method == "HEAD" { "GET" } else { route.method }
-      check_query("{method} {arrived.pattern(route)}", query)
+      check_query(@records, "{method} {arrived.pattern(route)}", query)
     }
 
     arrived.run(steps, route)

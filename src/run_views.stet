@@ -3,7 +3,6 @@ import format
 import json { Json }
 import server/db { Page, Tx }
 import server/http { SignedIn }
-import server/owned
 import server/row
 import server/row_ids { Id }
 import server/verbs { Verbs }
@@ -11,7 +10,15 @@ import ./access { Kits, Parts, Runs, User }
 import ./kits { Kit }
 import ./packing_list { CorrectionView, LineView }
 import ./parts { PartFacts }
+import ./queries { Paging }
 import ./runs { Run, Status, StopReason }
+
+const list_route = "GET /runs"
+
+pub const query_records: List<queries.Taken> = [
+  queries.taken<Filter>(list_route),
+  queries.taken<Paging>(list_route),
+]
 
 pub fn add_routes(edit router: http.Router<User>) {
   router.with(http.Options { cpu: 5s }, group => {
@@ -19,7 +26,7 @@ pub fn add_routes(edit router: http.Router<User>) {
     group.query("GET /runs/:id/packing-list.txt", print_run)
   })
 
-  router.query("GET /runs", list_runs)
+  router.query(list_route, list_runs)
 }
 
 // A run as a reply shows it, with its kit's name and with nulls. It isn't a Run, because that's
@@ -89,12 +96,7 @@ data Filter is http.Query {
   part_id: Id<Parts>? = none,
 }
 
-fn list_runs(
-  _: SignedIn<User>,
-  edit tx: Tx,
-  filter: Filter,
-  paging: owned.Wanted<100>,
-) -> Page<RunSummary> {
+fn list_runs(_: SignedIn<User>, edit tx: Tx, filter: Filter, paging: Paging) -> Page<RunSummary> {
   var rows = access.runs()
   if filter.kit_id is some(kit_id) {
     rows = rows.where("kit_id = {kits.find(edit tx, kit_id).id}")

@@ -3,7 +3,6 @@ import json { Json }
 import sql
 import server/db { Page, Tx }
 import server/http { SignedIn }
-import server/owned
 import server/row_ids { Id }
 import server/verbs { Verbs }
 import ./access { Kits, Parts, Positions, User }
@@ -12,10 +11,18 @@ import ./kits { Boxes }
 import ./parts { Part, PartView }
 import ./positions { Position, PositionView }
 import ./quantity { Amount }
+import ./queries { Paging }
+
+const search_route = "GET /parts/:id/substitutes"
+
+pub const query_records: List<queries.Taken> = [
+  queries.taken<Wanted>(search_route),
+  queries.taken<Paging>(search_route),
+]
 
 pub fn add_routes(edit router: http.Router<User>) {
   // A wide range can match most of the catalog, and each match is tried in a page of positions.
-  router.with(http.Options { cpu: 5s }, group => group.query("GET /parts/:id/substitutes", search))
+  router.with(http.Options { cpu: 5s }, group => group.query(search_route, search))
 }
 
 // A position uses the part that its instructions name, and each one that has an active approval.
@@ -42,7 +49,7 @@ fn search(
   request: http.Request,
   id: Id<Parts>,
   wanted: Wanted,
-  paging: owned.Wanted<100>,
+  paging: Paging,
 ) -> Findings {
   missing = parts.find(edit tx, id)
   var used_in = positions_using(id, wanted.used_as)
