@@ -140,11 +140,11 @@ fn list_parts(_: SignedIn<User>, filter: Filter, paging: Paging) -> Page<PartVie
 
 fn show_part(_: SignedIn<User>, edit tx: Tx, id: Id<Parts>) -> PartView { find(edit tx, id).view() }
 
-data Correction is Json { revision: Int, description: Description, spec: WrittenSpec }
+data PartEdit is Json { revision: Int, description: Description, spec: WrittenSpec }
 
 // A correction is never refused for what it does to a kit, since the record has to match the parts
 // on the shelf. Engineers approved the part as it was described, so they have to look again.
-fn correct_part(buyer: Buyer, edit tx: Tx, id: Id<Parts>, new: Correction) -> PartView {
+fn correct_part(buyer: Buyer, edit tx: Tx, id: Id<Parts>, new: PartEdit) -> PartView {
   current = find(edit tx, id)
   current.check_revision(new.revision)
   var corrected = Part { ..copy current, description: new.description, spec: new.spec.parse() }
