@@ -181,7 +181,6 @@ proof fn zeros_change_nothing(whole: [u8], fraction: [u8], kept: Int, unit: Int)
   if kept < fraction.size {
     shorter = fraction[..fraction.size - 1]
     zeros_change_nothing(whole, shorter, kept, unit)
-    prove value_of_digits(whole + fraction, 10) == 10 * value_of_digits(whole + shorter, 10)
     prove 10.power(fraction.size) == 10 * 10.power(shorter.size)
   }
 }

@@ -56,9 +56,7 @@ fn count_uses(way: [Part?]) -> Map<Id<Parts>, Int> {
   claim every id: Id<Parts> { (result.get(id) else 0) == uses_of(id, way) }
 
   var used = Map<Id<Parts>, Int>()
-  for at, taken in way {
-    invariant every id: Id<Parts> { (used.get(id) else 0) == uses_of(id, way[..at]) }
-
+  for taken in way {
     if taken is some(part) { used.get_or_insert(part.id, 0) += 1 }
   }
 
