@@ -1,57 +1,10 @@
 #!/usr/bin/env python3
-"""Starts, reports, stops and repeats runs of the largest kit, and then has a crowd pack at once."""
-import random
+"""Starts, reports, stops and repeats runs of the largest kit."""
 import time
-from collections import Counter, defaultdict
-from concurrent.futures import ThreadPoolExecutor
+from collections import defaultdict
 
-from service import NEEDS, SPEC, call, hire, send, serve, sql, timed
-
-POSITIONS, APPROVALS, BOXES = 1000, 20, 100
-STOCK = 1000 * BOXES
-DESCRIPTION = "\U0001F50C" * 200  # The longest there is, in bytes.
-
-
-def add_largest_kit(engineer, buyer):
-    """Each position has its own usual part, which has run out, and its own twenty substitutes."""
-    call(buyer, "POST", "/parts", dict(sku="FIRST", spec=SPEC, stock=0), 201)
-    kit = call(engineer, "POST", "/kits", dict(name="Synthesizer"), 201)["id"]
-    position = dict(label="0" * 64, usual_part_id=1, requirements=NEEDS)
-    call(engineer, "POST", f"/kits/{kit}/positions", position, 201)
-    sql(f"""
-        insert into part
-          (sku, description, kind, value, ppm_below, ppm_above, rating, lead_spacing, stock)
-        select lpad(n::text, 64, 'P'), repeat('{DESCRIPTION[0]}', 200), kind, value, 0, 0, rating,
-          lead_spacing, case when n > {POSITIONS} then {STOCK} else 0 end
-        from part, generate_series(2, {POSITIONS * (1 + APPROVALS)}) n order by n;
-        insert into kit_position
-          (kit_id, label, usual_part_id, kind, min_value, max_value, min_rating, lead_spacing)
-        select kit_id, lpad(n::text, 64, 'R'), n, kind, min_value, max_value, min_rating, lead_spacing
-        from kit_position, generate_series(2, {POSITIONS}) n order by n;
-        analyze part, kit_position;
-        insert into approval (position_id, revision, part_id, part_revision, approved_by)
-        select id, 1, id + n * {POSITIONS}, 1, 1 from kit_position, generate_series(1, {APPROVALS}) n;
-        analyze approval""")
-    return kit
-
-
-def figures(token, part):
-    shown = call(token, "GET", f"/parts/{part}")
-    return shown["stock"], shown["reserved"]
-
-
-def correction(buyer, part, description):
-    revision = call(buyer, "GET", f"/parts/{part}")["revision"]
-    return dict(revision=revision, description=description, spec=SPEC)
-
-
-def runs_of(token, kit):
-    page = call(token, "GET", f"/runs?kit_id={kit}")
-    runs = page["items"]
-    while "next" in page:
-        page = call(token, "GET", f"/runs?kit_id={kit}&after={page['next']}")
-        runs += page["items"]
-    return runs
+from large_tables import APPROVALS, BOXES, POSITIONS, add_kit_with_the_longest_list
+from service import NEEDS, call, correction, figures, hire, serve, timed
 
 
 def time_the_largest_runs(engineer, buyer, packer, kit):
@@ -131,66 +84,9 @@ def time_the_largest_runs(engineer, buyer, packer, kit):
         assert min(seconds) < 2, (name, seconds)
 
 
-def pack_in_a_crowd(engineer, buyer):
-    """Eight packers work on two kits with the same parts, while others keep stopping their runs."""
-    stocks = {}
-    for sku in "ABC":
-        stocks[call(buyer, "POST", "/parts", dict(sku=sku, spec=SPEC, stock=600), 201)["id"]] = 600
-    kits = []
-    for name, parts in [("Up", sorted(stocks)), ("Down", sorted(stocks, reverse=True))]:
-        kits.append(call(engineer, "POST", "/kits", dict(name=name), 201)["id"])
-        for part in parts:
-            position = dict(label=f"R{part}", usual_part_id=part, requirements=NEEDS)
-            call(engineer, "POST", f"/kits/{kits[-1]}/positions", position, 201)
-
-    def pack(token):
-        rng = random.Random(token)
-        for _ in range(15):
-            status, run = send(token, "POST", f"/kits/{rng.choice(kits)}/runs", dict(boxes=10))
-            assert (status, run.get("code")) in [(201, None), (409, "shortage")], run
-            if status == 201 and rng.random() < 0.3:
-                status, run = send(token, "POST", f"/runs/{run['id']}/repeat", dict(boxes=10))
-                refusals = [(409, "not_available"), (409, "list_outdated")]
-                assert status == 201 or (status, run.get("code")) in refusals, run
-            for total in sorted(rng.sample(range(11), 2)) if status == 201 else []:
-                status, reply = send(token, "PUT", f"/runs/{run['id']}/packed", dict(boxes=total))
-                assert (status, reply.get("code")) in [(200, None), (409, "run_ended")], reply
-
-    def correct():
-        for number in range(15):
-            part = list(stocks)[number % 3]
-            call(buyer, "PUT", f"/parts/{part}", correction(buyer, part, f"{number}"))
-            time.sleep(0.1)
-
-    def add_and_remove():
-        for number in range(15):
-            position = dict(label="X1", usual_part_id=min(stocks), requirements=NEEDS)
-            added = call(engineer, "POST", f"/kits/{kits[number % 2]}/positions", position, 201)
-            call(engineer, "DELETE", f"/positions/{added['id']}", status=204)
-            time.sleep(0.1)
-
-    with ThreadPoolExecutor(10) as pool:
-        jobs = [pool.submit(pack, token) for token in [hire("packer") for _ in range(8)]]
-        for job in jobs + [pool.submit(correct), pool.submit(add_and_remove)]:
-            job.result()
-
-    reserved = Counter()
-    for kit in kits:
-        runs = runs_of(buyer, kit)
-        assert runs
-        for run in runs:
-            for line in call(buyer, "GET", f"/runs/{run['id']}")["lines"]:
-                stocks[line["part"]["id"]] -= line["per_box"] * run["packed_boxes"]
-                if run["status"] == "open":
-                    reserved[line["part"]["id"]] += line["per_box"] * (10 - run["packed_boxes"])
-    for part, stock in stocks.items():
-        assert figures(buyer, part) == (stock, reserved[part])
-
-
 def run():
     engineer, buyer, packer = hire("engineer"), hire("buyer"), hire("packer")
-    time_the_largest_runs(engineer, buyer, packer, add_largest_kit(engineer, buyer))
-    pack_in_a_crowd(engineer, buyer)
+    time_the_largest_runs(engineer, buyer, packer, add_kit_with_the_longest_list(engineer, buyer))
 
 
 serve(run)

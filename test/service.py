@@ -40,6 +40,18 @@ def hire(role):
     return call(ADMIN, "POST", "/accounts", dict(name=role, role=role), 201)["token"]
 
 
+def figures(token, part):
+    """The part's stock, and what's reserved."""
+    shown = call(token, "GET", f"/parts/{part}")
+    return shown["stock"], shown["reserved"]
+
+
+def correction(buyer, part, description):
+    """Reads the part's revision, and returns the body that gives it this description."""
+    revision = call(buyer, "GET", f"/parts/{part}")["revision"]
+    return dict(revision=revision, description=description, spec=SPEC)
+
+
 def timed(token, method, path, body=None, status=200):
     start = time.monotonic()
     reply = call(token, method, path, body, status)
