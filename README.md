@@ -1,11 +1,14 @@
 # Substitute Parts for Kits
 
-An HTTP service on Postgres for a hobby kit maker whose resistors or capacitors have run out. Engineers record what each position on a board requires, buyers enter parts, and the service finds substitutes position by position. Once an engineer approves, packers get a revised packing list and a correction slip. A packing run sets the list's parts aside, and records what went in the boxes. It can be repeated, to use up its printed slips. NOTES.md has its rules.
+This is an HTTP service for a hobby kit maker who still has boxes to fill when a resistor or a capacitor runs out. It finds stocked parts that can safely take the missing one's place, and keeps its data in Postgres.
+
+Engineers record what each *position* on a kit's circuit board requires, and the *usual part* that the printed instructions name for it. Buyers enter parts and their stock, and the service finds substitutes position by position. Once an engineer approves a substitute, packers get a revised packing list, and a *correction slip* that tells the builder what differs from the instructions. A packing *run* sets a list's parts aside and records what went in the boxes, and it can be repeated to use up its printed slips. NOTES.md has the rules that must always hold, and the smaller ones that this page leaves out.
 
 ## Running it
 
-`stet build` writes tmp/main, and `stet release` writes a release to out/. It needs Postgres 14 or later, and creates its tables as it starts.
+`stet build` writes tmp/main, and `stet release` writes a release to out/. The service needs a database on Postgres 14 or later, and creates its tables as it starts. ADMIN_TOKEN is the token of the admin, who adds everyone else's account.
 
+    stet build
     export DATABASE_URL=postgres://USER:PASSWORD@localhost/kits
     export ADMIN_TOKEN=$(openssl rand -hex 16)
     tmp/main &
@@ -16,7 +19,7 @@ When you upgrade from a build that has no packing runs, stop that one first. It 
 
 ## An example
 
-This starts from an empty database, so the ids count from 1.
+A kit needs a 4.7 kΩ resistor that has run out. These calls find a substitute, approve it and print the list for 500 boxes. Run them in the shell that started the service, on an empty database, so that the ids count from 1.
 
 ```sh
 call() { curl -s "127.0.0.1:8080$2" -H "Authorization: Bearer $1" ${3:+--json "$3"}; echo; }
@@ -69,7 +72,7 @@ call "$packer" /runs/1/repeat '{"boxes": 200}'
 
 ## Routes
 
-Each needs a bearer token, apart from `GET /healthz`, which doesn't ask the database. "All" is anyone who has one.
+Each route needs a bearer token, apart from `GET /healthz`, which doesn't ask the database. "All" is anyone who has one.
 
 | Route | Who | What it does |
 |-|-|-|
@@ -128,61 +131,43 @@ A list has up to 100 `items`. Pass `limit` for fewer, and its `next` as `after` 
 | Code | Why |
 |-|-|
 | `not_available` | A part hasn't enough available. The message gives the SKU of the first such line |
-| `list_outdated` | The kit's labels have changed, a part no longer fits, a substitute isn't actively approved, or the slip would name the wrong positions. Or a part that it takes has another spec or description than its line shows, or an "In place of" names a part that's no longer that position's usual one |
+| `list_outdated` | The kit's labels have changed, a part no longer fits, a substitute isn't actively approved, or the slip would name the wrong positions. Or a part that it takes has another spec or description than its line shows, or an "In place of" names a part that's no longer that position's usual one. The wording of a usual part that it doesn't take isn't checked |
 
-## What's proved, and what isn't
+## What's proved, and what's only tested
 
-The proofs cover the decisions that are made from a request's text and from stored rows. For every rule below, the work around those decisions is only tested: reading and saving the right rows, handing them to the proved code, and writing its answer as JSON or as a printed list and slip, with their totals.
+The proofs are about the decisions that the service makes from a request's text and from stored rows. For every rule below, the work around those decisions is only tested: reading and saving the right rows, handing them to the proved code, and writing its answer as JSON or as a printed list and slip, with their totals.
 
-Proved, for every input:
+### Proved for every input
 - **Fit.** A part is judged to fit exactly when its whole tolerance range is inside the allowed range, its rating is enough, and its kind and lead spacing are right.
-- **Quantities.** A quantity is only accepted as a decimal number and a known unit, and is read exactly, with no rounding. So values compare exactly, whatever their prefixes. Such a quantity is only refused if it's too fine or too large. Each side of an accepted tolerance is exactly the percentage that's written for it, and no field of a spec or of a position's requirements is read from another field's text.
-  - Only tested: which units and tolerances are accepted, and which units go with each kind of part.
-- **Search.** The range of values that's searched leaves out no part that fits. Of the parts in that range, a search counts just those that fit and have enough available, and shows only those.
-  - Only tested: which positions are listed and their `used_as`, showing each position its own results, and putting the most available first.
-- **Packing.** A new list has exactly one part for each position, and that part fits. It's the usual part, or has an active approval for the position's current revision. No active approval is overlooked. The list's corrections are just the positions whose part isn't the usual one.
-  - That an approval is also for the part's current revision isn't proved. The database checks that, as below.
-- **Runs.** A reported total is accepted exactly when the run is open and the total is from its last one up to its boxes. Only the difference counts as newly packed. When a part's stock is set, the runs that are chosen to stay open fit in it, and are as many of the oldest as can.
-  - Only tested: that a run saves and reserves the parts on its list, the changes to stock, and which runs a withdrawal, a correction or a change of positions stops.
-- **True lists.** A run, repeat or not, is only saved if its `lines` and `corrections` have the spec and description that each part that it takes has then, and each `in_place_of` is its position's usual part. For a repeat, that's because it's checked on every call, as below.
-  - Only tested: that different specs are never written alike, and that the printed list and slip say what the `lines` and `corrections` do.
-- **Repeats.** An earlier list is only used if it has exactly the kit's labels, and each position then gets the part that the list has for its label.
-  - Only tested: copying the lines and slip, refusing a repeat that's short of parts, and leaving the earlier run as it was.
+- **Quantities.** A quantity is only accepted as a decimal number and a known unit, and is read with no rounding, so values compare exactly whatever their prefixes. Such a quantity is only refused if it's too fine or too large. Each side of an accepted tolerance is exactly the percentage that's written for it, and no field of a spec or of a position's requirements is read from another field's text.
+- **Searches.** The range of values that's searched leaves out no part that fits. Of the parts in that range, a search counts just those that fit and have enough available, and shows only those.
+- **New lists.** A new list, including a new run's, has exactly one part for each position. That part fits, and is the usual part or has an active approval for the position's current revision. No such approval is overlooked. The list's `corrections` are just the positions whose part isn't the usual one. When a run starts, its `lines` and `corrections` have the current spec and description of each part that it takes, and each `in_place_of` is its position's usual part.
+- **Counts.** A reported total is accepted exactly when the run is open and the total is from its last one up to its boxes. Only the difference counts as newly packed. When a part's stock is set, the runs that are chosen to stay open fit in it, and are as many of the oldest as can.
 
-The next three groups are checked on every call, and each check is proved to let nothing through that breaks its rules. That a good list passes them is only tested.
+### Checked on every call
+Each of these checks is proved to let nothing through that breaks its rule. That a good list passes is only tested.
+- **The choice of parts.** A new list never asks for more than is available, and no other list needs fewer substitutes. No position gets a substitute while its usual part fits and has enough left. A shortage is only reported if no list is possible, and it names as few positions as it can, and all the others can be filled. The solver that chooses isn't proved, and if its answer failed the check in src/optimality.stet, the request would get a 500.
+- **Repeats.** An earlier list is only accepted for a repeat if none of the reasons for `list_outdated` above applies, and each position then gets the part that the earlier list has for its label. src/old_lists.stet makes that decision. Reading the labels from the earlier run's `lines` is only tested.
+- **Packed boxes.** A report only adds boxes if the run has one part for each of the kit's positions as they are then, and each part fits and is usual or actively approved there. A report that failed this check would get a 500, and record nothing.
 
-Checked on every new packing list, including a new run's but not a repeat's (src/optimality.stet):
-- A list never asks for more than is available, and no other list needs fewer substitutes. No position gets a substitute while its usual part fits and has enough left.
-- A shortage is only reported if no list is possible. It names as few positions as it can, and all the others can be filled.
-- The solver that chooses the parts isn't proved. If its answer failed the check, the request would get a 500.
-
-Checked on every report that adds boxes (`KitRecords.allows`):
-- The run has one part for each of the kit's positions as they are then. It fits, and is the usual part or is actively approved there.
-- A report that failed the check would get a 500, and record nothing. That a spoiled run is always stopped before that can happen is only tested.
-
-Checked on every repeat, before it's saved (`KitRecords.allows_with_slip` and `agrees_with`):
-- It passes the check for a report, above. Its corrections name just the positions whose part isn't the usual one at that moment.
-- Each part that it takes still has the spec and description that are shown for it, and each "In place of" names that position's usual part. The wording of a usual part that it doesn't take isn't checked.
-- A repeat that fails either check gets `list_outdated`.
-
-Checked by the database, whichever route or program writes:
+### Checked by the database
+These hold whichever route or program writes, and aren't proved.
 - No approval is active for a part that doesn't fit, or for any but the current revisions of its position and its part.
 - A position's requirements and usual part can't change without a new revision, and nor can a part's spec or description. So neither changes under an active approval, even if the part would still fit.
-- An approval can't be revived, or moved to another position, part or engineer, or to another revision of the position or the part.
+- An approval can't be revived, or moved to another position, part, engineer or revision.
 - A part's `reserved` is exactly what its open runs need for their unpacked boxes, and is never more than its stock.
 - A run's stored list and slip can't be changed or deleted. Its packed boxes never go down, and once it has ended, its status and counts can't change.
 
-No route does the following, but the database doesn't stop another program from:
-- Spoiling a run without stopping it, or recording a spoiled run's boxes.
-- Adding to the parts that an ended run is recorded as taking.
-- Changing a position's kit or label, or a part's SKU. Their approvals would stay active.
+The database doesn't stop another program from spoiling a run without stopping it, recording a spoiled run's boxes, or adding to the parts that an ended run is recorded as taking. Nor does it stop one from changing a position's kit or label, or a part's SKU, which would leave their approvals active. No route does any of that.
 
-Only tested:
-- That the routes accept valid changes, and cancel just the approvals that they should. src/model.tests runs generated work on the server and on a plain model, and compares the searches, approvals, lists, slips, stock and runs after each step.
-- Who may do what, that a token is never stored or logged, that nothing is saved with one that's been revoked, and requests that race or are retried.
-- That a correction is only saved over the revision that its buyer read, even when several arrive together.
-- That no route ignores a query name or value.
-- That parts and approvals which were stored before there were revisions or runs still work.
-- That a new kit's name has no default ignorable code point.
-- That SKUs, labels and kits' names are unique whatever their case. Those tests need a Postgres that's built with ICU.
-- The largest kit, and fifty like it, beside a catalog of 100,000 parts, in test/largest.py. That starting, reporting, stopping and repeating a run of the largest kit each take under two seconds, in test/largest_run.py. Both need Python and psql.
+### Only tested
+Everything else is only tested. Much of it is covered by src/model.tests, which runs generated work on the server and on a plain model, and compares the two after each step.
+- **What's accepted.** Tests cover which units and tolerances are accepted for each kind of part, and that different specs are never written alike. They cover the limits on names, and that no route ignores a query name or value.
+- **Searches.** Tests cover which positions are listed and their `used_as`, that each is shown its own results, and that the most available parts come first.
+- **Changes.** Tests cover that valid changes are accepted, and that each cancels just the approvals and stops just the runs that it should. They cover that a correction is only saved over the revision that its buyer read.
+- **Runs.** Tests cover that a run saves and reserves the parts on its list, and that a report takes them out of stock. They cover that a repeat copies the lines and slip, is refused if it's short of parts, and leaves the earlier run as it was.
+- **Callers.** Tests cover who may do what, that a token is never stored or logged, that nothing is saved with one that's been revoked, and requests that race or are retried.
+- **Upgrades.** Tests cover that the parts, approvals, runs and idempotency keys that earlier builds stored still work.
+- **Size.** Scripts run the largest kit, and fifty like it, beside a catalog of 100,000 parts. Starting, reporting, stopping and repeating a run of the largest kit each have to take under two seconds.
+
+To check all of this, run `stet prove --thorough` and then `stet test --thorough --scripts`. The tests of upper and lower case need a Postgres that's built with ICU, and the scripts in test/ need Python and psql.
